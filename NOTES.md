@@ -1,0 +1,14 @@
+# Notes
+
+## Open questions
+- **How does a relay know its place on the route?** SPEC.md doesn't say. We assume that a packet already carries a one-byte hop count (or a hop limit to subtract from), as well as its number. That byte is why a route has at most 255 relays.
+- **What if the route changes before it has been learned?** Packets from two routes of one length can agree with a third route that never existed, and no collector can tell until one contradicts the rest. We report such hops as known until then, since SPEC.md only promises correct hops on an unchanged route.
+- **Can packets be damaged or forged?** We assume that the link layer drops those. A damaged field that some route could have produced looks like a change of route.
+
+## Rules that must always hold
+1. The field never grows, however many relays a packet passes.
+2. A relay remembers nothing about the packets that it forwards.
+3. On an unchanged route, every hop that's reported as known is correct, whichever packets are lost, repeated or reordered.
+4. A route that didn't change is never reported as changed.
+5. A packet that contradicts the route starts a new one. It's never merged into the old route, and nothing of the old route is carried into the new.
+6. A hop is only reported as unknown while the route's packets leave it open.
