@@ -1,6 +1,8 @@
 // What the relays and the collector agree on, and the decisions that both derive from it. All of
 // this is the wire format, so a change here has to reach every relay at once.
 
+import ./hop_set { HopSet }
+
 pub type Bits = Int where 1 <= it <= 64
 
 // Which piece of an identity a packet carries. Piece 0 is the lowest `field_bits` bits.
@@ -21,8 +23,8 @@ pub fn Scheme.piece_count(self) -> Bits { @identity_bits.ceil_div(@field_bits) }
 
 internal spec fn fits_in(value: u64, bits: Bits) -> Bool { bits == 64 or value >> bits == 0 }
 
-internal fn Scheme.max_field(self) -> u64 { u64.max_value() >> (64 - @field_bits) }
-internal fn Scheme.max_identity(self) -> u64 { u64.max_value() >> (64 - @identity_bits) }
+internal fn Scheme.max_field(self) -> u64 { all_ones(@field_bits) }
+internal fn Scheme.max_identity(self) -> u64 { all_ones(@identity_bits) }
 
 internal fn Scheme.piece_of(self, identity: u64, piece: Piece) -> u64 {
   require piece < @piece_count()
@@ -55,6 +57,31 @@ internal fn Plan.acts_at(self, hop: u8) -> Bool {
     :xor => (hash(@seed, hop / 64) >> (hop % 64)) & 1 == 1
   }
 }
+
+// Replays the decisions of hop_count relays, to find those whose pieces are still in the field.
+internal fn Plan.contributors(self, hop_count: u8) -> HopSet {
+  match @mode {
+    :overwrite => {
+      for hop in reverse 0..hop_count {
+        if @acts_at(hop) { return HopSet.only(hop) }
+      }
+
+      HopSet {}
+    }
+    :xor => {
+      // One hash holds the decisions of 64 relays.
+      var words = [u64(0); 4]
+      for at in 0..4 {
+        width = min(Int(hop_count) - 64 * at, 64)
+        if width > 0 { words[at] = hash(@seed, u64(at)) & all_ones(width) }
+      }
+
+      HopSet { words }
+    }
+  }
+}
+
+fn all_ones(width: Bits) -> u64 { u64.max_value() >> (64 - width) }
 
 // Output number `index` of the SplitMix64 generator, counting from 0.
 fn hash(seed: u64, index: u64) -> u64 {

@@ -33,3 +33,14 @@ test "each hop is about equally likely to be the last that overwrites" {
   // The mean is 500, and 85 is four standard deviations.
   expect wins.all(count => (count - 500).abs() < 85)
 }
+
+test "the replay agrees with asking each relay in turn" (plan: Plan, hop_count: u8) {
+  var in_field = List<u8>()
+  for hop in 0..hop_count {
+    if not plan.acts_at(hop) { continue }
+    if plan.mode is :overwrite { in_field.clear() }
+    in_field.push(hop)
+  }
+
+  expect plan.contributors(hop_count).list() == in_field
+}
