@@ -6,6 +6,7 @@
 pub module
 
 import ./relay
+import ./route
 import ./scheme
 
 pub type Bits = scheme.Bits
@@ -13,3 +14,4 @@ pub type Scheme = scheme.Scheme
 pub type Packet = relay.Packet
 pub type Relay = relay.Relay
 pub type RelayError = relay.RelayError
+pub type Route = route.Route

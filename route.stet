@@ -1,0 +1,28 @@
+// What a collector reports about a route.
+
+// Each hop has its relay's identity, or none while that's unknown. Hop 0 is nearest to the sensor.
+pub data Route { hops: List<u64?> }
+
+pub fn Route.unknown_hops(self) -> List<Int> {
+  var unknown = List<Int>()
+  for hop, identity in @hops {
+    if identity is none { unknown.push(hop) }
+  }
+
+  unknown
+}
+
+// The whole route, once every hop is known.
+pub fn Route.identities(self) -> List<u64>? {
+  var identities = List<u64>()
+  for identity in @hops { identities.push(try identity) }
+  identities
+}
+
+// Prints as "17 > ? > 905".
+pub Route is Shown {
+  fn text(self) -> Text {
+    if @hops.is_empty() { return "no relays" }
+    @hops.map(hop => if hop is some(identity) { "{identity}" } else { "?" }).join(" > ")
+  }
+}

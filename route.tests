@@ -1,0 +1,12 @@
+test "a partial route names its gaps" {
+  route = Route { hops: [17, none, 0, none] }
+  expect route.unknown_hops() == [1, 3] and route.identities() is none
+  expect "{route}" == "17 > ? > 0 > ?"
+}
+
+test "a complete route lists its relays" {
+  route = Route { hops: [17, 0] }
+  expect route.unknown_hops() == [] and route.identities() == [17, 0]
+}
+
+expect "{Route { hops: [] }}" == "no relays"
