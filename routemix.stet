@@ -1,10 +1,12 @@
 // Rebuilds the path that packets take through a long relay network, from one tiny field in each.
 //
 // Each Relay overwrites the field with a piece of its identity, XORs a piece in, or leaves it
-// alone, as a shared hash of the packet's number decides.
+// alone, as a shared hash of the packet's number decides. A Collector replays those decisions, and
+// peels the mixtures apart over many packets.
 
 pub module
 
+import ./collector
 import ./relay
 import ./route
 import ./scheme
@@ -15,3 +17,9 @@ pub type Packet = relay.Packet
 pub type Relay = relay.Relay
 pub type RelayError = relay.RelayError
 pub type Route = route.Route
+pub type Collector = collector.Collector
+pub type Outcome = collector.Outcome
+pub type Change = collector.Change
+pub type Evidence = collector.Evidence
+pub type Mismatch = collector.Mismatch
+pub type ImpossiblePacket = collector.ImpossiblePacket

@@ -1,5 +1,6 @@
 // All that has been learned about one route.
 
+import ./hop_set { HopSet }
 import ./peeler { Mixture, Peeler, Verdict }
 import ./relay { Packet }
 import ./route { Route }
@@ -13,6 +14,15 @@ internal fn Clue.new(scheme: Scheme, packet: Packet) -> Clue {
   hops = plan.contributors(packet.hop_count)
   Clue { piece: plan.piece, mixture: Mixture { hops, value: packet.field } }
 }
+
+// Whether any route could give this clue. An identity's last piece may be narrower than the field,
+// and a field that no relay wrote to is still 0.
+internal fn Clue.is_possible(self, scheme: Scheme) -> Bool {
+  if @mixture.hops == HopSet {} { return @mixture.value == 0 }
+  @mixture.value <= scheme.piece_of(scheme.max_identity(), @piece)
+}
+
+internal fn Clue.hops(self) -> List<Int> { @mixture.hops.list().map(hop => Int(hop)) }
 
 // A packet only mixes pieces from the same place in each identity, so each place has a peeler.
 internal type Survey { scheme: Scheme, internal readonly hop_count: u8, peelers: List<Peeler> }

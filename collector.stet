@@ -1,0 +1,70 @@
+// The collector's side, which follows the route of one sensor's packets as it changes.
+
+import ./relay { Packet }
+import ./route { Route }
+import ./scheme { Scheme }
+import ./survey { Clue, Survey }
+
+// What a packet did. It may teach something new, confirm what was known, or start a new route.
+pub type Outcome = learned | agreed | changed(Change)
+
+// `previous` is the old route as it stood before the packet that contradicted it.
+pub data Change { previous: Route, packet: Packet, evidence: Evidence }
+
+pub type Evidence = different_length | different_field(Mismatch)
+
+// The field that the old route would have given, and the hops that were mixed into it.
+pub data Mismatch { expected: u64, suspects: List<Int> }
+
+pub Change is Shown {
+  fn text(self) -> Text {
+    "packet {@packet.number} " + match @evidence {
+      :different_length => "has a hop count of {@packet.hop_count}, not {@previous.hops.size}"
+      :different_field(mismatch) => "has a field of {@packet.field}, not {mismatch.expected}"
+    }
+  }
+}
+
+// No route could have produced this packet, so it's damaged or was sent under another scheme.
+pub data ImpossiblePacket { number: u64 }
+
+pub ImpossiblePacket is Shown {
+  fn text(self) -> Text { "no route could have produced the field of packet {@number}" }
+}
+
+pub type Collector { pub readonly scheme: Scheme, survey: Survey? = none }
+
+pub fn Collector.new(scheme: Scheme) -> Collector { Collector { scheme } }
+
+// The current route, or none before the first packet.
+pub fn Collector.route(self) -> Route? { @survey.map(survey => survey.route()) }
+
+pub fn Collector.observe(edit self, packet: Packet) -> Outcome fails ImpossiblePacket {
+  clue = Clue.new(@scheme, packet)
+  if not clue.is_possible(@scheme) { fail ImpossiblePacket { number: packet.number } }
+
+  edit survey = @survey else {
+    @start_route(packet, clue)
+    return :learned
+  }
+
+  evidence: Evidence = if packet.hop_count != survey.hop_count {
+    :different_length
+  } else {
+    match survey.add(clue) {
+      :learned => return :learned
+      :agreed => return :agreed
+      :contradicted(expected) => :different_field(Mismatch { expected, suspects: clue.hops() })
+    }
+  }
+
+  change = Change { previous: survey.route(), packet, evidence }
+  @start_route(packet, clue)
+  :changed(change)
+}
+
+fn Collector.start_route(edit self, packet: Packet, clue: Clue) {
+  var survey = Survey.new(@scheme, packet.hop_count)
+  _ = survey.add(clue)  // A possible clue can't contradict an empty survey.
+  @survey = survey
+}

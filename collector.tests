@@ -1,0 +1,108 @@
+import random
+import ./network { random_route, send }
+
+const byte_scheme = Scheme { field_bits: 8, identity_bits: 16 }
+
+fn Collector.current(self) -> Route { @route() else panic("no packet has been observed") }
+
+// Sends the packets with these numbers along a route, and returns the changes that they cause.
+fn Collector.feed(edit self, identities: [u64], from: u64, to: u64) -> List<Change> {
+  var changes = List<Change>()
+  for number in from..to {
+    if @observe(send(@scheme, identities, number)) is :changed(change) { changes.push(change) }
+  }
+
+  changes
+}
+
+expect Collector.new(byte_scheme).route() is none
+
+type Dozens = u8 where it <= 70
+
+test "an unchanged route has no wrong hop and no change" (scheme: Scheme, size: Dozens, seed: Int) {
+  identities = random_route(scheme, size, seed)
+  var collector = Collector.new(scheme), rng = random.new(seed)
+  for _ in 0..100 {
+    // Drawing the numbers at random loses, repeats and reorders packets.
+    packet = send(scheme, identities, u64(rng.below(200)))
+    expect collector.observe(packet) is :learned | :agreed
+    for hop, known in collector.current().hops { expect known is none or known == identities[hop] }
+  }
+
+  expect collector.current().hops.size == size
+}
+
+test "48 relays are partly known after 50 packets, and fully after 150" {
+  identities = random_route(byte_scheme, 48, 1)
+  var collector = Collector.new(byte_scheme)
+  expect collector.feed(identities, 0, 50) == []
+  expect 0 < collector.current().unknown_hops().size < 48
+  expect collector.feed(identities, 50, 150) == []
+  expect collector.current().identities() == identities
+}
+
+test "a route may be empty, loop through a relay, or use the extreme identities" {
+  identities: List<u64> = each([], [0], [0, 0, 0], [7, 9, 7, 9], [0xffff, 0])
+  var collector = Collector.new(byte_scheme)
+  expect collector.feed(identities, u64.max_value() - 100, u64.max_value()) == []
+  expect collector.current().identities() == identities
+}
+
+test "a packet with another hop count starts a new route at once" {
+  var collector = Collector.new(byte_scheme)
+  _ = collector.feed([10, 20], 0, 100)
+  [change] = collector.feed([10, 15, 20], 100, 200) else panic("expected one change")
+  expect change.evidence == :different_length and change.previous.hops == [10, 20]
+  expect "{change}" == "packet 100 has a hop count of 3, not 2"
+  expect collector.current().hops == [10, 15, 20]
+}
+
+test "the first packet that shows a swapped relay starts a new route" {
+  swapped = each(0, 17, 39)
+  before = random_route(byte_scheme, 40, 2)
+  var after = copy before
+  after[swapped] ^= each(1, 0x8000)
+
+  var collector = Collector.new(byte_scheme), number: u64 = 200
+  _ = collector.feed(before, 0, 200)
+  while send(byte_scheme, before, number) == send(byte_scheme, after, number) { number += 1 }
+
+  [change] = collector.feed(after, 200, number + 1) else panic("expected one change")
+  :different_field(mismatch) = change.evidence else panic("expected a different field")
+  expect change.packet == send(byte_scheme, after, number)
+  expect change.previous.identities() == before
+  expect mismatch.expected == send(byte_scheme, before, number).field
+  expect mismatch.suspects.has(swapped)
+
+  // The new route knows what that packet says, and nothing from the old route.
+  var fresh = Collector.new(byte_scheme)
+  _ = fresh.observe(change.packet)
+  expect collector.survey == fresh.survey
+
+  expect collector.feed(after, number + 1, number + 200) == []
+  expect collector.current().identities() == after
+}
+
+test "a route that changes while it's being learned ends up right" (seed: Int, switch_at: Dozens) {
+  after = random_route(byte_scheme, 20, seed)
+  var collector = Collector.new(byte_scheme)
+  _ = collector.feed(after.reversed(), 0, switch_at)
+  expect collector.feed(after, switch_at, 300).size <= 1
+  expect collector.current().identities() == after
+}
+
+test "a packet that no route could produce is refused, and changes nothing" {
+  scheme = Scheme { field_bits: 8, identity_bits: 12 }
+  with_short_piece: u64 = if scheme.plan(0).piece == 1 { 0 } else { 1 }
+  packet = each(
+    Packet { number: 1 - with_short_piece, hop_count: 40, field: 256 },
+    Packet { number: with_short_piece, hop_count: 40, field: 16 },
+    Packet { number: 5, hop_count: 0, field: 1 },
+  )
+
+  var collector = Collector.new(scheme)
+  _ = collector.feed([1, 2, 3], 0, each(0, 50))
+  before = collector
+  expect collector.observe(packet) fails ImpossiblePacket { .. }
+  expect collector == before
+}
