@@ -1,12 +1,15 @@
 // The collector's side, which follows the route of one sensor's packets as it changes.
 
+import ./numbering { Numbering }
 import ./relay { Packet }
 import ./route { Route }
 import ./scheme { Scheme }
 import ./survey { Clue, Survey }
 
-// What a packet did. It may teach something new, confirm what was known, or start a new route.
-pub type Outcome = learned | agreed | changed(Change)
+// What a packet did. It may teach something new, agree with what was known, or start a new route. A
+// `late` packet is set aside, because it was sent before the last change and may have taken the old
+// route.
+pub type Outcome = learned | agreed | late | changed(Change)
 
 // `previous` is the old route as it stood before the packet that contradicted it.
 pub data Change { previous: Route, packet: Packet, evidence: Evidence }
@@ -32,9 +35,13 @@ pub ImpossiblePacket is Shown {
   fn text(self) -> Text { "no route could have produced the field of packet {@number}" }
 }
 
-pub type Collector { pub readonly scheme: Scheme, survey: Survey? = none }
+pub type Collector { pub readonly scheme: Scheme, numbering: Numbering, survey: Survey? = none }
 
-pub fn Collector.new(scheme: Scheme) -> Collector { Collector { scheme } }
+// If more than max_out_of_order packets in a row are behind the newest, the sensor's numbers are
+// taken to have started over.
+pub fn Collector.new(scheme: Scheme, max_out_of_order: Size = 64) -> Collector {
+  Collector { scheme, numbering: Numbering.new(max_out_of_order) }
+}
 
 // The current route, or none before the first packet.
 pub fn Collector.route(self) -> Route? { @survey.map(survey => survey.route()) }
@@ -42,6 +49,9 @@ pub fn Collector.route(self) -> Route? { @survey.map(survey => survey.route()) }
 pub fn Collector.observe(edit self, packet: Packet) -> Outcome fails ImpossiblePacket {
   clue = Clue.new(@scheme, packet)
   if not clue.is_possible(@scheme) { fail ImpossiblePacket { number: packet.number } }
+
+  arrival = @numbering.arrive(packet.number)
+  if arrival is :late { return :late }
 
   edit survey = @survey else {
     @start_route(packet, clue)
@@ -60,6 +70,7 @@ pub fn Collector.observe(edit self, packet: Packet) -> Outcome fails ImpossibleP
 
   change = Change { previous: survey.route(), packet, evidence }
   @start_route(packet, clue)
+  @numbering.note_change(packet.number)
   :changed(change)
 }
 

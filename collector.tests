@@ -106,3 +106,37 @@ test "a packet that no route could produce is refused, and changes nothing" {
   expect collector.observe(packet) fails ImpossiblePacket { .. }
   expect collector == before
 }
+
+test "stragglers from the old route stay out of the new one" {
+  var collector = Collector.new(byte_scheme)
+  _ = collector.feed([10, 20], 0, 90)
+  [change] = collector.feed([30, 40], 100, 104) else panic("expected one change")
+
+  // The packet that showed the change may itself have been sent both ways.
+  for number in 90..=change.packet.number {
+    expect collector.observe(send(byte_scheme, [10, 20], number)) == :late
+  }
+
+  expect collector.feed([30, 40], 104, 200) == []
+  expect collector.current().hops == [30, 40]
+}
+
+test "a sensor whose numbers start over is only ignored for a while" {
+  limit = each(0, 1, 64)
+  var collector = Collector.new(byte_scheme, max_out_of_order: limit)
+  _ = collector.feed([10], 1000, 1100)
+  _ = collector.feed([10, 20], 1100, 1200)
+
+  [change] = collector.feed([10, 20, 30], 0, 200) else panic("expected one change")
+  expect change.packet.number == u64(limit)
+  expect collector.current().hops == [10, 20, 30]
+}
+
+test "scattered stragglers don't add up to a restart" {
+  var collector = Collector.new(byte_scheme, max_out_of_order: 1)
+  _ = collector.feed([10], 0, 50)
+  for number in u64(100)..150 {
+    _ = collector.feed([10, 20], number, number + 1)
+    expect collector.observe(send(byte_scheme, [10], number - 50)) == :late
+  }
+}
