@@ -2,7 +2,7 @@
 
 ## Open questions
 - **How does a relay know its place on the route?** SPEC.md doesn't say. We assume that a packet already carries a one-byte hop count (or a hop limit to subtract from), as well as its number. That byte is why a route has at most 255 relays.
-- **What if the route changes before it has been learned?** Packets from two routes of one length can agree with a third route that never existed, and no collector can tell until one contradicts the rest. We report such hops as known until then, since SPEC.md only promises correct hops on an unchanged route.
+- **What if the route changes before it has been learned?** Packets from two routes of one length can agree with a third route that never existed, and no collector can tell until one contradicts the rest. We report such hops as known until then, since SPEC.md only promises correct hops on an unchanged route. A caller that needs more can wait for the status `confirmed`.
 - **Can packets be damaged or forged?** We assume that the link layer drops those. A damaged field that some route could have produced looks like a change of route.
 
 ## Rules that must always hold

@@ -2,7 +2,7 @@
 
 import ./numbering { Numbering }
 import ./relay { Packet }
-import ./route { Route }
+import ./route { Route, Status }
 import ./scheme { Scheme }
 import ./survey { Clue, Survey }
 
@@ -46,6 +46,9 @@ pub fn Collector.new(scheme: Scheme, max_out_of_order: Size = 64) -> Collector {
 // The current route, or none before the first packet.
 pub fn Collector.route(self) -> Route? { @survey.map(survey => survey.route()) }
 
+// The current route's status, without the cost of building the route.
+pub fn Collector.status(self) -> Status { @survey.map(survey => survey.status()) else :learning }
+
 pub fn Collector.observe(edit self, packet: Packet) -> Outcome fails ImpossiblePacket {
   clue = Clue.new(@scheme, packet)
   if not clue.is_possible(@scheme) { fail ImpossiblePacket { number: packet.number } }
@@ -61,7 +64,7 @@ pub fn Collector.observe(edit self, packet: Packet) -> Outcome fails ImpossibleP
   evidence: Evidence = if packet.hop_count != survey.hop_count {
     :different_length
   } else {
-    match survey.add(clue) {
+    match survey.add(clue, is_new: arrival is :newest) {
       :learned => return :learned
       :agreed => return :agreed
       :contradicted(expected) => :different_field(Mismatch { expected, suspects: clue.hops() })
@@ -76,6 +79,6 @@ pub fn Collector.observe(edit self, packet: Packet) -> Outcome fails ImpossibleP
 
 fn Collector.start_route(edit self, packet: Packet, clue: Clue) {
   var survey = Survey.new(@scheme, packet.hop_count)
-  _ = survey.add(clue)  // A possible clue can't contradict an empty survey.
+  _ = survey.add(clue, is_new: true)  // A possible clue can't contradict an empty survey.
   @survey = survey
 }

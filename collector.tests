@@ -16,6 +16,7 @@ fn Collector.feed(edit self, identities: [u64], from: u64, to: u64) -> List<Chan
 }
 
 expect Collector.new(byte_scheme).route() is none
+expect Collector.new(byte_scheme).status() == :learning
 
 type Dozens = u8 where it <= 70
 
@@ -27,6 +28,7 @@ test "an unchanged route has no wrong hop and no change" (scheme: Scheme, size: 
     packet = send(scheme, identities, u64(rng.below(200)))
     expect collector.observe(packet) is :learned | :agreed
     for hop, known in collector.current().hops { expect known is none or known == identities[hop] }
+    expect (collector.status() is :learning) == (collector.current().identities() is none)
   }
 
   expect collector.current().hops.size == size
@@ -139,4 +141,55 @@ test "scattered stragglers don't add up to a restart" {
     _ = collector.feed([10, 20], number, number + 1)
     expect collector.observe(send(byte_scheme, [10], number - 50)) == :late
   }
+}
+
+// Sends packets until the route is complete, and returns the next number.
+fn Collector.complete(edit self, identities: [u64], from: u64) -> u64 {
+  var number = from
+  while @status() is :learning {
+    _ = @observe(send(@scheme, identities, number))
+    number += 1
+  }
+
+  number
+}
+
+test "56 more rounds confirm a complete route, however often a packet is repeated" {
+  var collector = Collector.new(byte_scheme)
+  next = collector.complete([10, 20, 30], 0)
+  for number in next..next + 112 {
+    expect collector.status() == :complete
+    for _ in 0..3 {
+      _ = collector.observe(send(byte_scheme, [10, 20, 30], number))
+    }
+  }
+
+  expect collector.status() == :confirmed
+  [change] = collector.feed([10, 20], 500, 501) else panic("expected one change")
+  expect change.previous.status == :confirmed and collector.status() == :learning
+}
+
+test "one packet that's repeated without end confirms nothing" {
+  var collector = Collector.new(byte_scheme, max_out_of_order: 0)
+  packet = send(byte_scheme, [10], collector.complete([10], 0))
+  for _ in 0..200 { expect collector.observe(packet) == :agreed }
+  expect collector.status() == :complete
+}
+
+test "a blend of two routes can be complete, but is dropped before it's confirmed" {
+  before = random_route(byte_scheme, 20, 3)
+  after = before.reversed()
+  var blends = 0
+  for key in u64(0)..50 {
+    var collector = Collector.new(Scheme { ..byte_scheme, key })
+    _ = collector.feed(before, 0, 6)
+    for change in collector.feed(after, 6, 300) {
+      expect change.previous.status != :confirmed
+      if change.previous.identities() is some(blend) and blend != before { blends += 1 }
+    }
+
+    expect collector.status() == :confirmed and collector.current().identities() == after
+  }
+
+  expect blends > 0
 }

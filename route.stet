@@ -1,7 +1,12 @@
 // What a collector reports about a route.
 
+// A route is `complete` once every hop is known. But if it changed while it was being learned, that
+// may be a blend of two routes, which no packet has contradicted yet. It's `confirmed` once enough
+// further packets have agreed with it to make that very unlikely.
+pub type Status = learning | complete | confirmed
+
 // Each hop has its relay's identity, or none while that's unknown. Hop 0 is nearest to the sensor.
-pub data Route { hops: List<u64?> }
+pub data Route { hops: List<u64?>, status: Status }
 
 pub fn Route.unknown_hops(self) -> List<Int> {
   var unknown = List<Int>()

@@ -17,6 +17,7 @@ pub type Packet = relay.Packet
 pub type Relay = relay.Relay
 pub type RelayError = relay.RelayError
 pub type Route = route.Route
+pub type Status = route.Status
 pub type Collector = collector.Collector
 pub type Outcome = collector.Outcome
 pub type Change = collector.Change

@@ -3,8 +3,13 @@
 import ./hop_set { HopSet }
 import ./peeler { Mixture, Peeler, Verdict }
 import ./relay { Packet }
-import ./route { Route }
+import ./route { Route, Status }
 import ./scheme { Piece, Scheme }
+
+// A round of packets exposes a wrong route with a chance of at least 1 in 4: half of the rounds use
+// XOR, and half of the mixtures show any given error. So a wrong route gets through this many less
+// than once in a million times, even if packets are lost at random.
+const rounds_to_confirm = 56
 
 // What a packet says about its route, once the relays' decisions have been replayed.
 internal data Clue { piece: Piece, mixture: Mixture }
@@ -25,16 +30,33 @@ internal fn Clue.is_possible(self, scheme: Scheme) -> Bool {
 internal fn Clue.hops(self) -> List<Int> { @mixture.hops.list().map(hop => Int(hop)) }
 
 // A packet only mixes pieces from the same place in each identity, so each place has a peeler.
-internal type Survey { scheme: Scheme, internal readonly hop_count: u8, peelers: List<Peeler> }
+internal type Survey {
+  scheme: Scheme,
+  internal readonly hop_count: u8,
+  peelers: List<Peeler>,
+  learned: Int = 0,  // How many clues said something new. It takes one for each piece of each hop.
+  confirmations: Int = 0,
+}
 
 internal fn Survey.new(scheme: Scheme, hop_count: u8) -> Survey {
   Survey { scheme, hop_count, peelers: List.filled(scheme.piece_count(), Peeler.new(hop_count)) }
 }
 
-internal fn Survey.add(edit self, clue: Clue) -> Verdict { @peelers[clue.piece].add(clue.mixture) }
+// A repeated packet agrees with whatever it helped to build, so only a new one can confirm a route.
+internal fn Survey.add(edit self, clue: Clue, is_new: Bool) -> Verdict {
+  verdict = @peelers[clue.piece].add(clue.mixture)
+  if verdict is :learned { @learned += 1 }
+  if verdict is :agreed and is_new and @status() is :complete { @confirmations += 1 }
+  verdict
+}
+
+internal fn Survey.status(self) -> Status {
+  if @learned < @hop_count * @peelers.size { return :learning }
+  if @confirmations < rounds_to_confirm * @peelers.size { :complete } else { :confirmed }
+}
 
 internal fn Survey.route(self) -> Route {
-  Route { hops: List.filled_by(@hop_count, hop => @identity_at(u8(hop))) }
+  Route { hops: List.filled_by(@hop_count, hop => @identity_at(u8(hop))), status: @status() }
 }
 
 fn Survey.identity_at(self, hop: u8) -> u64? {
