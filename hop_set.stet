@@ -15,11 +15,9 @@ internal fn HopSet.only(hop: u8) -> HopSet {
 
 internal fn HopSet.has(self, hop: u8) -> Bool { (@words[hop / 64] >> (hop % 64)) & 1 == 1 }
 
-// The hops that are in exactly one of the two sets.
-internal fn HopSet.xor(self, other: HopSet) -> HopSet {
-  var words = @words
-  for at in 0..4 { words[at] ^= other.words[at] }
-  HopSet { words }
+// Adds each of the other set's hops that's absent, and removes each that's present.
+internal fn HopSet.toggle(edit self, other: HopSet) {
+  for at in 0..4 { @words[at] ^= other.words[at] }
 }
 
 internal fn HopSet.first(self) -> u8? {

@@ -1,7 +1,7 @@
-test "it behaves like a Set in which each XOR toggles a hop" (toggled: List<u8>, probe: u8) {
+test "it behaves like a Set" (toggled: List<u8>, probe: u8) {
   var hops = HopSet {}, model = Set<u8>()
   for hop in toggled {
-    hops = hops.xor(HopSet.only(hop))
+    hops.toggle(HopSet.only(hop))
     if model.has(hop) { _ = model.swap_remove(hop) } else { model.add(hop) }
   }
 

@@ -9,8 +9,9 @@ import ./hop_set { HopSet }
 // Says that the pieces of these hops XOR to this value. The empty mixture says nothing.
 internal data Mixture { hops: HopSet = HopSet {}, value: u64 = 0 }
 
-fn Mixture.xor(self, other: Mixture) -> Mixture {
-  Mixture { hops: @hops.xor(other.hops), value: @value ^ other.value }
+fn Mixture.mix_in(edit self, other: Mixture) {
+  @hops.toggle(other.hops)
+  @value ^= other.value
 }
 
 // `contradicted` holds the value that the earlier mixtures imply.
@@ -39,9 +40,9 @@ internal fn Peeler.add(edit self, mixture: Mixture) -> Verdict {
     return if rest.value == 0 { :agreed } else { :contradicted(mixture.value ^ rest.value) }
   }
 
-  for edit row in @rows {
-    if row.hops.has(pivot) { row = row.xor(rest) }
-  }
+  // Half of the mixed rows have the pivot, so a lookup is quicker here than a branch.
+  corrections = [Mixture {}, rest]
+  for edit row in @rows { row.mix_in(corrections[Int(row.hops.has(pivot))]) }
 
   @rows[pivot] = rest
   :learned
@@ -50,6 +51,6 @@ internal fn Peeler.add(edit self, mixture: Mixture) -> Verdict {
 // Returns the part of a mixture that the rows don't account for.
 fn Peeler.peel(self, mixture: Mixture) -> Mixture {
   var rest = mixture
-  mixture.hops.each(hop => { rest = rest.xor(@rows[hop]) })
+  mixture.hops.each(hop => rest.mix_in(@rows[hop]))
   rest
 }

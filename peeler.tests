@@ -1,6 +1,6 @@
 fn mixture(hops: [u8], value: u64) -> Mixture {
   var set = HopSet {}
-  for hop in hops { set = set.xor(HopSet.only(hop)) }
+  for hop in hops { set.toggle(HopSet.only(hop)) }
   Mixture { hops: set, value }
 }
 
