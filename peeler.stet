@@ -6,12 +6,34 @@
 
 import ./hop_set { HopSet }
 
+part proofs/peeler
+
 // Says that the pieces of these hops XOR to this value. The empty mixture says nothing.
 internal data Mixture { hops: HopSet = HopSet {}, value: u64 = 0 }
 
+// The XOR of these hops' pieces, where `pieces` has one for each hop of a route.
+internal spec fn xor_of(hops: HopSet, pieces: [u64]) -> u64 {
+  last = pieces.last() else return 0
+  hop = pieces.size - 1
+  earlier = xor_of(hops, pieces[..hop])
+  if hop < 256 and hops.has(u8(hop)) { earlier ^ last } else { earlier }
+}
+
+internal spec fn Mixture.fits(self, pieces: [u64]) -> Bool { xor_of(@hops, pieces) == @value }
+
 fn Mixture.mix_in(edit self, other: Mixture) {
+  claim every pieces: [u64] {
+    if other.fits(pieces) { @fits(pieces) == (old self).fits(pieces) }
+  }
+
   @hops.toggle(other.hops)
   @value ^= other.value
+  prove every pieces: [u64] {
+    if other.fits(pieces) { @fits(pieces) == (old self).fits(pieces) }
+  } by {
+    xor_of_toggled(old @hops, other.hops, @hops, pieces)
+    xor_cancels(xor_of(old @hops, pieces), old @value, other.value)
+  }
 }
 
 // `contradicted` holds the value that the earlier mixtures imply.
@@ -21,18 +43,42 @@ internal type Verdict = learned | agreed | contradicted(u64)
 // other row.
 internal type Peeler { rows: List<Mixture> }
 
+// Whether a route with these pieces is still possible.
+internal spec fn Peeler.fits(self, pieces: [u64]) -> Bool {
+  pieces.size == @rows.size and every row in @rows { row.fits(pieces) }
+}
+
 internal fn Peeler.new(hop_count: u8) -> Peeler {
+  claim every pieces: [u64] { result.fits(pieces) == (pieces.size == hop_count) }
+
   Peeler { rows: List.filled(hop_count, Mixture {}) }
 }
 
 // The hop's piece, if the mixtures so far settle it.
 internal fn Peeler.piece_at(self, hop: u8) -> u64? {
+  claim every pieces: [u64] {
+    if @fits(pieces) and result is some(piece) { piece == pieces[hop] }
+  }
+
+  prove every pieces: [u64] {
+    if hop < pieces.size { xor_of(HopSet.only(hop), pieces) == pieces[hop] }
+  } by {
+    xor_of_one(HopSet.only(hop), hop, pieces)
+  }
+
   row = @rows[hop]
   if row.hops == HopSet.only(hop) { row.value } else { none }
 }
 
 // Keeps the mixture if it says something new, and otherwise checks it and changes nothing.
 internal fn Peeler.add(edit self, mixture: Mixture) -> Verdict {
+  claim every pieces: [u64] {
+    if (old self).fits(pieces) and mixture.fits(pieces) {
+      @fits(pieces) and result is not :contradicted(_)
+    }
+  }
+
+  claim result is :learned or self == old self
   claim never allocates
 
   rest = @peel(mixture)
@@ -50,7 +96,18 @@ internal fn Peeler.add(edit self, mixture: Mixture) -> Verdict {
 
 // Returns the part of a mixture that the rows don't account for.
 fn Peeler.peel(self, mixture: Mixture) -> Mixture {
+  claim every pieces: [u64] {
+    if @fits(pieces) { result.fits(pieces) == mixture.fits(pieces) }
+  }
+
   var rest = mixture
-  mixture.hops.each(hop => rest.mix_in(@rows[hop]))
+  mixture.hops.each(hop => {
+    invariant every pieces: [u64] {
+      if @fits(pieces) { rest.fits(pieces) == mixture.fits(pieces) }
+    }
+
+    rest.mix_in(@rows[hop])
+  })
+
   rest
 }
