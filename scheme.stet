@@ -32,9 +32,17 @@ internal fn Scheme.piece_of(self, identity: u64, piece: Piece) -> u64 {
   (identity >> (piece * @field_bits)) & @max_field()
 }
 
+internal spec fn Scheme.pieces_of(self, identities: [u64], piece: Piece) -> [u64] {
+  require piece < @piece_count()
+
+  identities.map(identity => @piece_of(identity, piece))
+}
+
 // Consecutive packets form rounds, and a round carries each piece once. An overwrite round uses one
 // seed throughout, so that it reveals all of one identity and not scraps of several.
 internal fn Scheme.plan(self, number: u64) -> Plan {
+  claim result.piece < @piece_count()
+
   piece_count = u64(@piece_count())
   round_seed = hash(@key, number / piece_count)
 
@@ -58,11 +66,26 @@ internal fn Plan.acts_at(self, hop: u8) -> Bool {
   }
 }
 
+// Whether this hop writes to the field, and none of the later ones overwrites it.
+internal spec fn Plan.is_in_field(self, hop: u8, hop_count: u8) -> Bool {
+  hop < hop_count
+    and @acts_at(hop)
+    and (@mode is :xor or every later: u8 {
+      if hop < later < hop_count { not @acts_at(later) }
+    })
+}
+
 // Replays the decisions of hop_count relays, to find those whose pieces are still in the field.
 internal fn Plan.contributors(self, hop_count: u8) -> HopSet {
+  claim every hop: u8 { result.has(hop) == @is_in_field(hop, hop_count) }
+
   match @mode {
     :overwrite => {
       for hop in reverse 0..hop_count {
+        invariant every later: u8 {
+          if hop <= later < hop_count { not @acts_at(later) }
+        }
+
         if @acts_at(hop) { return HopSet.only(hop) }
       }
 

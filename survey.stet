@@ -20,6 +20,11 @@ internal fn Clue.new(scheme: Scheme, packet: Packet) -> Clue {
   Clue { piece: plan.piece, mixture: Mixture { hops, value: packet.field } }
 }
 
+// Whether the clue is true of a route through these relays.
+internal spec fn Clue.fits(self, scheme: Scheme, identities: [u64]) -> Bool {
+  @piece < scheme.piece_count() and @mixture.fits(scheme.pieces_of(identities, @piece))
+}
+
 // Whether any route could give this clue. An identity's last piece may be narrower than the field,
 // and a field that no relay wrote to is still 0.
 internal fn Clue.is_possible(self, scheme: Scheme) -> Bool {

@@ -1,0 +1,87 @@
+// This file is only here for its proofs, which are about several calls together. The package's
+// users can't import it.
+
+import ./hop_set { HopSet }
+import ./peeler { xor_of, xor_of_nothing, xor_of_one, xor_of_toggled }
+import ./relay { Packet, Relay }
+import ./scheme { Piece, Plan, Scheme, fits_in }
+import ./survey { Clue }
+
+// What the collector reads from a packet is true of the relays that forwarded it.
+pub fn send(scheme: Scheme, identities: [u64], number: u64) -> Packet {
+  proved require identities.size <= 255
+  proved require every identity in identities { fits_in(identity, scheme.identity_bits) }
+  claim succeeds and result.hop_count == identities.size
+  claim succeeds and Clue.new(scheme, result).is_possible(scheme)
+  claim succeeds and Clue.new(scheme, result).fits(scheme, identities)
+
+  spec plan = scheme.plan(number)
+  spec pieces = scheme.pieces_of(identities, plan.piece)
+  proof xor_of_nothing(plan.contributors(0), pieces)
+
+  var packet = Packet { number }
+  for hop, identity in identities {
+    invariant packet.number == number and packet.hop_count == hop
+    invariant packet.field == xor_of(plan.contributors(packet.hop_count), pieces)
+    invariant packet.field <= scheme.piece_of(scheme.max_identity(), plan.piece)
+
+    proof one_more_relay(plan, packet.hop_count, pieces)
+    proof mixing_keeps_width(scheme, plan.piece, packet.field, identity)
+    packet = Relay.new(scheme, identity).forward(packet)
+  }
+
+  proof xor_of_nothing(plan.contributors(packet.hop_count), pieces)
+  packet
+}
+
+proof fn one_more_relay(plan: Plan, hop: u8, pieces: [u64]) {
+  require hop < pieces.size, hop < 255
+
+  spec before = plan.contributors(hop)
+  spec after = plan.contributors(hop + 1)
+  claim xor_of(after, pieces)
+    == if not plan.acts_at(hop) {
+      xor_of(before, pieces)
+    } else if plan.mode is :overwrite {
+      pieces[hop]
+    } else {
+      xor_of(before, pieces) ^ pieces[hop]
+    }
+
+  if not plan.acts_at(hop) {
+    xor_of_nothing(HopSet {}, pieces)
+    xor_of_toggled(before, HopSet {}, after, pieces)
+  } else if plan.mode is :overwrite {
+    xor_of_one(after, hop, pieces)
+  } else {
+    xor_of_one(HopSet.only(hop), hop, pieces)
+    xor_of_toggled(before, HopSet.only(hop), after, pieces)
+  }
+}
+
+proof fn mixing_keeps_width(scheme: Scheme, piece: Piece, field: u64, identity: u64) {
+  require piece < scheme.piece_count(), fits_in(identity, scheme.identity_bits)
+  require field <= scheme.piece_of(scheme.max_identity(), piece)
+
+  spec widest = scheme.piece_of(scheme.max_identity(), piece)
+  claim identity <= scheme.max_identity() and field <= scheme.max_field()
+  claim scheme.piece_of(identity, piece) <= widest
+  claim field ^ scheme.piece_of(identity, piece) <= widest
+
+  part_of_mask_is_mask(scheme.max_identity(), piece * scheme.field_bits, scheme.max_field())
+  xor_stays_in_mask(field, scheme.piece_of(identity, piece), widest)
+}
+
+spec fn is_low_mask(word: u64) -> Bool { word & (word +% 1) == 0 }
+
+proof fn part_of_mask_is_mask(whole: u64, shift: Int, part: u64) {
+  require is_low_mask(whole), is_low_mask(part), 0 <= shift < 64
+  claim is_low_mask((whole >> shift) & part)
+
+  prove is_low_mask(whole >> shift)
+}
+
+proof fn xor_stays_in_mask(a: u64, b: u64, mask: u64) {
+  require is_low_mask(mask), a <= mask, b <= mask
+  claim a ^ b <= mask
+}
