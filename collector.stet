@@ -36,6 +36,14 @@ pub ImpossiblePacket is Shown {
 }
 
 pub type Collector { pub readonly scheme: Scheme, numbering: Numbering, survey: Survey? = none }
+  claim if @survey is some(survey) { survey.scheme == @scheme }
+
+// Whether the current route could be the one through these relays.
+internal spec fn Collector.fits(self, identities: [u64]) -> Bool {
+  if @survey is some(survey) { survey.fits(identities) } else { @scheme.allows(identities) }
+}
+
+internal spec fn Collector.has_route(self) -> Bool { @survey is not none }
 
 // If more than max_out_of_order packets in a row are behind the newest, the sensor's numbers are
 // taken to have started over.
@@ -50,16 +58,34 @@ pub fn Collector.route(self) -> Route? { @survey.map(survey => survey.route()) }
 pub fn Collector.status(self) -> Status { @survey.map(survey => survey.status()) else :learning }
 
 pub fn Collector.observe(edit self, packet: Packet) -> Outcome fails ImpossiblePacket {
+  claim fails == not Clue.new(@scheme, packet).is_possible(@scheme)
+  claim if fails { self == old self } else { @has_route() }
+
+  // A packet from the current route never rules that route out.
+  claim every identities: [u64] {
+    if succeeds
+        and (old self).fits(identities)
+        and packet.hop_count == identities.size
+        and Clue.new(@scheme, packet).fits(@scheme, identities) {
+      @fits(identities) and result is not :changed(_)
+    }
+  }
+
+  // A change leaves the old route as it was, and the new one knows only this packet.
+  claim if succeeds and result is :changed(change) {
+    change.previous == (old self).route() and @survey == survey_from(@scheme, packet)
+  }
+
   clue = Clue.new(@scheme, packet)
   if not clue.is_possible(@scheme) { fail ImpossiblePacket { number: packet.number } }
 
   arrival = @numbering.arrive(packet.number)
-  if arrival is :late { return :late }
-
   edit survey = @survey else {
-    @start_route(packet, clue)
+    @survey = survey_from(@scheme, packet)
     return :learned
   }
+
+  if arrival is :late { return :late }
 
   evidence: Evidence = if packet.hop_count != survey.hop_count {
     :different_length
@@ -72,13 +98,15 @@ pub fn Collector.observe(edit self, packet: Packet) -> Outcome fails ImpossibleP
   }
 
   change = Change { previous: survey.route(), packet, evidence }
-  @start_route(packet, clue)
+  @survey = survey_from(@scheme, packet)
   @numbering.note_change(packet.number)
   :changed(change)
 }
 
-fn Collector.start_route(edit self, packet: Packet, clue: Clue) {
-  var survey = Survey.new(@scheme, packet.hop_count)
-  _ = survey.add(clue, is_new: true)  // A possible clue can't contradict an empty survey.
-  @survey = survey
+fn survey_from(scheme: Scheme, first: Packet) -> Survey {
+  var survey = Survey.new(scheme, first.hop_count)
+
+  // Only an impossible packet could contradict an empty survey.
+  _ = survey.add(Clue.new(scheme, first), is_new: true)
+  survey
 }

@@ -1,16 +1,44 @@
 // This file is only here for its proofs, which are about several calls together. The package's
 // users can't import it.
 
+import ./collector { Collector }
 import ./hop_set { HopSet }
 import ./peeler { xor_of, xor_of_nothing, xor_of_one, xor_of_toggled }
 import ./relay { Packet, Relay }
+import ./route { Route }
 import ./scheme { Piece, Plan, Scheme, fits_in }
 import ./survey { Clue }
 
+// On an unchanged route, no packet is refused, no change is reported, and every known hop is
+// correct. The numbers can be any list, so packets may be lost, repeated or reordered.
+pub fn watch_unchanged_route(
+  scheme: Scheme,
+  identities: [u64],
+  numbers: [u64],
+  max_out_of_order: Size,
+) -> Route? {
+  proved require scheme.allows(identities)
+  claim succeeds
+  claim if succeeds {
+    if result is some(route) { route.is_true_of(identities) } else { numbers.is_empty() }
+  }
+
+  var collector = Collector.new(scheme, max_out_of_order)
+  for at, number in numbers {
+    invariant collector.scheme == scheme and collector.fits(identities)
+    invariant at == 0 or collector.has_route()
+
+    if collector.observe(send(scheme, identities, number)) is :changed(_) { fail FalseAlarm {} }
+  }
+
+  collector.route()
+}
+
+pub data FalseAlarm {}
+
 // What the collector reads from a packet is true of the relays that forwarded it.
-pub fn send(scheme: Scheme, identities: [u64], number: u64) -> Packet {
-  proved require identities.size <= 255
-  proved require every identity in identities { fits_in(identity, scheme.identity_bits) }
+fn send(scheme: Scheme, identities: [u64], number: u64) -> Packet {
+  proved require scheme.allows(identities)
   claim succeeds and result.hop_count == identities.size
   claim succeeds and Clue.new(scheme, result).is_possible(scheme)
   claim succeeds and Clue.new(scheme, result).fits(scheme, identities)

@@ -8,6 +8,12 @@ pub type Status = learning | complete | confirmed
 // Each hop has its relay's identity, or none while that's unknown. Hop 0 is nearest to the sensor.
 pub data Route { hops: List<u64?>, status: Status }
 
+// Whether this has the right length for these relays, and every hop that it knows is correct.
+internal spec fn Route.is_true_of(self, identities: [u64]) -> Bool {
+  @hops.size == identities.size
+    and every hop, known in @hops { known is none or known == identities[hop] }
+}
+
 pub fn Route.unknown_hops(self) -> List<Int> {
   var unknown = List<Int>()
   for hop, identity in @hops {

@@ -23,6 +23,11 @@ pub fn Scheme.piece_count(self) -> Bits { @identity_bits.ceil_div(@field_bits) }
 
 internal spec fn fits_in(value: u64, bits: Bits) -> Bool { bits == 64 or value >> bits == 0 }
 
+// Whether packets can take a route through these relays.
+internal spec fn Scheme.allows(self, identities: [u64]) -> Bool {
+  identities.size <= 255 and every identity in identities { fits_in(identity, @identity_bits) }
+}
+
 internal fn Scheme.max_field(self) -> u64 { all_ones(@field_bits) }
 internal fn Scheme.max_identity(self) -> u64 { all_ones(@identity_bits) }
 

@@ -4,7 +4,9 @@ import ./hop_set { HopSet }
 import ./peeler { Mixture, Peeler, Verdict }
 import ./relay { Packet }
 import ./route { Route, Status }
-import ./scheme { Piece, Scheme }
+import ./scheme { Bits, Piece, Scheme, fits_in }
+
+part proofs/survey
 
 // A round of packets exposes a wrong route with a chance of at least 1 in 4: half of the rounds use
 // XOR, and half of the mixtures show any given error. So a wrong route gets through this many less
@@ -36,19 +38,39 @@ internal fn Clue.hops(self) -> List<Int> { @mixture.hops.list().map(hop => Int(h
 
 // A packet only mixes pieces from the same place in each identity, so each place has a peeler.
 internal type Survey {
-  scheme: Scheme,
+  internal readonly scheme: Scheme,
   internal readonly hop_count: u8,
   peelers: List<Peeler>,
   learned: Int = 0,  // How many clues said something new. It takes one for each piece of each hop.
   confirmations: Int = 0,
 }
+  claim @peelers.size == @scheme.piece_count()
+
+// Whether a route through these relays is still possible.
+internal spec fn Survey.fits(self, identities: [u64]) -> Bool {
+  identities.size == @hop_count
+    and @scheme.allows(identities)
+    and every piece, peeler in @peelers { peeler.fits(@scheme.pieces_of(identities, piece)) }
+}
 
 internal fn Survey.new(scheme: Scheme, hop_count: u8) -> Survey {
+  claim every identities: [u64] {
+    result.fits(identities) == (identities.size == hop_count and scheme.allows(identities))
+  }
+
   Survey { scheme, hop_count, peelers: List.filled(scheme.piece_count(), Peeler.new(hop_count)) }
 }
 
 // A repeated packet agrees with whatever it helped to build, so only a new one can confirm a route.
 internal fn Survey.add(edit self, clue: Clue, is_new: Bool) -> Verdict {
+  claim every identities: [u64] {
+    if (old self).fits(identities) and clue.fits(@scheme, identities) {
+      @fits(identities) and result is not :contradicted(_)
+    }
+  }
+
+  claim if result is :contradicted(_) { self == old self }
+
   verdict = @peelers[clue.piece].add(clue.mixture)
   if verdict is :learned { @learned += 1 }
   if verdict is :agreed and is_new and @status() is :complete { @confirmations += 1 }
@@ -61,13 +83,37 @@ internal fn Survey.status(self) -> Status {
 }
 
 internal fn Survey.route(self) -> Route {
+  claim every identities: [u64] {
+    if @fits(identities) { result.is_true_of(identities) }
+  }
+
   Route { hops: List.filled_by(@hop_count, hop => @identity_at(u8(hop))), status: @status() }
 }
 
 fn Survey.identity_at(self, hop: u8) -> u64? {
+  claim every identities: [u64] {
+    if @fits(identities) and result is some(known) { known == identities[hop] }
+  }
+
   var identity: u64 = 0
   for piece, peeler in @peelers {
+    invariant every identities: [u64] {
+      if @fits(identities) and hop < identities.size {
+        identity == low_bits(identities[hop], piece * @scheme.field_bits)
+      }
+    }
+
     value = try peeler.piece_at(hop)
+    prove every identities: [u64] {
+      if @fits(identities) {
+        identity | (value <<% (piece * @scheme.field_bits))
+          == low_bits(identities[hop], (piece + 1) * @scheme.field_bits)
+      }
+    } by {
+      prove value == @scheme.pieces_of(identities, piece)[hop]
+      one_more_piece(identities[hop], piece * @scheme.field_bits, @scheme.field_bits)
+    }
+
     identity |= value << (piece * @scheme.field_bits)
   }
 
