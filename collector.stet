@@ -71,6 +71,15 @@ pub fn Collector.observe(edit self, packet: Packet) -> Outcome fails ImpossibleP
     }
   }
 
+  // A packet that's merged never displaces what the earlier ones said.
+  claim every identities: [u64] {
+    if succeeds and result is :learned | :agreed and @fits(identities) {
+      (old self).fits(identities)
+        and packet.hop_count == identities.size
+        and Clue.new(@scheme, packet).fits(@scheme, identities)
+    }
+  }
+
   // A change leaves the old route as it was, and the new one knows only this packet.
   claim if succeeds and result is :changed(change) {
     change.previous == (old self).route() and @survey == survey_from(@scheme, packet)
@@ -104,6 +113,16 @@ pub fn Collector.observe(edit self, packet: Packet) -> Outcome fails ImpossibleP
 }
 
 fn survey_from(scheme: Scheme, first: Packet) -> Survey {
+  spec clue = Clue.new(scheme, first)
+  claim every identities: [u64] {
+    if clue.is_possible(scheme) {
+      result.fits(identities)
+        == (scheme.allows(identities)
+          and identities.size == first.hop_count
+          and clue.fits(scheme, identities))
+    }
+  }
+
   var survey = Survey.new(scheme, first.hop_count)
 
   // Only an impossible packet could contradict an empty survey.

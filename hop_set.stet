@@ -38,19 +38,11 @@ internal fn HopSet.first(self) -> u8? {
   none
 }
 
-// Visits the hops in order.
-internal fn HopSet.each(self, visit: fn(u8)) {
-  for at, word in @words {
-    var rest = word
-    while rest != 0 {
-      visit(u8(64 * at + masks.first_set_bit(rest)))
-      rest = masks.clear_first_set_bit(rest)
-    }
-  }
-}
-
 internal fn HopSet.list(self) -> List<u8> {
   var hops = List<u8>()
-  @each(hop => hops.push(hop))
+  for hop in u8(0)..=255 {
+    if @has(hop) { hops.push(hop) }
+  }
+
   hops
 }

@@ -4,6 +4,7 @@
 // are already known would be simpler, but it has to queue the other mixtures without limit, and it
 // doesn't notice when two in that queue contradict each other.
 
+import masks
 import ./hop_set { HopSet }
 
 part proofs/peeler
@@ -26,6 +27,12 @@ fn Mixture.mix_in(edit self, other: Mixture) {
     if other.fits(pieces) { @fits(pieces) == (old self).fits(pieces) }
   }
 
+  claim every hop: u8 {
+    @hops.has(hop) == ((old @hops).has(hop) != other.hops.has(hop))
+  }
+
+  claim if other == Mixture {} { self == old self }
+
   @hops.toggle(other.hops)
   @value ^= other.value
   prove every pieces: [u64] {
@@ -42,6 +49,21 @@ internal type Verdict = learned | agreed | contradicted(u64)
 // Each hop has a row. It's either empty, or a mixture that includes that hop, which is then in no
 // other row.
 internal type Peeler { rows: List<Mixture> }
+  claim @rows.size <= 255
+  claim every hop: u8 {
+    if hop < @rows.size { @has_row(hop) or @rows[hop] == Mixture {} }
+  }
+  claim every hop: u8 {
+    if @has_row(hop) {
+      every at, row in @rows { at == hop or not row.hops.has(hop) }
+    }
+  }
+
+spec fn Peeler.has_row(self, hop: u8) -> Bool { hop < @rows.size and @rows[hop].hops.has(hop) }
+
+internal spec fn Peeler.is_blank(self) -> Bool {
+  every row in @rows { row == Mixture {} }
+}
 
 // Whether a route with these pieces is still possible.
 internal spec fn Peeler.fits(self, pieces: [u64]) -> Bool {
@@ -72,10 +94,15 @@ internal fn Peeler.piece_at(self, hop: u8) -> u64? {
 
 // Keeps the mixture if it says something new, and otherwise checks it and changes nothing.
 internal fn Peeler.add(edit self, mixture: Mixture) -> Verdict {
+  // The routes that are left are just those that fit this mixture too. There's always at least one
+  // (see some_route_fits), so a mixture that would leave none has to be reported.
   claim every pieces: [u64] {
-    if (old self).fits(pieces) and mixture.fits(pieces) {
-      @fits(pieces) and result is not :contradicted(_)
-    }
+    ((old self).fits(pieces) and mixture.fits(pieces))
+      == (@fits(pieces) and result is not :contradicted(_))
+  }
+
+  claim if (old self).is_blank() and result is :contradicted(_) {
+    mixture.hops == HopSet {} and mixture.value != 0
   }
 
   claim result is :learned or self == old self
@@ -100,14 +127,39 @@ fn Peeler.peel(self, mixture: Mixture) -> Mixture {
     if @fits(pieces) { result.fits(pieces) == mixture.fits(pieces) }
   }
 
+  claim every hop: u8 {
+    if @has_row(hop) { not result.hops.has(hop) }
+  }
+
+  claim if @is_blank() { result == mixture }
+
   var rest = mixture
-  mixture.hops.each(hop => {
-    invariant every pieces: [u64] {
-      if @fits(pieces) { rest.fits(pieces) == mixture.fits(pieces) }
+  for at, word in mixture.hops.words {
+    invariant @is_peeled_below(64 * at, mixture, rest)
+
+    var unvisited = word
+    spec var from = 0
+    while unvisited != 0 {
+      invariant 0 <= from <= 64 and @is_peeled_below(64 * at + from, mixture, rest)
+      invariant every bit in 0..64 {
+        has_bit(unvisited, bit) == (bit >= from and has_bit(word, bit))
+      }
+
+      lowest = masks.first_set_bit(unvisited)
+      prove every hop: u8 {
+        if 64 * at <= hop < 64 * at + 64 { mixture.hops.has(hop) == has_bit(word, hop - 64 * at) }
+      }
+
+      rest.mix_in(@rows[64 * at + lowest])
+      unvisited = masks.clear_first_set_bit(unvisited)
+      spec from = lowest + 1
     }
 
-    rest.mix_in(@rows[hop])
-  })
+    proof zero_has_no_bits()
+    prove every hop: u8 {
+      if 64 * at <= hop < 64 * at + 64 { mixture.hops.has(hop) == has_bit(word, hop - 64 * at) }
+    }
+  }
 
   rest
 }

@@ -53,7 +53,12 @@ internal spec fn Survey.fits(self, identities: [u64]) -> Bool {
     and every piece, peeler in @peelers { peeler.fits(@scheme.pieces_of(identities, piece)) }
 }
 
+spec fn Survey.is_blank(self) -> Bool {
+  every peeler in @peelers { peeler.is_blank() }
+}
+
 internal fn Survey.new(scheme: Scheme, hop_count: u8) -> Survey {
+  claim result.is_blank()
   claim every identities: [u64] {
     result.fits(identities) == (identities.size == hop_count and scheme.allows(identities))
   }
@@ -63,13 +68,14 @@ internal fn Survey.new(scheme: Scheme, hop_count: u8) -> Survey {
 
 // A repeated packet agrees with whatever it helped to build, so only a new one can confirm a route.
 internal fn Survey.add(edit self, clue: Clue, is_new: Bool) -> Verdict {
+  require clue.piece < @peelers.size
   claim every identities: [u64] {
-    if (old self).fits(identities) and clue.fits(@scheme, identities) {
-      @fits(identities) and result is not :contradicted(_)
-    }
+    ((old self).fits(identities) and clue.fits(@scheme, identities))
+      == (@fits(identities) and result is not :contradicted(_))
   }
 
   claim if result is :contradicted(_) { self == old self }
+  claim if (old self).is_blank() and clue.is_possible(@scheme) { result is not :contradicted(_) }
 
   verdict = @peelers[clue.piece].add(clue.mixture)
   if verdict is :learned { @learned += 1 }

@@ -28,3 +28,35 @@ internal proof fn xor_of_one(hops: HopSet, hop: u8, pieces: [u64]) {
   require every other: u8 { hops.has(other) == (other == hop) }
   claim xor_of(hops, pieces) == if hop < pieces.size { pieces[hop] } else { 0 }
 }
+
+spec fn Peeler.is_peeled_below(self, limit: Int, mixture: Mixture, rest: Mixture) -> Bool {
+  (every pieces: [u64] {
+    if @fits(pieces) { rest.fits(pieces) == mixture.fits(pieces) }
+  })
+    and (not @is_blank() or rest == mixture)
+    and every hop: u8 {
+      if @has_row(hop) {
+        rest.hops.has(hop) == (hop >= limit and mixture.hops.has(hop))
+      }
+    }
+}
+
+// The rows never contradict each other. Giving each hop its own row's value satisfies them all.
+pub proof fn some_route_fits(peeler: Peeler) {
+  spec values = peeler.rows.map(row => row.value)
+  claim peeler.fits(values)
+
+  prove every at, row in peeler.rows { row.fits(values) } by {
+    xor_of_one_nonzero(row.hops, u8(at), values)
+  }
+}
+
+proof fn xor_of_one_nonzero(hops: HopSet, hop: u8, pieces: [u64]) {
+  require every other: u8 {
+    if other != hop and other < pieces.size and hops.has(other) { pieces[other] == 0 }
+  }
+
+  claim xor_of(hops, pieces) == if hop < pieces.size and hops.has(hop) { pieces[hop] } else { 0 }
+
+  if pieces.size > 0 { xor_of_one_nonzero(hops, hop, pieces[..pieces.size - 1]) }
+}
