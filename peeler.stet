@@ -117,6 +117,13 @@ internal fn Peeler.add(edit self, mixture: Mixture) -> Verdict {
   corrections = [Mixture {}, rest]
   for edit row in @rows { row.mix_in(corrections[Int(row.hops.has(pivot))]) }
 
+  // No row has the pivot now, and the hops that already had rows are where they were.
+  prove every at, row in @rows {
+    not row.hops.has(pivot) and every hop: u8 {
+      if (old self).has_row(hop) { row.hops.has(hop) == (at == hop) }
+    }
+  }
+
   @rows[pivot] = rest
   :learned
 }

@@ -24,9 +24,8 @@ pub fn watch_unchanged_route(
   }
 
   var collector = Collector.new(scheme, max_out_of_order)
-  for at, number in numbers {
+  for number in numbers {
     invariant collector.scheme == scheme and collector.fits(identities)
-    invariant at == 0 or collector.has_route()
 
     if collector.observe(send(scheme, identities, number)) is :changed(_) { fail FalseAlarm {} }
   }
@@ -45,7 +44,6 @@ fn send(scheme: Scheme, identities: [u64], number: u64) -> Packet {
 
   spec plan = scheme.plan(number)
   spec pieces = scheme.pieces_of(identities, plan.piece)
-  proof xor_of_nothing(plan.contributors(0), pieces)
 
   var packet = Packet { number }
   for hop, identity in identities {
@@ -77,6 +75,7 @@ proof fn one_more_relay(plan: Plan, hop: u8, pieces: [u64]) {
     }
 
   if not plan.acts_at(hop) {
+    // A relay that leaves the field alone mixes in the empty set.
     xor_of_nothing(HopSet {}, pieces)
     xor_of_toggled(before, HopSet {}, after, pieces)
   } else if plan.mode is :overwrite {

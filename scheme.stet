@@ -87,10 +87,6 @@ internal fn Plan.contributors(self, hop_count: u8) -> HopSet {
   match @mode {
     :overwrite => {
       for hop in reverse 0..hop_count {
-        invariant every later: u8 {
-          if hop <= later < hop_count { not @acts_at(later) }
-        }
-
         if @acts_at(hop) { return HopSet.only(hop) }
       }
 
