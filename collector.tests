@@ -193,3 +193,20 @@ test "a blend of two routes can be complete, but is dropped before it's confirme
 
   expect blends > 0
 }
+
+type Few = u8 where it <= 3
+
+test "noise never alters a known hop without a change" (scheme: Scheme, noise: [(u8, Few, Few)]) {
+  var collector = Collector.new(scheme, max_out_of_order: 2)
+  _ = collector.observe(Packet { number: 0 })
+  for (number, hop_count, field) in noise {
+    before = collector.current()
+    match (collector.observe(Packet { number, hop_count, field }) catch _ { continue }) {
+      :changed(change) => expect change.previous == before
+      :agreed | :late => expect collector.current().hops == before.hops
+      :learned => for hop, known in before.hops {
+        expect known is none or collector.current().hops[hop] == known
+      }
+    }
+  }
+}
