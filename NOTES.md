@@ -12,3 +12,10 @@
 4. A route that didn't change is never reported as changed.
 5. A packet that contradicts the route starts a new one. It's never merged into the old route, and nothing of the old route is carried into the new.
 6. A hop is only reported as unknown while the route's packets leave it open.
+
+## Other rules
+- Every identity that fits is valid, including 0, and a route may pass the same relay twice.
+- A packet that passed no relays gives an empty route, which is complete at once.
+- Only a packet with a higher number than the newest so far counts toward confirming a route, so repeats and overtaken packets don't.
+- No packet is late before the first change of route, or between a restart of the numbers and the next change.
+- The collector keeps no history. An old route is handed to the caller once, in the change that ends it.

@@ -1,2 +1,92 @@
 # routemix
-Rebuilds the path that packets take through a long relay network, from one tiny field in each packet. SPEC.md has the brief, and NOTES.md the rules.
+Rebuilds the path that packets take through a long relay network, from one tiny field in each packet. A shared hash of the packet's number tells each relay whether to overwrite the field with a piece of its identity, XOR a piece in, or leave it alone. The collector replays those decisions and peels the mixtures apart. With one byte a packet, it learns a route of 48 relays with 16-bit identities from about 116 packets.
+
+Add it with `stet add PATH/TO/THIS/FOLDER grid/routemix`. Then:
+
+```stet
+import grid/routemix { Collector, Packet, Relay, Scheme }
+
+fn main() {
+  scheme = Scheme { field_bits: 8, identity_bits: 16 }  // Relays and collector must share this.
+  relays = [Relay.new(scheme, 301), Relay.new(scheme, 302), Relay.new(scheme, 950)]
+  var collector = Collector.new(scheme)  // Keep one for each sensor.
+
+  for number in u64(0)..200 {
+    var packet = Packet { number }
+    for relay in relays { packet = relay.forward(packet) }
+
+    outcome = collector.observe(packet) catch e {
+      Log.line("dropped: {e}")
+      continue
+    }
+
+    if outcome is :changed(change) { Console.print("The route changed: {change}") }
+  }
+
+  // This prints "confirmed: 301 > 302 > 950".
+  if collector.route() is some(route) { Console.print("{route.status}: {route}") }
+}
+```
+
+demo/main.stet follows a lossy line of 30 pylons through two changes of route. Build it with `stet build demo/main.stet -o tmp/demo`, and run tmp/demo.
+
+## Using it
+A field and an identity may each have 1 to 64 bits. The packet's header must also have a number that counts up, and a hop count, which allows up to 255 relays. You put the three on the wire yourself. The number may wrap, but give it a range well above the packets that a route takes to learn, since a repeated number says nothing new.
+
+| Call | What it does |
+|-|-|
+| `Relay.new(scheme, identity)` | Fails if the identity doesn't fit the scheme. |
+| `relay.forward(packet)` | Returns the packet to send on. Fails if its field is too wide, or it has passed 255 relays. |
+| `Collector.new(scheme, max_out_of_order: 64)` | Follows one sensor. If more packets in a row than that are behind the newest, it takes the sensor's numbers to have started over. |
+| `collector.observe(packet)` | Returns an outcome, as below. Fails, and changes nothing, if no route could have produced the packet. |
+| `collector.route()` | Returns the current route, or none before the first packet. `collector.status()` is just its status. |
+| `route.hops` | Each hop's identity, or none while it's unknown. Hop 0 is nearest to the sensor. |
+| `route.unknown_hops()`, `route.identities()` | The positions of the gaps, and the whole route once there are none. |
+
+| Outcome | The packet |
+|-|-|
+| `:learned` | said something new about the route. |
+| `:agreed` | said what was already known. |
+| `:changed(change)` | contradicted the route, and started a new one. `change` has the `previous` route, the `packet` and the `evidence`: either `:different_length`, or `:different_field` with the `expected` field and the hops that are `suspects`. |
+| `:late` | was sent no later than the one that showed the last change, so it was set aside. |
+
+A route's status goes from `:learning` to `:complete` to `:confirmed`. **If the route may have changed while it was being learned, wait for `:confirmed`.** Until then, packets from two routes of one length can blend into a route that never existed. Confirming takes 56 more agreeing packets for each piece of an identity. If the hash behaves as if random, a wrong route survives that less than once in a million times.
+
+It follows one route at a time, so traffic that keeps alternating between paths gives a stream of changes. It authenticates nothing, and a damaged field can look like a change, so check your link's CRC first.
+
+## What's proved
+- A forwarded field always fits in `field_bits`. A relay refuses only the packets named above, and never allocates. It keeps no state, since `forward` can't edit it.
+- On an unchanged route, no packet is refused, no change is reported, and every hop that's reported as known is correct. That holds for every scheme and route, whichever packets are lost, repeated or reordered (proved.stet).
+- A packet is only merged into a route if it has the same hop count, and its field agrees with all that were merged before, so that some choice of pieces explains them all.
+- A change reports the old route as it stood, and the new route is built from the contradicting packet alone.
+
+The proofs cover calls that return. That none panics is only tested, and indexes and sums are checked at run time. These are also only tested: that a hop is known as soon as the packets settle it (against a search of every possible small route), the evidence's contents, the status, late packets, the methods of a Route, and the wire format.
+
+## Cost
+bench/main.stet measured these on one x86-64 core, with a fifth of the packets lost. Median and 99% count the packets received until the route is complete. Forward is one relay's time for a packet, and Learn and Check are the collector's, before and after the route is complete.
+
+| Hops | Identity bits | Field bits | Median | 99% | Forward | Learn | Check |
+|-:|-:|-:|-:|-:|-:|-:|-:|
+| 24 | 16 | 8 | 61 | 82 | 11 ns | 75 ns | 52 ns |
+| 48 | 16 | 16 | 56 | 67 | 14 ns | 102 ns | 63 ns |
+| 48 | 16 | 8 | 116 | 140 | 11 ns | 96 ns | 59 ns |
+| 48 | 16 | 1 | 1025 | 1229 | 8 ns | 84 ns | 53 ns |
+| 96 | 64 | 8 | 949 | 1062 | 9 ns | 134 ns | 81 ns |
+| 255 | 64 | 1 | 20061 | 21848 | 8 ns | 285 ns | 153 ns |
+
+A collector holds about 40 bytes for each piece of each hop, however many packets it sees. That's 4 KB for the third row, and 650 KB for the last.
+
+## The wire format
+This is all that a relay in another language needs. `hash(seed, i)` is output i of SplitMix64, counting from 0, and `scale(x, n)` is the high 64 bits of x × n. `key` is the scheme's, which is 0 unless you set it. A sensor sends a field and a hop count of 0.
+
+    pieces = ceil(identity_bits / field_bits)
+    seed   = hash(key, number / pieces)
+    piece  = (number % pieces + scale(seed, pieces)) % pieces
+    value  = the low field_bits bits of identity >> (piece * field_bits)
+
+    if seed is even:
+      if scale(hash(seed, hop_count), hop_count + 1) == 0: field = value
+    else:
+      if bit (hop_count % 64) of hash(hash(seed, piece), hop_count / 64) is set: field ^= value
+
+    hop_count += 1
