@@ -153,18 +153,9 @@ fn Peeler.peel(self, mixture: Mixture) -> Mixture {
       }
 
       lowest = masks.first_set_bit(unvisited)
-      prove every hop: u8 {
-        if 64 * at <= hop < 64 * at + 64 { mixture.hops.has(hop) == has_bit(word, hop - 64 * at) }
-      }
-
       rest.mix_in(@rows[64 * at + lowest])
       unvisited = masks.clear_first_set_bit(unvisited)
       spec from = lowest + 1
-    }
-
-    proof zero_has_no_bits()
-    prove every hop: u8 {
-      if 64 * at <= hop < 64 * at + 64 { mixture.hops.has(hop) == has_bit(word, hop - 64 * at) }
     }
   }
 

@@ -49,6 +49,8 @@ fn send(scheme: Scheme, identities: [u64], number: u64) -> Packet {
   for hop, identity in identities {
     invariant packet.number == number and packet.hop_count == hop
     invariant packet.field == xor_of(plan.contributors(packet.hop_count), pieces)
+
+    // This is why neither a relay nor the collector refuses the packet.
     invariant packet.field <= scheme.piece_of(scheme.max_identity(), plan.piece)
 
     proof one_more_relay(plan, packet.hop_count, pieces)
@@ -75,8 +77,9 @@ proof fn one_more_relay(plan: Plan, hop: u8, pieces: [u64]) {
     }
 
   if not plan.acts_at(hop) {
-    // A relay that leaves the field alone mixes in the empty set.
     xor_of_nothing(HopSet {}, pieces)
+
+    // A relay that leaves the field alone mixes in the empty set.
     xor_of_toggled(before, HopSet {}, after, pieces)
   } else if plan.mode is :overwrite {
     xor_of_one(after, hop, pieces)
