@@ -16,6 +16,7 @@
 ## Other rules
 - Every identity that fits is valid, including 0, and a route may pass the same relay twice.
 - A packet that passed no relays gives an empty route, which is complete at once.
-- Only a packet with a higher number than the newest so far counts toward confirming a route, so repeats and overtaken packets don't.
+- A packet only counts toward confirming a route if it's ahead of the newest, and that route hasn't been given its number before. So overtaken packets don't count, and nor do repeats, even after a restart of the numbers.
+- A route remembers its packets' numbers as two ranges. A new number inside one is taken for a repeat, which can delay confirming the route but never hasten it.
 - No packet is late before the first change of route, or between a restart of the numbers and the next change.
 - The collector keeps no history. An old route is handed to the caller once, in the change that ends it.

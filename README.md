@@ -31,7 +31,7 @@ fn main() {
 demo/main.stet follows a lossy line of 30 pylons through two changes of route. Build it with `stet build demo/main.stet -o tmp/demo`, and run tmp/demo.
 
 ## Using it
-A field and an identity may each have 1 to 64 bits. The packet's header must also have a number that counts up, and a hop count, which allows up to 255 relays. You put the three on the wire yourself. The number may wrap, but give it a range well above the packets that a route takes to learn, since a repeated number says nothing new.
+A field and an identity may each have 1 to 64 bits. The packet's header must also have a number that counts up, and a hop count, which allows up to 255 relays. You put the three on the wire yourself. The number may wrap, but give it a range well above the packets that a route takes to learn and confirm, since a repeated number does neither.
 
 | Call | What it does |
 |-|-|

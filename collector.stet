@@ -99,7 +99,7 @@ pub fn Collector.observe(edit self, packet: Packet) -> Outcome fails ImpossibleP
   evidence: Evidence = if packet.hop_count != survey.hop_count {
     :different_length
   } else {
-    match survey.add(clue, is_new: arrival is :newest) {
+    match survey.add(clue, is_newest: arrival is :newest) {
       :learned => return :learned
       :agreed => return :agreed
       :contradicted(expected) => :different_field(Mismatch { expected, suspects: clue.hops() })
@@ -126,6 +126,6 @@ fn survey_from(scheme: Scheme, first: Packet) -> Survey {
   var survey = Survey.new(scheme, first.hop_count)
 
   // Only an impossible packet could contradict an empty survey.
-  _ = survey.add(Clue.new(scheme, first), is_new: true)
+  _ = survey.add(Clue.new(scheme, first), is_newest: true)
   survey
 }

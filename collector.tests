@@ -210,3 +210,41 @@ test "noise never alters a known hop without a change" (scheme: Scheme, noise: [
     }
   }
 }
+
+// A run this long looks like a restart of the numbers, so the repeats at its end arrive as newest.
+test "a long run of repeats doesn't confirm a blend of two routes" {
+  scheme = Scheme { ..byte_scheme, key: 2 }
+  before = List.filled_by(48, hop => u64(301 + hop))
+  after = List.filled_by(48, hop => u64(501 + hop))
+  var collector = Collector.new(scheme)
+  for _ in 0..each(4, 20) {
+    expect collector.feed(before, 0, 10) == [] and collector.feed(after, 10, 104) == []
+  }
+
+  expect collector.current().hops[..3] == [541, 582, 703]
+  expect collector.status() == :complete
+
+  // Packets that are really new expose it.
+  [change] = collector.feed(after, 104, 400) else panic("expected one change")
+  expect change.previous.status == :complete
+  expect collector.status() == :confirmed and collector.current().identities() == after
+}
+
+test "a route is still confirmed when the numbers start over partway through" {
+  restart: u64 = each(0, 40_000, 65_000)
+  var collector = Collector.new(byte_scheme)
+  _ = collector.complete([10, 20, 30], 65_500)
+
+  // It takes 65 packets to notice the restart, and the 112 after those count.
+  _ = collector.feed([10, 20, 30], restart, restart + 65 + 111)
+  expect collector.status() == :complete
+  _ = collector.feed([10, 20, 30], restart + 65 + 111, restart + 65 + 112)
+  expect collector.status() == :confirmed
+}
+
+test "one number from the far future doesn't stop a route from being confirmed" {
+  var collector = Collector.new(byte_scheme)
+  _ = collector.observe(send(byte_scheme, [10, 20, 30], u64.max_value()))
+  expect collector.feed([10, 20, 30], 0, 200) == []
+  expect collector.status() == :confirmed
+}

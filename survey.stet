@@ -5,6 +5,7 @@ import ./peeler { Mixture, Peeler, Verdict }
 import ./relay { Packet }
 import ./route { Route, Status }
 import ./scheme { Bits, Piece, Scheme, fits_in }
+import ./seen_numbers { SeenNumbers }
 
 part proofs/survey
 
@@ -14,12 +15,12 @@ part proofs/survey
 const rounds_to_confirm = 56
 
 // What a packet says about its route, once the relays' decisions have been replayed.
-internal data Clue { piece: Piece, mixture: Mixture }
+internal data Clue { number: u64, piece: Piece, mixture: Mixture }
 
 internal fn Clue.new(scheme: Scheme, packet: Packet) -> Clue {
   plan = scheme.plan(packet.number)
   hops = plan.contributors(packet.hop_count)
-  Clue { piece: plan.piece, mixture: Mixture { hops, value: packet.field } }
+  Clue { number: packet.number, piece: plan.piece, mixture: Mixture { hops, value: packet.field } }
 }
 
 // Whether the clue is true of a route through these relays.
@@ -43,6 +44,7 @@ internal type Survey {
   peelers: List<Peeler>,
   learned: Int = 0,  // How many clues said something new. It takes one for each piece of each hop.
   confirmations: Int = 0,
+  seen: SeenNumbers = SeenNumbers.new(),  // The numbers of the clues that were merged.
 }
   claim @peelers.size == @scheme.piece_count()
 
@@ -67,7 +69,8 @@ internal fn Survey.new(scheme: Scheme, hop_count: u8) -> Survey {
 }
 
 // A repeated packet agrees with whatever it helped to build, so only a new one can confirm a route.
-internal fn Survey.add(edit self, clue: Clue, is_new: Bool) -> Verdict {
+// Being the newest isn't enough for that, since a long run of repeats looks like a restart.
+internal fn Survey.add(edit self, clue: Clue, is_newest: Bool) -> Verdict {
   require clue.piece < @peelers.size
   claim every identities: [u64] {
     ((old self).fits(identities) and clue.fits(@scheme, identities))
@@ -78,8 +81,15 @@ internal fn Survey.add(edit self, clue: Clue, is_new: Bool) -> Verdict {
   claim if (old self).is_blank() and clue.is_possible(@scheme) { result is not :contradicted(_) }
 
   verdict = @peelers[clue.piece].add(clue.mixture)
-  if verdict is :learned { @learned += 1 }
-  if verdict is :agreed and is_new and @status() is :complete { @confirmations += 1 }
+  match verdict {
+    :learned => @learned += 1
+    :agreed => if is_newest and @status() is :complete and not @seen.may_have(clue.number) {
+      @confirmations += 1
+    }
+    :contradicted(_) => return verdict
+  }
+
+  @seen.add(clue.number)
   verdict
 }
 
