@@ -125,7 +125,8 @@ fn survey_from(scheme: Scheme, first: Packet) -> Survey {
 
   var survey = Survey.new(scheme, first.hop_count)
 
-  // Only an impossible packet could contradict an empty survey.
-  _ = survey.add(Clue.new(scheme, first), is_newest: true)
+  // Only an impossible packet could contradict an empty survey. And a packet can't confirm the
+  // route that it starts, even an empty one.
+  _ = survey.add(Clue.new(scheme, first), is_newest: false)
   survey
 }

@@ -169,6 +169,14 @@ test "56 more rounds confirm a complete route, however often a packet is repeate
   expect change.previous.status == :confirmed and collector.status() == :learning
 }
 
+test "the packet that starts an empty route doesn't count toward confirming it" {
+  var collector = Collector.new(byte_scheme)
+  _ = collector.feed([], 0, 112)
+  expect collector.status() == :complete
+  _ = collector.feed([], 112, 113)
+  expect collector.status() == :confirmed
+}
+
 test "one packet that's repeated without end confirms nothing" {
   var collector = Collector.new(byte_scheme, max_out_of_order: 0)
   packet = send(byte_scheme, [10], collector.complete([10], 0))
@@ -247,4 +255,28 @@ test "one number from the far future doesn't stop a route from being confirmed" 
   _ = collector.observe(send(byte_scheme, [10, 20, 30], u64.max_value()))
   expect collector.feed([10, 20, 30], 0, 200) == []
   expect collector.status() == :confirmed
+}
+
+test "a late packet adds nothing to a new route of any length" {
+  size: u8 = each(1, 4, 48, 255)
+  after = random_route(byte_scheme, size, 1)
+  var collector = Collector.new(byte_scheme)
+  _ = collector.feed([], 0, 1)
+  expect collector.feed(after, 100, 101).size == 1
+
+  // It's set aside whether it would have taught, agreed or contradicted.
+  straggler_route = each(after, random_route(byte_scheme, size, 2), [])
+  before = collector.survey
+  for number in u64(37)..=100 {
+    expect collector.observe(send(byte_scheme, straggler_route, number)) == :late
+    expect collector.survey == before
+  }
+}
+
+test "before any change, an overtaken packet that contradicts the route starts a new one" {
+  other: List<u64> = each([10], [10, 20, 30], [0x0b0b, 0x1515])
+  var collector = Collector.new(byte_scheme), number: u64 = 50
+  _ = collector.feed([10, 20], 100, 200)
+  while send(byte_scheme, other, number) == send(byte_scheme, [10, 20], number) { number += 1 }
+  expect collector.feed(other, number, number + 1).size == 1
 }

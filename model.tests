@@ -1,0 +1,196 @@
+// Compares the collector with a slow model of README.md and NOTES.md. The model sends each packet
+// down every possible route, through real relays, and shares none of the collector's code.
+
+import random
+import ./collector { Change, Collector, ImpossiblePacket, Mismatch, Outcome }
+import ./network { random_route, send }
+import ./relay { Packet }
+import ./route { Route }
+import ./scheme { Scheme }
+
+fn all_routes(scheme: Scheme, hop_count: u8) -> List<List<u64>> {
+  bits = scheme.identity_bits
+  List.filled_by(1 << (bits * hop_count), code => {
+    List.filled_by(hop_count, hop => u64((code >> (bits * hop)) % (1 << bits)))
+  })
+}
+
+fn unanimous(values: [u64]) -> u64? {
+  if values.all(value => value == values[0]) { values[0] } else { none }
+}
+
+type Model {
+  scheme: Scheme,
+  max_out_of_order: Size,
+  arrivals: List<u64> = [],  // The numbers since they last started over.
+  changed_at: u64? = none,
+  candidates: List<List<u64>> = [],  // The routes that would have sent all of this route's packets.
+  numbers: Set<u64> = Set(),         // The numbers of those packets.
+  may_count: Int = 0,                // How many of them may count toward confirming the route.
+  must_count: Int = 0,               // Those that were also above all the others, which have to.
+}
+
+fn Model.hops(self) -> List<u64?> {
+  List.filled_by(@candidates[0].size, hop => unanimous(@candidates.map(route => route[hop])))
+}
+
+// Returns whether the packet is ahead of the newest.
+fn Model.arrive(edit self, number: u64) -> Bool {
+  is_ahead = @arrivals.all(earlier => earlier < number)
+  @arrivals.push(number)
+  newest_at = @arrivals.find(@arrivals.max() else 0) else panic("the highest is in the list")
+  if @arrivals.size - 1 - newest_at > @max_out_of_order {
+    @arrivals = [number]
+    @changed_at = none
+  }
+
+  is_ahead
+}
+
+fn Model.start_route(edit self, number: u64, take candidates: List<List<u64>>) {
+  @candidates = candidates
+  @numbers = Set.of([number])
+  @may_count = 0
+  @must_count = 0
+}
+
+// A hop is in a packet's field if some change to that relay alone would alter the field.
+fn hops_in_field(scheme: Scheme, packet: Packet) -> List<Int> {
+  List.filled_by(packet.hop_count, hop => Int(hop)).filter(hop => {
+    var route = List.filled(packet.hop_count, u64(0))
+    route[hop] = (1 << scheme.identity_bits) - 1
+    send(scheme, route, packet.number).field != 0
+  })
+}
+
+// Gives the packet to both, and expects the same of each.
+fn Model.check(edit self, edit collector: Collector, packet: Packet) {
+  senders = all_routes(@scheme, packet.hop_count)
+    .filter(route => send(@scheme, route, packet.number) == packet)
+  before = collector
+  if senders.is_empty() {
+    expect collector.observe(packet) fails ImpossiblePacket { .. }
+    expect collector == before
+    return
+  }
+
+  outcome = collector.observe(packet)
+  is_ahead = @arrive(packet.number)
+  left = @candidates.filter(route => send(@scheme, route, packet.number) == packet)
+  if @candidates.is_empty() {
+    expect outcome == :learned
+    @start_route(packet.number, senders)
+  } else if @changed_at is some(changed_at) and packet.number <= changed_at {
+    expect outcome == :late and collector.route() == before.route()
+  } else if left.is_empty() {
+    :changed(change) = outcome else panic("expected a change, not {outcome}")
+    expect change.previous == before.route() and change.packet == packet
+    old_packet = send(@scheme, @candidates[0], packet.number)
+    expect change.evidence
+      == if old_packet.hop_count != packet.hop_count {
+        :different_length
+      } else {
+        suspects = hops_in_field(@scheme, packet)
+        :different_field(Mismatch { expected: old_packet.field, suspects })
+      }
+
+    @start_route(packet.number, senders)
+    @changed_at = packet.number
+  } else {
+    expect outcome == if left == @candidates { :agreed } else { :learned }
+    if @candidates.size == 1 and is_ahead and not @numbers.has(packet.number) {
+      @may_count += 1
+      if @numbers.all(earlier => earlier < packet.number) { @must_count += 1 }
+    }
+
+    @candidates = left
+    @numbers.add(packet.number)
+  }
+
+  route = collector.route() else panic("there should be a route")
+  expect route.hops == @hops() and route.status == collector.status()
+  expect (route.status is :learning) == (@candidates.size > 1)
+
+  needed = 56 * @scheme.identity_bits.ceil_div(@scheme.field_bits)
+  expect if route.status is :confirmed { @may_count >= needed } else { @must_count < needed }
+}
+
+// Each has at most 256 routes of a length. Some have several pieces, or a short last piece.
+table World   | field_bits: Int | identity_bits: Int | max_hops: Int {
+  long        | 1               | 1                  | 7
+  two_pieces  | 1               | 2                  | 4
+  short_piece | 2               | 3                  | 2
+  wide_field  | 3               | 2                  | 4
+}
+
+type Few = u8 where it <= 4
+type RunLength = u8 where 1 <= it <= 80
+
+type Step =
+  | advance(RunLength)
+  | replay(RunLength)
+  | lose(Few)
+  | straggle(Few)
+  | swap_relay
+  | reroute
+  | restart
+  | noise(Few, Few)
+
+type Steps = List<Step> where it.size <= 12
+
+fn compare(world: World, max_out_of_order: Size, steps: [Step], seed: Int) {
+  var rng = random.new(seed)
+  scheme = Scheme {
+    field_bits: world.field_bits,
+    identity_bits: world.identity_bits,
+    key: rng.next(),
+  }
+
+  var collector = Collector.new(scheme, max_out_of_order)
+  var model = Model { scheme, max_out_of_order }
+  var route = random_route(scheme, u8(world.max_hops), seed), old_route = route
+  var next: u64 = 100, sent = List<Packet>()
+  for step in steps {
+    match step {
+      :advance(count) => for _ in 0..count {
+        packet = send(scheme, route, next)
+        model.check(edit collector, packet)
+        sent.push(packet)
+        next += 1
+      }
+      :replay(count) => for packet in sent.last_items(count) { model.check(edit collector, packet) }
+      :lose(count) => next += count
+      :straggle(by) => model.check(edit collector, send(scheme, old_route, next - by))
+      :swap_relay => if not route.is_empty() {
+        old_route = route
+        route[rng.below(route.size)] ^= 1 << rng.below(scheme.identity_bits)
+      }
+      :reroute => {
+        old_route = route
+        route = random_route(scheme, u8(rng.below(world.max_hops + 1)), rng.below(1000))
+      }
+      :restart => next = u64(4 + rng.below(100))
+      :noise(hop_count, field) => {
+        hops = u8(min(Int(hop_count), world.max_hops))
+        model.check(edit collector, Packet { number: next, hop_count: hops, field })
+      }
+    }
+  }
+}
+
+test "the collector agrees with a search of every route" (
+  world: World,
+  max_out_of_order: Few,
+  steps: Steps,
+  seed: Int,
+) {
+  compare(world, max_out_of_order, steps, seed)
+}
+
+test "it agrees through stragglers, changes, replays and a restart" {
+  early_swap: List<Step> = [:advance(10), :lose(4), :swap_relay, :advance(3), :straggle(4)]
+  reroute: List<Step> = [:advance(25), :reroute, :lose(3), :advance(1), :straggle(3), :straggle(1)]
+  repeats: List<Step> = [:advance(70), :replay(60), :replay(60)]
+  restart: List<Step> = [:restart, :advance(80), :advance(80), :noise(1, 4), :noise(0, 0)]
+  compare(each(World.all), each(0, 3, 64), early_swap + reroute + repeats + restart, 1)
+}
