@@ -35,8 +35,12 @@ pub ImpossiblePacket is Shown {
   fn text(self) -> Text { "no route could have produced the field of packet {@number}" }
 }
 
-pub type Collector { pub readonly scheme: Scheme, numbering: Numbering, survey: Survey? = none }
-  claim if @survey is some(survey) { survey.scheme == @scheme }
+pub type Collector {
+  pub readonly scheme: Scheme,
+  internal readonly numbering: Numbering,
+  survey: Survey? = none,
+}
+  claim if @survey is some(survey) { survey.scheme == @scheme } else { @numbering.newest is none }
 
 // Whether the current route could be the one through these relays.
 internal spec fn Collector.fits(self, identities: [u64]) -> Bool {
@@ -83,6 +87,21 @@ pub fn Collector.observe(edit self, packet: Packet) -> Outcome fails ImpossibleP
   // A change leaves the old route as it was, and the new one knows only this packet.
   claim if succeeds and result is :changed(change) {
     change.previous == (old self).route() and @survey == survey_from(@scheme, packet)
+  }
+
+  // A packet is late just when it was sent no later than the one that showed the last change, and
+  // the numbers haven't started over since. It then leaves the route exactly as it was.
+  claim if succeeds { (result is :late) == (old @numbering).is_late(packet.number) }
+  claim if succeeds and result is :late { @survey == old @survey }
+  claim if succeeds { @numbering.follows(old @numbering, packet.number) }
+  claim if succeeds {
+    if result is :changed(_) {
+      @numbering.changed_at == packet.number
+    } else if (old @numbering).restarts_at(packet.number) {
+      @numbering.changed_at is none
+    } else {
+      @numbering.changed_at == old @numbering.changed_at
+    }
   }
 
   clue = Clue.new(@scheme, packet)

@@ -5,17 +5,50 @@
 internal type Arrival = newest | overtaken | late
 
 internal type Numbering {
-  max_out_of_order: Size,
-  newest: u64? = none,
-  out_of_order: Size = 0,  // How many packets have arrived since the newest.
-  changed_at: u64? = none,
+  internal readonly max_out_of_order: Size,
+  internal readonly newest: u64? = none,
+  internal readonly out_of_order: Size = 0,  // How many packets have arrived since the newest.
+  internal readonly changed_at: u64? = none,
+}
+  claim if @changed_at is some(changed_at) { @is_behind(changed_at) }
+
+// Whether this number is no higher than the newest.
+internal spec fn Numbering.is_behind(self, number: u64) -> Bool {
+  @newest is some(newest) and number <= newest
+}
+
+internal spec fn Numbering.restarts_at(self, number: u64) -> Bool {
+  @is_behind(number) and @out_of_order + 1 > @max_out_of_order
+}
+
+internal spec fn Numbering.is_late(self, number: u64) -> Bool {
+  @changed_at is some(changed_at) and number <= changed_at and not @restarts_at(number)
+}
+
+// Whether this is where `before` stands once a packet with this number has arrived.
+internal spec fn Numbering.follows(self, before: Numbering, number: u64) -> Bool {
+  @max_out_of_order == before.max_out_of_order
+    and if before.is_behind(number) and not before.restarts_at(number) {
+      @newest == before.newest and @out_of_order == before.out_of_order + 1
+    } else {
+      @newest == number and @out_of_order == 0
+    }
 }
 
 internal fn Numbering.new(max_out_of_order: Size) -> Numbering { Numbering { max_out_of_order } }
 
-internal fn Numbering.note_change(edit self, number: u64) { @changed_at = number }
+internal fn Numbering.note_change(edit self, number: u64) {
+  proved require @is_behind(number)
+
+  @changed_at = number
+}
 
 internal fn Numbering.arrive(edit self, number: u64) -> Arrival {
+  claim (result is :newest) == not (old self).is_behind(number)
+  claim (result is :late) == (old self).is_late(number)
+  claim @follows(old self, number)
+  claim @changed_at == if (old self).restarts_at(number) { none } else { old @changed_at }
+
   if not (@newest is some(newest) and number <= newest) {
     @newest = number
     @out_of_order = 0

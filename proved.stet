@@ -9,8 +9,8 @@ import ./route { Route }
 import ./scheme { Piece, Plan, Scheme, fits_in }
 import ./survey { Clue }
 
-// On an unchanged route, no packet is refused, no change is reported, and every known hop is
-// correct. The numbers can be any list, so packets may be lost, repeated or reordered.
+// On an unchanged route, no packet is refused or set aside, no change is reported, and every known
+// hop is correct. The numbers can be any list, so packets may be lost, repeated or reordered.
 pub fn watch_unchanged_route(
   scheme: Scheme,
   identities: [u64],
@@ -26,8 +26,10 @@ pub fn watch_unchanged_route(
   var collector = Collector.new(scheme, max_out_of_order)
   for number in numbers {
     invariant collector.scheme == scheme and collector.fits(identities)
+    invariant collector.numbering.changed_at is none
 
-    if collector.observe(send(scheme, identities, number)) is :changed(_) { fail FalseAlarm {} }
+    outcome = collector.observe(send(scheme, identities, number))
+    if outcome is :changed(_) | :late { fail FalseAlarm {} }
   }
 
   collector.route()
