@@ -56,12 +56,17 @@ pub fn Collector.new(scheme: Scheme, max_out_of_order: Size = 64) -> Collector {
 }
 
 // The current route, or none before the first packet.
-pub fn Collector.route(self) -> Route? { @survey.map(survey => survey.route()) }
+pub fn Collector.route(self) -> Route? {
+  claim terminates
+
+  @survey.map(survey => survey.route())
+}
 
 // The current route's status, without the cost of building the route.
 pub fn Collector.status(self) -> Status { @survey.map(survey => survey.status()) else :learning }
 
 pub fn Collector.observe(edit self, packet: Packet) -> Outcome fails ImpossiblePacket {
+  claim terminates
   claim fails == not Clue.new(@scheme, packet).is_possible(@scheme)
   claim if fails { self == old self } else { @has_route() }
 
@@ -133,13 +138,12 @@ pub fn Collector.observe(edit self, packet: Packet) -> Outcome fails ImpossibleP
 
 fn survey_from(scheme: Scheme, first: Packet) -> Survey {
   spec clue = Clue.new(scheme, first)
+  proved require clue.is_possible(scheme)
   claim every identities: [u64] {
-    if clue.is_possible(scheme) {
-      result.fits(identities)
-        == (scheme.allows(identities)
-          and identities.size == first.hop_count
-          and clue.fits(scheme, identities))
-    }
+    result.fits(identities)
+      == (scheme.allows(identities)
+        and identities.size == first.hop_count
+        and clue.fits(scheme, identities))
   }
 
   var survey = Survey.new(scheme, first.hop_count)

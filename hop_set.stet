@@ -21,6 +21,13 @@ internal spec fn HopSet.is_empty(self) -> Bool {
   every hop: u8 { not @has(hop) }
 }
 
+// Whether all of these hops are on a route of this length.
+internal spec fn HopSet.is_below(self, hop_count: Int) -> Bool {
+  every hop: u8 {
+    if @has(hop) { hop < hop_count }
+  }
+}
+
 // Adds each of the other set's hops that's absent, and removes each that's present.
 internal fn HopSet.toggle(edit self, other: HopSet) {
   claim every hop: u8 { @has(hop) == ((old self).has(hop) != other.has(hop)) }

@@ -31,6 +31,7 @@ fn Mixture.mix_in(edit self, other: Mixture) {
     @hops.has(hop) == ((old @hops).has(hop) != other.hops.has(hop))
   }
 
+  claim @value == old @value ^ other.value
   claim if other == Mixture {} { self == old self }
 
   @hops.toggle(other.hops)
@@ -50,6 +51,7 @@ internal type Verdict = learned | agreed | contradicted(u64)
 // other row.
 internal type Peeler { rows: List<Mixture> }
   claim @rows.size <= 255
+  claim every row in @rows { row.hops.is_below(@rows.size) }
   claim every hop: u8 {
     if hop < @rows.size { @has_row(hop) or @rows[hop] == Mixture {} }
   }
@@ -60,6 +62,22 @@ internal type Peeler { rows: List<Mixture> }
   }
 
 spec fn Peeler.has_row(self, hop: u8) -> Bool { hop < @rows.size and @rows[hop].hops.has(hop) }
+
+internal spec fn Peeler.hop_count(self) -> Int { @rows.size }
+
+// How many of the rows are in use.
+internal spec fn Peeler.rank(self) -> Int {
+  claim 0 <= result <= @rows.size
+
+  range_list(0, @rows.size).count(hop => @rows[hop].hops.has(u8(hop)))
+}
+
+// Whether no row's value has a bit outside the mask.
+internal spec fn Peeler.is_within(self, mask: u64) -> Bool {
+  every row in @rows { fits_mask(row.value, mask) }
+}
+
+internal spec fn fits_mask(value: u64, mask: u64) -> Bool { value & ~mask == 0 }
 
 internal spec fn Peeler.is_blank(self) -> Bool {
   every row in @rows { row == Mixture {} }
@@ -72,14 +90,20 @@ internal spec fn Peeler.fits(self, pieces: [u64]) -> Bool {
 
 internal fn Peeler.new(hop_count: u8) -> Peeler {
   claim every pieces: [u64] { result.fits(pieces) == (pieces.size == hop_count) }
+  claim result.hop_count() == hop_count and result.rank() == 0
 
   Peeler { rows: List.filled(hop_count, Mixture {}) }
 }
 
 // The hop's piece, if the mixtures so far settle it.
 internal fn Peeler.piece_at(self, hop: u8) -> u64? {
+  proved require hop < @hop_count()
   claim every pieces: [u64] {
     if @fits(pieces) and result is some(piece) { piece == pieces[hop] }
+  }
+
+  claim every mask: u64 {
+    if @is_within(mask) and result is some(piece) { fits_mask(piece, mask) }
   }
 
   prove every pieces: [u64] {
@@ -94,6 +118,8 @@ internal fn Peeler.piece_at(self, hop: u8) -> u64? {
 
 // Keeps the mixture if it says something new, and otherwise checks it and changes nothing.
 internal fn Peeler.add(edit self, mixture: Mixture) -> Verdict {
+  proved require mixture.hops.is_below(@hop_count())
+
   // The routes that are left are just those that fit this mixture too. There's always at least one
   // (see some_route_fits), so a mixture that would leave none has to be reported.
   claim every pieces: [u64] {
@@ -105,6 +131,12 @@ internal fn Peeler.add(edit self, mixture: Mixture) -> Verdict {
     mixture.hops == HopSet {} and mixture.value != 0
   }
 
+  claim every mask: u64 {
+    if (old self).is_within(mask) and fits_mask(mixture.value, mask) { @is_within(mask) }
+  }
+
+  claim @hop_count() == (old self).hop_count()
+  claim @rank() == (old self).rank() + Int(result is :learned)
   claim result is :learned or self == old self
   claim never allocates
 
@@ -124,12 +156,20 @@ internal fn Peeler.add(edit self, mixture: Mixture) -> Verdict {
     }
   }
 
+  prove every hop: u8 { @has_row(hop) == (old self).has_row(hop) }
+  prove not (old self).has_row(pivot)
+
   @rows[pivot] = rest
+
+  // The pivot is the only hop that gains a row.
+  prove every hop: u8 { @has_row(hop) == (hop == pivot or (old self).has_row(hop)) }
+  proof one_more_row(old self, self, pivot)
   :learned
 }
 
 // Returns the part of a mixture that the rows don't account for.
 fn Peeler.peel(self, mixture: Mixture) -> Mixture {
+  proved require mixture.hops.is_below(@rows.size)
   claim every pieces: [u64] {
     if @fits(pieces) { result.fits(pieces) == mixture.fits(pieces) }
   }
@@ -139,20 +179,24 @@ fn Peeler.peel(self, mixture: Mixture) -> Mixture {
   }
 
   claim if @is_blank() { result == mixture }
+  claim @keeps_limits(mixture, result)
 
   var rest = mixture
   for at, word in mixture.hops.words {
     invariant @is_peeled_below(64 * at, mixture, rest)
+    invariant @keeps_limits(mixture, rest)
 
     var unvisited = word
     spec var from = 0
     while unvisited != 0 {
       invariant 0 <= from <= 64 and @is_peeled_below(64 * at + from, mixture, rest)
+      invariant @keeps_limits(mixture, rest)
       invariant every bit in 0..64 {
         has_bit(unvisited, bit) == (bit >= from and has_bit(word, bit))
       }
 
       lowest = masks.first_set_bit(unvisited)
+      prove mixture.hops.has(u8(64 * at + lowest))
       rest.mix_in(@rows[64 * at + lowest])
       unvisited = masks.clear_first_set_bit(unvisited)
       spec from = lowest + 1

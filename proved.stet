@@ -3,7 +3,7 @@
 
 import ./collector { Collector }
 import ./hop_set { HopSet }
-import ./peeler { xor_of, xor_of_nothing, xor_of_one, xor_of_toggled }
+import ./peeler { fits_mask, xor_of, xor_of_nothing, xor_of_one, xor_of_toggled }
 import ./relay { Packet, Relay }
 import ./route { Route }
 import ./scheme { Piece, Plan, Scheme, fits_in }
@@ -53,7 +53,7 @@ fn send(scheme: Scheme, identities: [u64], number: u64) -> Packet {
     invariant packet.field == xor_of(plan.contributors(packet.hop_count), pieces)
 
     // This is why neither a relay nor the collector refuses the packet.
-    invariant packet.field <= scheme.piece_of(scheme.max_identity(), plan.piece)
+    invariant fits_mask(packet.field, scheme.max_piece(plan.piece))
 
     proof one_more_relay(plan, packet.hop_count, pieces)
     proof mixing_keeps_width(scheme, plan.piece, packet.field, identity)
@@ -93,27 +93,9 @@ proof fn one_more_relay(plan: Plan, hop: u8, pieces: [u64]) {
 
 proof fn mixing_keeps_width(scheme: Scheme, piece: Piece, field: u64, identity: u64) {
   require piece < scheme.piece_count(), fits_in(identity, scheme.identity_bits)
-  require field <= scheme.piece_of(scheme.max_identity(), piece)
+  require fits_mask(field, scheme.max_piece(piece))
 
-  spec widest = scheme.piece_of(scheme.max_identity(), piece)
   claim identity <= scheme.max_identity() and field <= scheme.max_field()
-  claim scheme.piece_of(identity, piece) <= widest
-  claim field ^ scheme.piece_of(identity, piece) <= widest
-
-  part_of_mask_is_mask(scheme.max_identity(), piece * scheme.field_bits, scheme.max_field())
-  xor_stays_in_mask(field, scheme.piece_of(identity, piece), widest)
-}
-
-spec fn is_low_mask(word: u64) -> Bool { word & (word +% 1) == 0 }
-
-proof fn part_of_mask_is_mask(whole: u64, shift: Int, part: u64) {
-  require is_low_mask(whole), is_low_mask(part), 0 <= shift < 64
-  claim is_low_mask((whole >> shift) & part)
-
-  prove is_low_mask(whole >> shift)
-}
-
-proof fn xor_stays_in_mask(a: u64, b: u64, mask: u64) {
-  require is_low_mask(mask), a <= mask, b <= mask
-  claim a ^ b <= mask
+  claim fits_mask(scheme.piece_of(identity, piece), scheme.max_piece(piece))
+  claim fits_mask(field ^ scheme.piece_of(identity, piece), scheme.max_piece(piece))
 }

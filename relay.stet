@@ -35,6 +35,7 @@ pub fn Relay.forward(self, packet: Packet) -> Packet fails RelayError {
 
   claim fails == (not fits_in(packet.field, @scheme.field_bits) or packet.hop_count == 255)
   claim never allocates
+  claim terminates
 
   if packet.field > @scheme.max_field() { fail :field_too_wide }
   hop_count = packet.hop_count.checked_add(1) else fail :too_many_hops

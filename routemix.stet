@@ -6,6 +6,9 @@
 
 pub module
 
+// No packet from the radio, and no call, can stop a relay or a collector.
+must not panic
+
 import ./collector
 import ./relay
 import ./route

@@ -37,6 +37,13 @@ internal fn Scheme.piece_of(self, identity: u64, piece: Piece) -> u64 {
   (identity >> (piece * @field_bits)) & @max_field()
 }
 
+// The bits that this piece may have. An identity's last piece may be narrower than the field.
+internal fn Scheme.max_piece(self, piece: Piece) -> u64 {
+  require piece < @piece_count()
+
+  @piece_of(@max_identity(), piece)
+}
+
 internal spec fn Scheme.pieces_of(self, identities: [u64], piece: Piece) -> [u64] {
   require piece < @piece_count()
 

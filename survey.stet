@@ -1,7 +1,7 @@
 // All that has been learned about one route.
 
 import ./hop_set { HopSet }
-import ./peeler { Mixture, Peeler, Verdict }
+import ./peeler { Mixture, Peeler, Verdict, fits_mask }
 import ./relay { Packet }
 import ./route { Route, Status }
 import ./scheme { Bits, Piece, Scheme, fits_in }
@@ -18,6 +18,8 @@ const rounds_to_confirm = 56
 internal data Clue { number: u64, piece: Piece, mixture: Mixture }
 
 internal fn Clue.new(scheme: Scheme, packet: Packet) -> Clue {
+  claim result.piece < scheme.piece_count() and result.mixture.hops.is_below(packet.hop_count)
+
   plan = scheme.plan(packet.number)
   hops = plan.contributors(packet.hop_count)
   Clue { number: packet.number, piece: plan.piece, mixture: Mixture { hops, value: packet.field } }
@@ -28,11 +30,12 @@ internal spec fn Clue.fits(self, scheme: Scheme, identities: [u64]) -> Bool {
   @piece < scheme.piece_count() and @mixture.fits(scheme.pieces_of(identities, @piece))
 }
 
-// Whether any route could give this clue. An identity's last piece may be narrower than the field,
-// and a field that no relay wrote to is still 0.
+// Whether any route could give this clue. A field that no relay wrote to is still 0.
 internal fn Clue.is_possible(self, scheme: Scheme) -> Bool {
+  require @piece < scheme.piece_count()
+
   if @mixture.hops == HopSet {} { return @mixture.value == 0 }
-  @mixture.value <= scheme.piece_of(scheme.max_identity(), @piece)
+  @mixture.value & ~scheme.max_piece(@piece) == 0
 }
 
 internal fn Clue.hops(self) -> List<Int> { @mixture.hops.list().map(hop => Int(hop)) }
@@ -47,6 +50,10 @@ internal type Survey {
   seen: SeenNumbers = SeenNumbers.new(),  // The numbers of the clues that were merged.
 }
   claim @peelers.size == @scheme.piece_count()
+  claim every piece, peeler in @peelers {
+    peeler.hop_count() == @hop_count and peeler.is_within(@scheme.max_piece(piece))
+  }
+  claim @learned == @peelers.sum(peeler => peeler.rank())
 
 // Whether a route through these relays is still possible.
 internal spec fn Survey.fits(self, identities: [u64]) -> Bool {
@@ -72,15 +79,17 @@ internal fn Survey.new(scheme: Scheme, hop_count: u8) -> Survey {
 // Being the newest isn't enough for that, since a long run of repeats looks like a restart.
 internal fn Survey.add(edit self, clue: Clue, is_newest: Bool) -> Verdict {
   require clue.piece < @peelers.size
+  proved require clue.is_possible(@scheme) and clue.mixture.hops.is_below(@hop_count)
   claim every identities: [u64] {
     ((old self).fits(identities) and clue.fits(@scheme, identities))
       == (@fits(identities) and result is not :contradicted(_))
   }
 
   claim if result is :contradicted(_) { self == old self }
-  claim if (old self).is_blank() and clue.is_possible(@scheme) { result is not :contradicted(_) }
+  claim if (old self).is_blank() { result is not :contradicted(_) }
 
   verdict = @peelers[clue.piece].add(clue.mixture)
+  proof sum_bounds(@peelers, peeler => peeler.rank(), 0, 255)
   match verdict {
     :learned => @learned += 1
     :agreed => if is_newest and @status() is :complete and not @seen.may_have(clue.number) {
@@ -107,6 +116,7 @@ internal fn Survey.route(self) -> Route {
 }
 
 fn Survey.identity_at(self, hop: u8) -> u64? {
+  proved require hop < @hop_count
   claim every identities: [u64] {
     if @fits(identities) and result is some(known) { known == identities[hop] }
   }
@@ -130,6 +140,7 @@ fn Survey.identity_at(self, hop: u8) -> u64? {
       one_more_piece(identities[hop], piece * @scheme.field_bits, @scheme.field_bits)
     }
 
+    proof piece_fits_its_place(@scheme, piece, value)
     identity |= value << (piece * @scheme.field_bits)
   }
 

@@ -41,6 +41,31 @@ spec fn Peeler.is_peeled_below(self, limit: Int, mixture: Mixture, rest: Mixture
     }
 }
 
+// Peeling brings in no hop from beyond the route, and no bit that the values didn't have.
+spec fn Peeler.keeps_limits(self, mixture: Mixture, rest: Mixture) -> Bool {
+  rest.hops.is_below(@rows.size) and every mask: u64 {
+    if @is_within(mask) and fits_mask(mixture.value, mask) { fits_mask(rest.value, mask) }
+  }
+}
+
+proof fn xor_stays_within(a: u64, b: u64, mask: u64) {
+  about fits_mask(a ^ b, mask)
+  claim if fits_mask(a, mask) and fits_mask(b, mask) { fits_mask(a ^ b, mask) }
+}
+
+proof fn one_more_row(before: Peeler, after: Peeler, pivot: u8) {
+  require before.rows.size == after.rows.size, not before.has_row(pivot), after.has_row(pivot)
+  require every hop: u8 { hop == pivot or after.has_row(hop) == before.has_row(hop) }
+  claim after.rank() == before.rank() + 1
+
+  count_differs_at(
+    range_list(0, after.rows.size),
+    pivot,
+    hop => after.rows[hop].hops.has(u8(hop)),
+    hop => before.rows[hop].hops.has(u8(hop)),
+  )
+}
+
 // The rows never contradict each other. Giving each hop its own row's value satisfies them all.
 pub proof fn some_route_fits(peeler: Peeler) {
   spec values = peeler.rows.map(row => row.value)

@@ -15,3 +15,10 @@ proof fn enough_bits_are_all(word: u64, bits: Bits, count: Int) {
   about fits_in(word, bits), low_bits(word, count)
   claim if fits_in(word, bits) and count >= bits { low_bits(word, count) == word }
 }
+
+proof fn piece_fits_its_place(scheme: Scheme, piece: Piece, value: u64) {
+  require piece < scheme.piece_count(), fits_mask(value, scheme.max_piece(piece))
+
+  spec shift = piece * scheme.field_bits
+  claim shift < scheme.identity_bits and value <= u64.max_value() >> shift
+}
