@@ -47,6 +47,13 @@ internal spec fn Collector.fits(self, identities: [u64]) -> Bool {
   if @survey is some(survey) { survey.fits(identities) } else { @scheme.allows(identities) }
 }
 
+// Whether the current route's packets allow more than one relay at this hop.
+internal spec fn Collector.leaves_open(self, hop: Int) -> Bool {
+  any one: [u64], other: [u64] {
+    @fits(one) and @fits(other) and 0 <= hop < min(one.size, other.size) and one[hop] != other[hop]
+  }
+}
+
 internal spec fn Collector.has_route(self) -> Bool { @survey is not none }
 
 // If more than max_out_of_order packets in a row are behind the newest, the sensor's numbers are
@@ -58,6 +65,16 @@ pub fn Collector.new(scheme: Scheme, max_out_of_order: Size = 64) -> Collector {
 // The current route, or none before the first packet.
 pub fn Collector.route(self) -> Route? {
   claim terminates
+  claim (result is not none) == @has_route()
+  claim if result is some(route) {
+    every identities: [u64] {
+      if @fits(identities) { route.is_true_of(identities) }
+    }
+  }
+
+  claim if result is some(route) {
+    every hop, known in route.hops { known is not none or @leaves_open(hop) }
+  }
 
   @survey.map(survey => survey.route())
 }

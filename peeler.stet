@@ -79,6 +79,11 @@ internal spec fn Peeler.is_within(self, mask: u64) -> Bool {
 
 internal spec fn fits_mask(value: u64, mask: u64) -> Bool { value & ~mask == 0 }
 
+// Whether this hop's row says anything other than what its piece is.
+internal spec fn Peeler.is_open(self, hop: u8) -> Bool {
+  hop < @rows.size and @rows[hop].hops != HopSet.only(hop)
+}
+
 internal spec fn Peeler.is_blank(self) -> Bool {
   every row in @rows { row == Mixture {} }
 }
@@ -102,6 +107,7 @@ internal fn Peeler.piece_at(self, hop: u8) -> u64? {
     if @fits(pieces) and result is some(piece) { piece == pieces[hop] }
   }
 
+  claim (result is none) == @is_open(hop)
   claim every mask: u64 {
     if @is_within(mask) and result is some(piece) { fits_mask(piece, mask) }
   }

@@ -10,7 +10,8 @@ import ./scheme { Piece, Plan, Scheme, fits_in }
 import ./survey { Clue }
 
 // On an unchanged route, no packet is refused or set aside, no change is reported, and every known
-// hop is correct. The numbers can be any list, so packets may be lost, repeated or reordered.
+// hop is correct. A hop is only unknown if the same packets could have come through another relay
+// there. The numbers can be any list, so packets may be lost, repeated or reordered.
 pub fn watch_unchanged_route(
   scheme: Scheme,
   identities: [u64],
@@ -23,10 +24,25 @@ pub fn watch_unchanged_route(
     if result is some(route) { route.is_true_of(identities) } else { numbers.is_empty() }
   }
 
+  claim if succeeds and result is some(route) {
+    every hop, known in route.hops {
+      known is not none or any other: [u64] {
+        looks_the_same(scheme, identities, other, numbers) and other[hop] != identities[hop]
+      }
+    }
+  }
+
   var collector = Collector.new(scheme, max_out_of_order)
-  for number in numbers {
+  for at, number in numbers {
     invariant collector.scheme == scheme and collector.fits(identities)
     invariant collector.numbering.changed_at is none
+    invariant every other: [u64] {
+      if collector.has_route() and collector.fits(other) {
+        looks_the_same(scheme, identities, other, numbers[..at])
+      }
+    }
+
+    invariant collector.has_route() == (at > 0)
 
     outcome = collector.observe(send(scheme, identities, number))
     if outcome is :changed(_) | :late { fail FalseAlarm {} }
@@ -37,10 +53,26 @@ pub fn watch_unchanged_route(
 
 pub data FalseAlarm {}
 
+// Whether two routes deliver these packets with the same hop counts and fields.
+spec fn looks_the_same(scheme: Scheme, one: [u64], other: [u64], numbers: [u64]) -> Bool {
+  scheme.allows(other) and other.size == one.size and every number in numbers {
+    field_from(scheme, other, number) == field_from(scheme, one, number)
+  }
+}
+
+// The field that a packet arrives with. `send` proves that real relays give just this.
+spec fn field_from(scheme: Scheme, identities: [u64], number: u64) -> u64 {
+  if identities.size > 255 { return 0 }
+
+  plan = scheme.plan(number)
+  xor_of(plan.contributors(u8(identities.size)), scheme.pieces_of(identities, plan.piece))
+}
+
 // What the collector reads from a packet is true of the relays that forwarded it.
 fn send(scheme: Scheme, identities: [u64], number: u64) -> Packet {
   proved require scheme.allows(identities)
-  claim succeeds and result.hop_count == identities.size
+  claim succeeds and result.number == number and result.hop_count == identities.size
+  claim succeeds and result.field == field_from(scheme, identities, number)
   claim succeeds and Clue.new(scheme, result).is_possible(scheme)
   claim succeeds and Clue.new(scheme, result).fits(scheme, identities)
 

@@ -1,7 +1,7 @@
 // All that has been learned about one route.
 
 import ./hop_set { HopSet }
-import ./peeler { Mixture, Peeler, Verdict, fits_mask }
+import ./peeler { Mixture, Peeler, Verdict, fits_mask, some_route_fits, varied_route_fits }
 import ./relay { Packet }
 import ./route { Route, Status }
 import ./scheme { Bits, Piece, Scheme, fits_in }
@@ -62,6 +62,13 @@ internal spec fn Survey.fits(self, identities: [u64]) -> Bool {
     and every piece, peeler in @peelers { peeler.fits(@scheme.pieces_of(identities, piece)) }
 }
 
+// Whether two routes that are still possible have different relays at this hop.
+internal spec fn Survey.leaves_open(self, hop: Int) -> Bool {
+  any one: [u64], other: [u64] {
+    @fits(one) and @fits(other) and 0 <= hop < @hop_count and one[hop] != other[hop]
+  }
+}
+
 spec fn Survey.is_blank(self) -> Bool {
   every peeler in @peelers { peeler.is_blank() }
 }
@@ -112,6 +119,9 @@ internal fn Survey.route(self) -> Route {
     if @fits(identities) { result.is_true_of(identities) }
   }
 
+  claim result.hops.size == @hop_count
+  claim every hop, known in result.hops { known is not none or @leaves_open(hop) }
+
   Route { hops: List.filled_by(@hop_count, hop => @identity_at(u8(hop))), status: @status() }
 }
 
@@ -121,6 +131,8 @@ fn Survey.identity_at(self, hop: u8) -> u64? {
     if @fits(identities) and result is some(known) { known == identities[hop] }
   }
 
+  claim result is not none or @leaves_open(hop)
+
   var identity: u64 = 0
   for piece, peeler in @peelers {
     invariant every identities: [u64] {
@@ -129,6 +141,7 @@ fn Survey.identity_at(self, hop: u8) -> u64? {
       }
     }
 
+    proof open_piece_leaves_hop_open(self, piece, hop)
     value = try peeler.piece_at(hop)
     prove every identities: [u64] {
       if @fits(identities) {

@@ -66,10 +66,17 @@ proof fn one_more_row(before: Peeler, after: Peeler, pivot: u8) {
   )
 }
 
+internal spec fn Peeler.example(self) -> [u64] { @rows.map(row => row.value) }
+
 // The rows never contradict each other. Giving each hop its own row's value satisfies them all.
 pub proof fn some_route_fits(peeler: Peeler) {
-  spec values = peeler.rows.map(row => row.value)
+  spec values = peeler.example()
   claim peeler.fits(values)
+  claim every mask: u64 {
+    if peeler.is_within(mask) {
+      every value in values { fits_mask(value, mask) }
+    }
+  }
 
   prove every at, row in peeler.rows { row.fits(values) } by {
     xor_of_one_nonzero(row.hops, u8(at), values)
@@ -84,4 +91,77 @@ proof fn xor_of_one_nonzero(hops: HopSet, hop: u8, pieces: [u64]) {
   claim xor_of(hops, pieces) == if hop < pieces.size and hops.has(hop) { pieces[hop] } else { 0 }
 
   if pieces.size > 0 { xor_of_one_nonzero(hops, hop, pieces[..pieces.size - 1]) }
+}
+
+// An open hop's piece depends on a hop that has no row, which may be that hop itself.
+spec fn Peeler.free_hop(self, hop: u8) -> u8 {
+  if not @has_row(hop) { return hop }
+
+  var others = @rows[hop].hops
+  others.toggle(HopSet.only(hop))
+  others.first() else hop
+}
+
+// Flips the lowest bit of a free hop's piece, and of each piece that depends on it.
+internal spec fn Peeler.varied(self, pieces: [u64], hop: u8) -> [u64] {
+  free = @free_hop(hop)
+  range_list(0, pieces.size).map(at => {
+    is_flipped = at == free or (at < @rows.size and @rows[at].hops.has(free))
+    if is_flipped { pieces[at] ^ 1 } else { pieces[at] }
+  })
+}
+
+// An open hop really could have another piece.
+internal proof fn varied_route_fits(peeler: Peeler, pieces: [u64], hop: u8) {
+  require peeler.fits(pieces), peeler.is_open(hop)
+
+  spec varied = peeler.varied(pieces, hop)
+  claim peeler.fits(varied) and varied[hop] != pieces[hop]
+  claim every at, piece in varied { piece == pieces[at] or piece == pieces[at] ^ 1 }
+
+  spec free = peeler.free_hop(hop)
+  if peeler.has_row(hop) { same_hops_are_equal(peeler.rows[hop].hops, HopSet.only(hop)) }
+  prove free < pieces.size and not peeler.has_row(free)
+  prove free == hop or peeler.rows[hop].hops.has(free)
+
+  // A row has either two of the flipped pieces or none.
+  prove every at, row in peeler.rows { row.fits(varied) } by {
+    if row.hops.has(free) {
+      xor_of_flipped(row.hops, pieces, varied, u8(at), free)
+    } else {
+      xor_of_flipped(row.hops, pieces, varied, free, free)
+    }
+  }
+}
+
+proof fn xor_of_flipped(hops: HopSet, before: [u64], after: [u64], a: u8, b: u8) {
+  require before.size == after.size
+  require every hop: u8 {
+    if hop < before.size and hops.has(hop) {
+      after[hop] == if (hop == a) != (hop == b) { before[hop] ^ 1 } else { before[hop] }
+    }
+  }
+
+  spec is_odd = (a < before.size and hops.has(a)) != (b < before.size and hops.has(b))
+  claim xor_of(hops, after) == if is_odd { xor_of(hops, before) ^ 1 } else { xor_of(hops, before) }
+
+  if before.last() is some(last) {
+    earlier = before[..before.size - 1]
+    xor_of_flipped(hops, earlier, after[..earlier.size], a, b)
+    xor_regroups(xor_of(hops, earlier), last, 1)
+    xor_regroups(xor_of(hops, earlier), 0, 1)
+  }
+}
+
+proof fn same_hops_are_equal(a: HopSet, b: HopSet) {
+  claim if every hop: u8 { a.has(hop) == b.has(hop) } { a == b }
+
+  prove every at in 0..4 {
+    a.words[at] == b.words[at] or any hop: u8 { a.has(hop) != b.has(hop) }
+  } by {
+    if a.words[at] != b.words[at] {
+      hop = u8(64 * at + masks.first_set_bit(a.words[at] ^ b.words[at]))
+      prove a.has(hop) != b.has(hop)
+    }
+  }
 }
