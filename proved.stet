@@ -51,6 +51,66 @@ pub fn watch_unchanged_route(
   collector.route()
 }
 
+// The same holds after a change, whatever the collector had been given before. While packets keep
+// to one route, it reports at most one change, and from then on every known hop is correct. This
+// returns none if it reported no change.
+pub fn watch_new_route(take collector: Collector, identities: [u64], numbers: [u64]) -> Route? {
+  proved require collector.scheme.allows(identities)
+  claim succeeds
+  claim if succeeds and result is some(route) { route.is_true_of(identities) }
+
+  scheme = collector.scheme
+  var has_changed = false
+  for number in numbers {
+    invariant collector.scheme == scheme and (not has_changed or collector.fits(identities))
+
+    if collector.observe(send(scheme, identities, number)) is :changed(_) {
+      if has_changed { fail FalseAlarm {} }
+      has_changed = true
+    }
+  }
+
+  if has_changed { collector.route() } else { none }
+}
+
+// It also holds among stragglers from the old route, which are the packets below `first_new`. Once
+// the new route's packet `showing` has been reported as a change, they do no harm, until a run of
+// packets behind the newest is long enough to look like a restart.
+pub fn watch_with_stragglers(
+  take collector: Collector,
+  old_route: [u64],
+  new_route: [u64],
+  first_new: u64,
+  showing: u64,
+  numbers: [u64],
+) -> Route? {
+  proved require collector.scheme.allows(old_route) and collector.scheme.allows(new_route)
+  proved require showing >= first_new
+  claim succeeds
+  claim if succeeds and result is some(route) { route.is_true_of(new_route) }
+
+  scheme = collector.scheme
+  limit = collector.numbering.max_out_of_order
+  if collector.observe(send(scheme, new_route, showing)) is not :changed(_) { return none }
+
+  var newest = collector.numbering.newest else showing, behind = collector.numbering.out_of_order
+  for number in numbers {
+    invariant collector.scheme == scheme and collector.fits(new_route)
+    invariant collector.numbering.changed_at == showing
+    invariant collector.numbering.newest == newest and collector.numbering.out_of_order == behind
+    invariant collector.numbering.max_out_of_order == limit
+
+    if number <= newest and behind >= limit { break }
+    behind = if number <= newest { behind + 1 } else { 0 }
+    newest = max(newest, number)
+
+    packet = send(scheme, if number < first_new { old_route } else { new_route }, number)
+    if collector.observe(packet) is :changed(_) { fail FalseAlarm {} }
+  }
+
+  collector.route()
+}
+
 pub data FalseAlarm {}
 
 // Whether two routes deliver these packets with the same hop counts and fields.

@@ -1,0 +1,29 @@
+// These show that the functions with the proofs get as far as a whole route.
+
+const byte_scheme = Scheme { field_bits: 8, identity_bits: 16 }
+
+fn numbers_in(from: u64, to: u64) -> List<u64> {
+  List.filled_by(Int(to - from), at => from + u64(at))
+}
+
+fn collector_of(identities: [u64]) -> Collector {
+  var collector = Collector.new(byte_scheme)
+  for number in u64(0)..100 { _ = collector.observe(send(byte_scheme, identities, number)) }
+  collector
+}
+
+test "an unchanged route is learned" {
+  route = watch_unchanged_route(byte_scheme, [10, 20, 30], numbers_in(0, 50).reversed(), 64)
+  expect route?.identities() == [10, 20, 30]
+}
+
+test "a new route is learned after one change" {
+  route = watch_new_route(collector_of([10, 20]), [10, 25], numbers_in(100, 150))
+  expect route?.identities() == [10, 25]
+}
+
+test "a new route is learned among stragglers" {
+  numbers = numbers_in(60, 100) + numbers_in(111, 114) + numbers_in(80, 150)
+  route = watch_with_stragglers(collector_of([10, 20]), [10, 20], [7, 8, 9], 100, 110, numbers)
+  expect route?.identities() == [7, 8, 9]
+}
