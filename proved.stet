@@ -113,6 +113,61 @@ pub fn watch_with_stragglers(
 
 pub data FalseAlarm {}
 
+// A route, and the packets that it was built from: those since the last change, with the one that
+// showed it, and without any that were late or refused.
+pub data Report { route: Route, packets: List<Packet> }
+
+// Whatever arrives, even noise, the collector reports just what its route's packets settle.
+pub fn watch_any_packets(scheme: Scheme, arrivals: [Packet], max_out_of_order: Size) -> Report? {
+  // Some real route would have sent them all, so none of them contradicts the rest.
+  claim if result is some(report) {
+    any identities: [u64] { would_send(scheme, identities, report.packets) }
+  }
+
+  // A known hop is the same on every such route, so no other packet had a say in it.
+  claim if result is some(report) {
+    every identities: [u64] {
+      if would_send(scheme, identities, report.packets) { report.route.is_true_of(identities) }
+    }
+  }
+
+  // An unknown hop differs between two such routes.
+  claim if result is some(report) {
+    every hop, known in report.route.hops {
+      known is not none or any one: [u64], other: [u64] {
+        would_send(scheme, one, report.packets)
+          and would_send(scheme, other, report.packets)
+          and hop < min(one.size, other.size)
+          and one[hop] != other[hop]
+      }
+    }
+  }
+
+  var collector = Collector.new(scheme, max_out_of_order), packets = List<Packet>()
+  for packet in arrivals {
+    invariant collector.scheme == scheme
+    invariant every identities: [u64] {
+      collector.fits(identities) == would_send(scheme, identities, packets)
+    }
+
+    match (collector.observe(packet) catch _ { continue }) {
+      :learned | :agreed => packets.push(packet)
+      :changed(_) => packets = [packet]
+      :late => {}
+    }
+  }
+
+  Report { route: try collector.route(), packets }
+}
+
+// Whether all of these packets could have come through these relays.
+spec fn would_send(scheme: Scheme, identities: [u64], packets: [Packet]) -> Bool {
+  scheme.allows(identities) and every packet in packets {
+    packet.hop_count == identities.size
+      and packet.field == field_from(scheme, identities, packet.number)
+  }
+}
+
 // Whether two routes deliver these packets with the same hop counts and fields.
 spec fn looks_the_same(scheme: Scheme, one: [u64], other: [u64], numbers: [u64]) -> Bool {
   scheme.allows(other) and other.size == one.size and every number in numbers {

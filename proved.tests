@@ -27,3 +27,11 @@ test "a new route is learned among stragglers" {
   route = watch_with_stragglers(collector_of([10, 20]), [10, 20], [7, 8, 9], 100, 110, numbers)
   expect route?.identities() == [7, 8, 9]
 }
+
+test "a report has just the packets of the current route" {
+  old_packets = numbers_in(0, 20).map(number => send(byte_scheme, [10], number))
+  new_packets = numbers_in(20, 60).map(number => send(byte_scheme, [10, 20], number))
+  noise = [Packet { number: 60, field: 1 }]
+  report = watch_any_packets(byte_scheme, old_packets + new_packets + old_packets + noise, 64)
+  expect report?.packets == new_packets and report?.route.identities() == [10, 20]
+}

@@ -23,6 +23,14 @@ proof fn piece_fits_its_place(scheme: Scheme, piece: Piece, value: u64) {
   claim shift < scheme.identity_bits and value <= u64.max_value() >> shift
 }
 
+// The pieces that fit each peeler can be put together into whole identities.
+internal proof fn some_real_route_fits(survey: Survey) {
+  claim any identities: [u64] { survey.fits(identities) }
+
+  example_fits(survey, survey.peelers.size)
+  prove survey.fits(survey.example(survey.peelers.size))
+}
+
 proof fn open_piece_leaves_hop_open(survey: Survey, piece: Piece, hop: u8) {
   require piece < survey.peelers.size
   claim if survey.peelers[piece].is_open(hop) { survey.leaves_open(hop) }
