@@ -4,7 +4,7 @@ import ./numbering { Numbering }
 import ./relay { Packet }
 import ./route { Route, Status }
 import ./scheme { Scheme }
-import ./survey { Clue, Survey, some_real_route_fits }
+import ./survey { Clue, Survey }
 
 // What a packet did. It may teach something new, agree with what was known, or start a new route. A
 // `late` packet is set aside, because it was sent before the last change and may have taken the old
@@ -38,7 +38,7 @@ pub ImpossiblePacket is Shown {
 pub type Collector {
   pub readonly scheme: Scheme,
   internal readonly numbering: Numbering,
-  survey: Survey? = none,
+  internal readonly survey: Survey? = none,
 }
   claim if @survey is some(survey) { survey.scheme == @scheme } else { @numbering.newest is none }
 
@@ -66,10 +66,6 @@ pub fn Collector.new(scheme: Scheme, max_out_of_order: Size = 64) -> Collector {
 pub fn Collector.route(self) -> Route? {
   claim terminates
   claim (result is not none) == @has_route()
-  claim result is none or any identities: [u64] { @fits(identities) } by {
-    if @survey is some(survey) { some_real_route_fits(survey) }
-  }
-
   claim if result is some(route) {
     every identities: [u64] {
       if @fits(identities) { route.is_true_of(identities) }
@@ -78,6 +74,11 @@ pub fn Collector.route(self) -> Route? {
 
   claim if result is some(route) {
     every hop, known in route.hops { known is not none or @leaves_open(hop) }
+  }
+
+  claim if result is some(route) {
+    route.status == @status()
+      and (route.status is :learning) == any known in route.hops { known is none }
   }
 
   @survey.map(survey => survey.route())

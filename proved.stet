@@ -7,7 +7,7 @@ import ./peeler { fits_mask, xor_of, xor_of_nothing, xor_of_one, xor_of_toggled 
 import ./relay { Packet, Relay }
 import ./route { Route }
 import ./scheme { Piece, Plan, Scheme, fits_in }
-import ./survey { Clue }
+import ./survey { Clue, some_real_route_fits }
 
 // On an unchanged route, no packet is refused or set aside, no change is reported, and every known
 // hop is correct. A hop is only unknown if the same packets could have come through another relay
@@ -157,6 +157,7 @@ pub fn watch_any_packets(scheme: Scheme, arrivals: [Packet], max_out_of_order: S
     }
   }
 
+  proof if collector.survey is some(current) { some_real_route_fits(current) }
   Report { route: try collector.route(), packets }
 }
 

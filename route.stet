@@ -15,6 +15,8 @@ internal spec fn Route.is_true_of(self, identities: [u64]) -> Bool {
 }
 
 pub fn Route.unknown_hops(self) -> List<Int> {
+  claim result == range_list(0, @hops.size).filter(hop => @hops[hop] is none)
+
   var unknown = List<Int>()
   for hop, identity in @hops {
     if identity is none { unknown.push(hop) }
@@ -25,6 +27,11 @@ pub fn Route.unknown_hops(self) -> List<Int> {
 
 // The whole route, once every hop is known.
 pub fn Route.identities(self) -> List<u64>? {
+  claim (result is none) == any known in @hops { known is none }
+  claim if result is some(all) {
+    all.size == @hops.size and every hop, known in @hops { known == all[hop] }
+  }
+
   var identities = List<u64>()
   for identity in @hops { identities.push(try identity) }
   identities

@@ -1,7 +1,9 @@
 // All that has been learned about one route.
 
 import ./hop_set { HopSet }
-import ./peeler { Mixture, Peeler, Verdict, fits_mask, some_route_fits, varied_route_fits }
+import ./peeler {
+  Mixture, Peeler, Verdict, fits_mask, open_until_full, some_route_fits, varied_route_fits,
+}
 import ./relay { Packet }
 import ./route { Route, Status }
 import ./scheme { Bits, Piece, Scheme, fits_in }
@@ -119,7 +121,11 @@ internal fn Survey.route(self) -> Route {
     if @fits(identities) { result.is_true_of(identities) }
   }
 
-  claim result.hops.size == @hop_count
+  claim result.hops.size == @hop_count and result.status == @status()
+  claim (result.status is :learning) == any known in result.hops { known is none } by {
+    learning_while_open(self)
+  }
+
   claim every hop, known in result.hops { known is not none or @leaves_open(hop) }
 
   Route { hops: List.filled_by(@hop_count, hop => @identity_at(u8(hop))), status: @status() }
@@ -132,6 +138,7 @@ fn Survey.identity_at(self, hop: u8) -> u64? {
   }
 
   claim result is not none or @leaves_open(hop)
+  claim (result is none) == any peeler in @peelers { peeler.is_open(hop) }
 
   var identity: u64 = 0
   for piece, peeler in @peelers {

@@ -165,3 +165,23 @@ proof fn same_hops_are_equal(a: HopSet, b: HopSet) {
     }
   }
 }
+
+// Every row is in use just when every piece is settled.
+internal proof fn open_until_full(peeler: Peeler) {
+  spec size = peeler.rows.size
+  claim (peeler.rank() < size) == any hop: u8 { peeler.is_open(hop) }
+
+  if range_list(0, size).first_where(hop => not peeler.has_row(u8(hop))) is some(hop) {
+    prove peeler.is_open(u8(hop))
+    prove peeler.rank() < size
+  } else {
+    prove every hop: u8 { hop >= size or peeler.has_row(hop) } by {
+      if hop < size { prove range_list(0, size)[hop] == hop }
+    }
+
+    prove peeler.rank() == size
+    prove every hop: u8 { not peeler.is_open(hop) } by {
+      if hop < size { same_hops_are_equal(peeler.rows[hop].hops, HopSet.only(hop)) }
+    }
+  }
+}

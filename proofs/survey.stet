@@ -23,6 +23,29 @@ proof fn piece_fits_its_place(scheme: Scheme, piece: Piece, value: u64) {
   claim shift < scheme.identity_bits and value <= u64.max_value() >> shift
 }
 
+proof fn learning_while_open(survey: Survey) {
+  claim (survey.status() is :learning) == any peeler in survey.peelers {
+    any hop: u8 { peeler.is_open(hop) }
+  }
+
+  ranks_add_up(survey.peelers, survey.hop_count)
+  prove every each in survey.peelers {
+    (each.rank() < survey.hop_count) == any hop: u8 { each.is_open(hop) }
+  } by {
+    open_until_full(each)
+  }
+}
+
+proof fn ranks_add_up(peelers: [Peeler], most: Int) {
+  require every each in peelers { each.rank() <= most }
+
+  spec total = peelers.sum(each => each.rank())
+  claim total <= most * peelers.size
+  claim (total < most * peelers.size) == any each in peelers { each.rank() < most }
+
+  if peelers.size > 0 { ranks_add_up(peelers[..peelers.size - 1], most) }
+}
+
 // The pieces that fit each peeler can be put together into whole identities.
 internal proof fn some_real_route_fits(survey: Survey) {
   claim any identities: [u64] { survey.fits(identities) }
