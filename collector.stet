@@ -131,6 +131,15 @@ pub fn Collector.observe(edit self, packet: Packet) -> Outcome fails ImpossibleP
     }
   }
 
+  // A packet that's merged only counts toward confirming the route if it's ahead of the newest.
+  claim if succeeds and result is :learned | :agreed and old @survey is some(before) {
+    @survey is some(after)
+      and after.has_counted(before, packet.number, not (old @numbering).is_behind(packet.number))
+  }
+
+  claim if succeeds and result is :learned { (old self).status() is :learning }
+  claim if succeeds and not (old self).has_route() { @survey == survey_from(@scheme, packet) }
+
   clue = Clue.new(@scheme, packet)
   if not clue.is_possible(@scheme) { fail ImpossiblePacket { number: packet.number } }
 
@@ -167,6 +176,9 @@ fn survey_from(scheme: Scheme, first: Packet) -> Survey {
         and identities.size == first.hop_count
         and clue.fits(scheme, identities))
   }
+
+  claim result.confirmations == 0
+  claim result.seen.may_have(first.number) and result.seen.highest == first.number
 
   var survey = Survey.new(scheme, first.hop_count)
 

@@ -5,7 +5,7 @@ import ./collector { Collector }
 import ./hop_set { HopSet }
 import ./peeler { fits_mask, xor_of, xor_of_nothing, xor_of_one, xor_of_toggled }
 import ./relay { Packet, Relay }
-import ./route { Route }
+import ./route { Route, Status }
 import ./scheme { Piece, Plan, Scheme, fits_in }
 import ./survey { Clue, some_real_route_fits }
 
@@ -159,6 +159,58 @@ pub fn watch_any_packets(scheme: Scheme, arrivals: [Packet], max_out_of_order: S
 
   proof if collector.survey is some(current) { some_real_route_fits(current) }
   Report { route: try collector.route(), packets }
+}
+
+// Counts of the packets that agreed with the current route after it was complete.
+pub data Agreement {
+  status: Status,
+  unrepeated: Int,  // Those with a number that none of the route's earlier packets had.
+  rising: Int,      // Those with a higher number than any packet before them.
+}
+
+// Repeats never confirm a route, however long they go on, and 56 rounds of new packets always do.
+pub fn watch_status(scheme: Scheme, arrivals: [Packet], max_out_of_order: Size) -> Agreement {
+  claim if result.status is :confirmed { result.unrepeated >= 56 * scheme.piece_count() }
+  claim if result.rising >= 56 * scheme.piece_count() { result.status is :confirmed }
+
+  var collector = Collector.new(scheme, max_out_of_order), numbers = Set<u64>()
+  var unrepeated = 0, rising = 0, highest: u64 = 0
+  for at, packet in arrivals {
+    invariant collector.scheme == scheme and 0 <= rising <= at and 0 <= unrepeated <= at
+    invariant every number: u64 {
+      number <= highest or not collector.numbering.is_behind(number)
+    }
+
+    invariant if collector.survey is some(current) {
+      current.confirmations <= unrepeated
+        and (rising <= current.confirmations or current.status() is :confirmed)
+        and (rising == 0 or current.status() is not :learning)
+        and current.seen.highest <= highest
+        and every number in numbers { current.seen.may_have(number) }
+    } else {
+      rising == 0 and numbers.is_empty()
+    }
+
+    was_complete = collector.status() is not :learning
+    match (collector.observe(packet) catch _ { continue }) {
+      :learned => numbers.add(packet.number)
+      :agreed => {
+        if was_complete and not numbers.has(packet.number) { unrepeated += 1 }
+        if was_complete and packet.number > highest { rising += 1 }
+        numbers.add(packet.number)
+      }
+      :changed(_) => {
+        numbers = Set.of([packet.number])
+        unrepeated = 0
+        rising = 0
+      }
+      :late => {}
+    }
+
+    highest = max(highest, packet.number)
+  }
+
+  Agreement { status: collector.status(), unrepeated, rising }
 }
 
 // Whether all of these packets could have come through these relays.

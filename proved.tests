@@ -35,3 +35,9 @@ test "a report has just the packets of the current route" {
   report = watch_any_packets(byte_scheme, old_packets + new_packets + old_packets + noise, 64)
   expect report?.packets == new_packets and report?.route.identities() == [10, 20]
 }
+
+test "only the first of several passes counts toward confirming" {
+  packets = numbers_in(0, 100).map(number => send(byte_scheme, [], number))
+  agreement = watch_status(byte_scheme, packets + packets + packets, 64)
+  expect agreement == Agreement { status: :complete, unrepeated: 99, rising: 99 }
+}

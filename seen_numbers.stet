@@ -27,19 +27,16 @@ internal fn SeenNumbers.may_have(self, number: u64) -> Bool {
   @lowest <= number <= @highest and not @gap.has(number)
 }
 
+// Whether this is what `before` may become, once it has been given this number.
+internal spec fn SeenNumbers.follows(self, before: SeenNumbers, number: u64) -> Bool {
+  // No number is ever forgotten, and none is made up above the highest.
+  @may_have(number) and @highest <= max(before.highest, number) and every other: u64 {
+    if before.may_have(other) { @may_have(other) }
+  }
+}
+
 internal fn SeenNumbers.add(edit self, number: u64) {
-  // No number is ever forgotten.
-  claim @may_have(number)
-  claim every other: u64 {
-    if (old self).may_have(other) { @may_have(other) }
-  }
-
-  // A number that's higher than all of those given is never taken for a repeat.
-  claim every other: u64 {
-    if other > number and other > old @highest { not @may_have(other) }
-  }
-
-  claim @highest <= max(old @highest, number)
+  claim @follows(old self, number)
 
   if @lowest > @highest {
     @lowest = number

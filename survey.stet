@@ -48,8 +48,9 @@ internal type Survey {
   internal readonly hop_count: u8,
   peelers: List<Peeler>,
   learned: Int = 0,  // How many clues said something new. It takes one for each piece of each hop.
-  confirmations: Int = 0,
-  seen: SeenNumbers = SeenNumbers.new(),  // The numbers of the clues that were merged.
+  internal readonly confirmations: Int = 0,
+  // The numbers of the clues that were merged.
+  internal readonly seen: SeenNumbers = SeenNumbers.new(),
 }
   claim @peelers.size == @scheme.piece_count()
   claim every piece, peeler in @peelers {
@@ -69,6 +70,14 @@ internal spec fn Survey.leaves_open(self, hop: Int) -> Bool {
   any one: [u64], other: [u64] {
     @fits(one) and @fits(other) and 0 <= hop < @hop_count and one[hop] != other[hop]
   }
+}
+
+// Whether the status and the numbers seen are those of `before`, after it merged this packet.
+internal spec fn Survey.has_counted(self, before: Survey, number: u64, is_newest: Bool) -> Bool {
+  counts = before.status() is :complete and is_newest and not before.seen.may_have(number)
+  @confirmations == before.confirmations + Int(counts)
+    and (before.status() is :learning or @status() is not :learning)
+    and @seen.follows(before.seen, number)
 }
 
 spec fn Survey.is_blank(self) -> Bool {
@@ -94,11 +103,17 @@ internal fn Survey.add(edit self, clue: Clue, is_newest: Bool) -> Verdict {
       == (@fits(identities) and result is not :contradicted(_))
   }
 
-  claim if result is :contradicted(_) { self == old self }
+  claim if result is :contradicted(_) {
+    self == old self
+  } else {
+    @has_counted(old self, clue.number, is_newest)
+  }
+
+  claim if result is :learned { (old self).status() is :learning }
   claim if (old self).is_blank() { result is not :contradicted(_) }
 
   verdict = @peelers[clue.piece].add(clue.mixture)
-  proof sum_bounds(@peelers, peeler => peeler.rank(), 0, 255)
+  proof ranks_add_up(@peelers, @hop_count)
   match verdict {
     :learned => @learned += 1
     :agreed => if is_newest and @status() is :complete and not @seen.may_have(clue.number) {
