@@ -21,6 +21,8 @@ pub RelayError is Shown {
 pub type Relay { pub readonly scheme: Scheme, pub readonly identity: u64 }
 
 pub fn Relay.new(scheme: Scheme, identity: u64) -> Relay fails RelayError {
+  claim fails == not fits_in(identity, scheme.identity_bits)
+
   if identity > scheme.max_identity() { fail :identity_too_wide }
   Relay { scheme, identity }
 }

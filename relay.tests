@@ -28,3 +28,9 @@ test "a packet with too wide a field or too many hops isn't forwarded" {
   expect relay.forward(Packet { number: 1, field: 256 }) fails :field_too_wide
   expect relay.forward(Packet { number: 1, hop_count: 255 }) fails :too_many_hops
 }
+
+test "each refusal says which limit it's about" {
+  expect "{RelayError.identity_too_wide}".contains("identity_bits")
+  expect "{RelayError.field_too_wide}".contains("field_bits")
+  expect "{RelayError.too_many_hops}".contains("255 relays")
+}
