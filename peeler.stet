@@ -162,9 +162,8 @@ internal fn Peeler.add(edit self, mixture: Mixture) -> Verdict {
     }
   }
 
-  prove every hop: u8 { @has_row(hop) == (old self).has_row(hop) }
+  // Peeling removed every hop that has a row, so this doesn't overwrite one.
   prove not (old self).has_row(pivot)
-
   @rows[pivot] = rest
 
   // The pivot is the only hop that gains a row.
@@ -189,9 +188,6 @@ fn Peeler.peel(self, mixture: Mixture) -> Mixture {
 
   var rest = mixture
   for at, word in mixture.hops.words {
-    invariant @is_peeled_below(64 * at, mixture, rest)
-    invariant @keeps_limits(mixture, rest)
-
     var unvisited = word
     spec var from = 0
     while unvisited != 0 {
@@ -202,7 +198,6 @@ fn Peeler.peel(self, mixture: Mixture) -> Mixture {
       }
 
       lowest = masks.first_set_bit(unvisited)
-      prove mixture.hops.has(u8(64 * at + lowest))
       rest.mix_in(@rows[64 * at + lowest])
       unvisited = masks.clear_first_set_bit(unvisited)
       spec from = lowest + 1

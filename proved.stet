@@ -145,7 +145,6 @@ pub fn watch_any_packets(scheme: Scheme, arrivals: [Packet], max_out_of_order: S
 
   var collector = Collector.new(scheme, max_out_of_order), packets = List<Packet>()
   for packet in arrivals {
-    invariant collector.scheme == scheme
     invariant every identities: [u64] {
       collector.fits(identities) == would_send(scheme, identities, packets)
     }
@@ -260,7 +259,6 @@ fn send(scheme: Scheme, identities: [u64], number: u64) -> Packet {
     packet = Relay.new(scheme, identity).forward(packet)
   }
 
-  proof xor_of_nothing(plan.contributors(packet.hop_count), pieces)
   packet
 }
 

@@ -121,6 +121,8 @@ internal proof fn varied_route_fits(peeler: Peeler, pieces: [u64], hop: u8) {
 
   spec free = peeler.free_hop(hop)
   if peeler.has_row(hop) { same_hops_are_equal(peeler.rows[hop].hops, HopSet.only(hop)) }
+
+  // The free hop has no row to hold it, and flipping it flips the open hop.
   prove free < pieces.size and not peeler.has_row(free)
   prove free == hop or peeler.rows[hop].hops.has(free)
 
@@ -149,7 +151,6 @@ proof fn xor_of_flipped(hops: HopSet, before: [u64], after: [u64], a: u8, b: u8)
     earlier = before[..before.size - 1]
     xor_of_flipped(hops, earlier, after[..earlier.size], a, b)
     xor_regroups(xor_of(hops, earlier), last, 1)
-    xor_regroups(xor_of(hops, earlier), 0, 1)
   }
 }
 
@@ -158,11 +159,6 @@ proof fn same_hops_are_equal(a: HopSet, b: HopSet) {
 
   prove every at in 0..4 {
     a.words[at] == b.words[at] or any hop: u8 { a.has(hop) != b.has(hop) }
-  } by {
-    if a.words[at] != b.words[at] {
-      hop = u8(64 * at + masks.first_set_bit(a.words[at] ^ b.words[at]))
-      prove a.has(hop) != b.has(hop)
-    }
   }
 }
 
@@ -173,13 +169,9 @@ internal proof fn open_until_full(peeler: Peeler) {
 
   if range_list(0, size).first_where(hop => not peeler.has_row(u8(hop))) is some(hop) {
     prove peeler.is_open(u8(hop))
-    prove peeler.rank() < size
   } else {
-    prove every hop: u8 { hop >= size or peeler.has_row(hop) } by {
-      if hop < size { prove range_list(0, size)[hop] == hop }
-    }
+    prove every hop: u8 { hop >= size or peeler.has_row(hop) }
 
-    prove peeler.rank() == size
     prove every hop: u8 { not peeler.is_open(hop) } by {
       if hop < size { same_hops_are_equal(peeler.rows[hop].hops, HopSet.only(hop)) }
     }

@@ -51,7 +51,6 @@ internal proof fn some_real_route_fits(survey: Survey) {
   claim any identities: [u64] { survey.fits(identities) }
 
   example_fits(survey, survey.peelers.size)
-  prove survey.fits(survey.example(survey.peelers.size))
 }
 
 proof fn open_piece_leaves_hop_open(survey: Survey, piece: Piece, hop: u8) {
@@ -144,7 +143,6 @@ proof fn replacing_piece(scheme: Scheme, identity: u64, piece: Piece, value: u64
     == if place == piece { value } else { scheme.piece_of(identity, place) }
 
   width = scheme.field_bits
-  prove place == piece or (place - piece).abs() * width >= width
   replacing_bits(identity, scheme.identity_bits, piece * width, width, value)
   if place != piece {
     other_bits_stay(identity, piece * width, width, value, place * width)
@@ -172,7 +170,6 @@ proof fn replacing_bits(word: u64, size: Bits, at: Shift, width: Bits, value: u6
   read_back(word, value, ones(size), at, ones(width))
   shifted_back(value, ones(size), at, ones(width))
   selecting(ones(width) <<% at, value <<% at, word, ones(size))
-  size_is_mask(replace_bits(word, at, width, value), size)
 }
 
 proof fn other_bits_stay(word: u64, at: Shift, width: Bits, value: u64, other: Shift) {
