@@ -50,17 +50,27 @@ A field and an identity may each have 1 to 64 bits. The packet's header must als
 | `:changed(change)` | contradicted the route, and started a new one. `change` has the `previous` route, the `packet` and the `evidence`: either `:different_length`, or `:different_field` with the `expected` field and the hops that are `suspects`. |
 | `:late` | was sent no later than the one that showed the last change, so it was set aside. |
 
-A route's status goes from `:learning` to `:complete` to `:confirmed`. **If the route may have changed while it was being learned, wait for `:confirmed`.** Until then, packets from two routes of one length can blend into a route that never existed. Confirming takes 56 more agreeing packets for each piece of an identity. If the hash behaves as if random, a wrong route survives that less than once in a million times.
+A route's status goes from `:learning` to `:complete` to `:confirmed`. **If the route may have changed while it was being learned, wait for `:confirmed`.** Until then, packets from two routes of one length can blend into a route that never existed. Confirming takes 56 more agreeing packets for each piece of an identity, not counting repeats. If the hash behaves as if random, a wrong route survives that less than once in a million times.
 
 It follows one route at a time, so traffic that keeps alternating between paths gives a stream of changes. It authenticates nothing, and a damaged field can look like a change, so check your link's CRC first.
 
 ## What's proved
-- A forwarded field always fits in `field_bits`. A relay refuses only the packets named above, and never allocates. It keeps no state, since `forward` can't edit it.
-- On an unchanged route, no packet is refused, no change is reported, and every hop that's reported as known is correct. That holds for every scheme and route, whichever packets are lost, repeated or reordered (proved.stet).
-- A packet is only merged into a route if it has the same hop count, and its field agrees with all that were merged before, so that some choice of pieces explains them all.
-- A change reports the old route as it stood, and the new route is built from the contradicting packet alone.
+These hold for every scheme and route. The claims about a whole run of packets are in proved.stet.
+- **No packet can stop a relay or a collector.** No call in the package panics, and `forward`, `observe` and `route` always finish. Running out of memory isn't covered.
+- **A forwarded field always fits** in `field_bits`. A relay refuses only the identities and packets named above, and never allocates. It keeps no state, since `forward` can't edit it.
+- **On an unchanged route,** no packet is refused or late, no change is reported, and every hop that's reported as known is correct, whichever packets are lost, repeated or reordered.
+- **After a change, the same goes for the new route,** whatever the collector had seen before, except that packets may be late. While packets keep to the new route, at most one change is reported, and from then on every known hop is correct. Once a packet of the new route has shown the change, stragglers from the old one do no harm either. That last part stops at a run of more than `max_out_of_order` packets behind the newest, which is taken for a restart.
+- **The route is just what its own packets settle,** whatever arrives. Some real route would have sent all of them, so a contradictory packet is never merged. A hop is known if all such routes have the same relay there, and unknown only if two of them differ.
+- **A change is only reported for a contradiction.** It has the old route as it stood, and the new route is built from the contradicting packet alone.
+- **A packet is late** just when its number is no higher than the one that showed the last change, and the numbers haven't started over since. A late packet leaves the route as it was.
+- **A route is `:learning` just while a hop is unknown,** and `unknown_hops` and `identities` agree with its `hops`.
+- **Repeats never confirm a route.** That takes 56 agreeing packets for each piece after the route is complete, each ahead of the newest, and with a number that the route hadn't been given. That many always do confirm it if each has a higher number than any before it.
 
-The proofs cover calls that return. That none panics is only tested, and indexes and sums are checked at run time. These are also only tested: that a hop is known as soon as the packets settle it (against a search of every possible small route), the evidence's contents, the status, late packets, the methods of a Route, and the wire format.
+## What's only tested
+- The evidence's contents, and whether a merged packet is called `:learned` or `:agreed`. model.tests checks these, with the outcomes, hops and status, against a search of every possible small route.
+- That a route is still confirmed after the sensor's numbers start over.
+- The wire format and the printed texts. The proofs show that relays and collector agree with each other, and not that they follow the formulas below.
+- That the hash mixes well enough to learn a route in the packets that are listed below. The one in a million is worked out for an ideal hash, and is neither proved nor measured.
 
 ## Cost
 bench/main.stet measured these on one x86-64 core, with a fifth of the packets lost. Median and 99% count the packets received until the route is complete. Forward is one relay's time for a packet, and Learn and Check are the collector's, before and after the route is complete.
