@@ -143,6 +143,14 @@ test "scattered stragglers don't add up to a restart" {
   }
 }
 
+test "a straggler doesn't undo a change that came soon after the numbers wrapped" {
+  var collector = Collector.new(byte_scheme)
+  _ = collector.feed([10, 20], 65_400, 65_536)
+  _ = collector.feed([10, 20], 0, 61)
+  expect collector.feed([10, 15, 20], 62, 70).size == 1
+  expect collector.observe(send(byte_scheme, [10, 20], 61)) == :late
+}
+
 // Sends packets until the route is complete, and returns the next number.
 fn Collector.complete(edit self, identities: [u64], from: u64) -> u64 {
   var number = from
