@@ -75,7 +75,8 @@ pub fn watch_new_route(take collector: Collector, identities: [u64], numbers: [u
 
 // It also holds among stragglers from the old route, which are the packets below `first_new`. Once
 // the new route's packet `showing` has been reported as a change, they do no harm, until a run of
-// packets behind the newest is long enough to look like a restart.
+// packets is behind the newest for long enough to look like a restart. Both the run and the newest
+// are counted from `showing`, so nothing that came before the change can end this early.
 pub fn watch_with_stragglers(
   take collector: Collector,
   old_route: [u64],
@@ -93,7 +94,7 @@ pub fn watch_with_stragglers(
   limit = collector.numbering.max_out_of_order
   if collector.observe(send(scheme, new_route, showing)) is not :changed(_) { return none }
 
-  var newest = collector.numbering.newest else showing, behind = collector.numbering.out_of_order
+  var newest = showing, behind = 0
   for number in numbers {
     invariant collector.scheme == scheme and collector.fits(new_route)
     invariant collector.numbering.changed_at == showing
