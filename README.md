@@ -59,7 +59,7 @@ These hold for every scheme and route. The claims about a whole run of packets a
 - **No packet can stop a relay or a collector.** No call in the package panics, and `forward`, `observe` and `route` always finish. Running out of memory isn't covered.
 - **A forwarded field always fits** in `field_bits`. A relay refuses only the identities and packets named above, and never allocates. It keeps no state, since `forward` can't edit it.
 - **On an unchanged route,** no packet is refused or late, no change is reported, and every hop that's reported as known is correct, whichever packets are lost, repeated or reordered.
-- **After a change, the same goes for the new route,** whatever the collector had seen before, except that packets may be late. While packets keep to the new route, at most one change is reported, and from then on every known hop is correct. Once a packet of the new route has shown the change, stragglers from the old one do no harm either. That last part stops at a run of more than `max_out_of_order` packets behind the newest, which is taken for a restart.
+- **After a change, the same goes for the new route,** whatever the collector had seen before, except that packets may be late. While packets keep to the new route, at most one change is reported, and from then on every known hop is correct. Once a packet of the new route has shown the change, stragglers from the old one do no harm either. That last part stops at a run of more than `max_out_of_order` packets behind the newest, all after the change, which is taken for a restart.
 - **The route is just what its own packets settle,** whatever arrives. Some real route would have sent all of them, so a contradictory packet is never merged. A hop is known if all such routes have the same relay there, and unknown only if two of them differ.
 - **A change is only reported for a contradiction.** It has the old route as it stood, and the new route is built from the contradicting packet alone.
 - **A packet is late** just when its number is no higher than the one that showed the last change, and the numbers haven't started over since. A late packet leaves the route as it was.

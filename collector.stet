@@ -120,15 +120,17 @@ pub fn Collector.observe(edit self, packet: Packet) -> Outcome fails ImpossibleP
   // the numbers haven't started over since. It then leaves the route exactly as it was.
   claim if succeeds { (result is :late) == (old @numbering).is_late(packet.number) }
   claim if succeeds and result is :late { @survey == old @survey }
-  claim if succeeds { @numbering.follows(old @numbering, packet.number) }
-  claim if succeeds {
-    if result is :changed(_) {
-      @numbering.changed_at == packet.number
-    } else if (old @numbering).restarts_at(packet.number) {
-      @numbering.changed_at is none
-    } else {
-      @numbering.changed_at == old @numbering.changed_at
-    }
+  claim @numbering.max_out_of_order == old @numbering.max_out_of_order
+  claim if succeeds and result is :changed(_) {
+    @numbering.changed_at == packet.number
+      and @numbering.newest == packet.number
+      and @numbering.out_of_order == 0
+  }
+
+  claim if succeeds and result is not :changed(_) {
+    has_restarted = (old @numbering).restarts_at(packet.number)
+    @numbering.follows(old @numbering, packet.number)
+      and @numbering.changed_at == if has_restarted { none } else { old @numbering.changed_at }
   }
 
   // A packet that's merged only counts toward confirming the route if it's ahead of the newest.

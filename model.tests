@@ -22,7 +22,7 @@ fn unanimous(values: [u64]) -> u64? {
 type Model {
   scheme: Scheme,
   max_out_of_order: Size,
-  arrivals: List<u64> = [],  // The numbers since they last started over.
+  arrivals: List<u64> = [],  // The numbers since they last started over, or the route changed.
   changed_at: u64? = none,
   candidates: List<List<u64>> = [],  // The routes that would have sent all of this route's packets.
   numbers: Set<u64> = Set(),         // The numbers of those packets.
@@ -96,6 +96,7 @@ fn Model.check(edit self, edit collector: Collector, packet: Packet) {
 
     @start_route(packet.number, senders)
     @changed_at = packet.number
+    @arrivals = [packet.number]
   } else {
     expect outcome == if left == @candidates { :agreed } else { :learned }
     if @candidates.size == 1 and is_ahead and not @numbers.has(packet.number) {

@@ -37,10 +37,10 @@ internal spec fn Numbering.follows(self, before: Numbering, number: u64) -> Bool
 
 internal fn Numbering.new(max_out_of_order: Size) -> Numbering { Numbering { max_out_of_order } }
 
+// A new route's numbers are followed from the packet that showed it. Otherwise a run that began on
+// the old route could end in a restart, which would forget the change.
 internal fn Numbering.note_change(edit self, number: u64) {
-  proved require @is_behind(number)
-
-  @changed_at = number
+  self = Numbering { max_out_of_order: @max_out_of_order, newest: number, changed_at: number }
 }
 
 internal fn Numbering.arrive(edit self, number: u64) -> Arrival {
