@@ -85,6 +85,18 @@ test "the first packet that shows a swapped relay starts a new route" {
   expect collector.current().identities() == after
 }
 
+test "a relay that's swapped while the route is being learned is among the suspects" {
+  before = List.filled_by(48, hop => u64(301 + hop))
+  var after = copy before
+  after[17] = 950
+
+  var collector = Collector.new(Scheme { ..byte_scheme, key: 1 })
+  _ = collector.feed(before, 0, 60)
+  [change] = collector.feed(after, 60, 400) else panic("expected one change")
+  :different_field(mismatch) = change.evidence else panic("expected a different field")
+  expect mismatch.suspects.has(17)
+}
+
 test "a route that changes while it's being learned ends up right" (seed: Int, switch_at: Dozens) {
   after = random_route(byte_scheme, 20, seed)
   var collector = Collector.new(byte_scheme)
