@@ -97,6 +97,31 @@ test "a relay that's swapped while the route is being learned is among the suspe
   expect mismatch.suspects.has(17)
 }
 
+type Swaps = List<u8> where it.size <= 6
+
+// Each swap comes after that many packets, so the route may have any status by then.
+test "the suspects always include a relay that was swapped" (
+  scheme: Scheme,
+  size: Dozens,
+  swaps: Swaps,
+  seed: Int,
+) {
+  var identities = random_route(scheme, size + 1, seed), rng = random.new(seed)
+  var collector = Collector.new(scheme), next: u64 = 0, swapped = Set<Int>()
+  for count in swaps + [255] {
+    for change in collector.feed(identities, next, next + count) {
+      :different_field(mismatch) = change.evidence else panic("expected a different field")
+      expect mismatch.suspects.any(hop => swapped.has(hop))
+      swapped = Set()
+    }
+
+    next += count
+    hop = rng.below(identities.size)
+    identities[hop] ^= 1 << rng.below(scheme.identity_bits)
+    swapped.add(hop)
+  }
+}
+
 test "a route that changes while it's being learned ends up right" (seed: Int, switch_at: Dozens) {
   after = random_route(byte_scheme, 20, seed)
   var collector = Collector.new(byte_scheme)
