@@ -47,7 +47,7 @@ A field and an identity may each have 1 to 64 bits. The packet's header must als
 |-|-|
 | `:learned` | said something new about the route. |
 | `:agreed` | said what was already known. |
-| `:changed(change)` | contradicted the route, and started a new one. `change` has the `previous` route, the `packet` and the `evidence`: either `:different_length`, or `:different_field` with the `expected` field and the hops that are `suspects`. |
+| `:changed(change)` | contradicted the route, and started a new one. `change` has the `previous` route, the `packet` and the `evidence`: either `:different_length`, or `:different_field` with the `expected` field and the `suspects`, of which at least one hop has changed. Those are the hops in the packet's field if the previous route was confirmed, and otherwise all of them. |
 | `:late` | was sent no later than the one that showed the last change, so it was set aside. |
 
 A route's status goes from `:learning` to `:complete` to `:confirmed`. **If the route may have changed while it was being learned, wait for `:confirmed`.** Until then, packets from two routes of one length can blend into a route that never existed. Confirming takes 56 more agreeing packets for each piece of an identity, not counting repeats. If the hash behaves as if random, a wrong route survives that less than once in a million times.

@@ -16,7 +16,8 @@ pub data Change { previous: Route, packet: Packet, evidence: Evidence }
 
 pub type Evidence = different_length | different_field(Mismatch)
 
-// The field that the old route would have given, and the hops that were mixed into it.
+// The field that the old route would have given, and some hops of which at least one has changed.
+// Those are the hops that were mixed into the field if the old route was confirmed, or else all.
 pub data Mismatch { expected: u64, suspects: List<Int> }
 
 pub Change is Shown {
@@ -159,7 +160,9 @@ pub fn Collector.observe(edit self, packet: Packet) -> Outcome fails ImpossibleP
     match survey.add(clue, is_newest: arrival is :newest) {
       :learned => return :learned
       :agreed => return :agreed
-      :contradicted(expected) => :different_field(Mismatch { expected, suspects: clue.hops() })
+      :contradicted(expected) => {
+        :different_field(Mismatch { expected, suspects: survey.suspects(clue) })
+      }
     }
   }
 

@@ -65,16 +65,16 @@ test "the first packet that shows a swapped relay starts a new route" {
   var after = copy before
   after[swapped] ^= each(1, 0x8000)
 
-  var collector = Collector.new(byte_scheme), number: u64 = 200
-  _ = collector.feed(before, 0, 200)
+  var collector = Collector.new(byte_scheme), number: u64 = 300
+  _ = collector.feed(before, 0, 300)
   while send(byte_scheme, before, number) == send(byte_scheme, after, number) { number += 1 }
 
-  [change] = collector.feed(after, 200, number + 1) else panic("expected one change")
+  [change] = collector.feed(after, 300, number + 1) else panic("expected one change")
   :different_field(mismatch) = change.evidence else panic("expected a different field")
   expect change.packet == send(byte_scheme, after, number)
-  expect change.previous.identities() == before
+  expect change.previous.identities() == before and change.previous.status == :confirmed
   expect mismatch.expected == send(byte_scheme, before, number).field
-  expect mismatch.suspects.has(swapped)
+  expect mismatch.suspects.has(swapped) and mismatch.suspects.size < before.size
 
   // The new route knows what that packet says, and nothing from the old route.
   var fresh = Collector.new(byte_scheme)

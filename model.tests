@@ -90,7 +90,12 @@ fn Model.check(edit self, edit collector: Collector, packet: Packet) {
       == if old_packet.hop_count != packet.hop_count {
         :different_length
       } else {
-        suspects = hops_in_field(@scheme, packet)
+        suspects = if before.status() is :confirmed {
+          hops_in_field(@scheme, packet)
+        } else {
+          List.filled_by(packet.hop_count, hop => Int(hop))
+        }
+
         :different_field(Mismatch { expected: old_packet.field, suspects })
       }
 
@@ -186,6 +191,11 @@ test "the collector agrees with a search of every route" (
   seed: Int,
 ) {
   compare(world, max_out_of_order, steps, seed)
+}
+
+test "it agrees on the suspects when a confirmed route changes" {
+  steps: List<Step> = [:advance(80), :advance(80), :swap_relay, :advance(40)]
+  compare(each(World.all), 64, steps, each(1, 2, 3))
 }
 
 test "it agrees through stragglers, changes, replays and a restart" {

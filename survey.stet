@@ -40,8 +40,6 @@ internal fn Clue.is_possible(self, scheme: Scheme) -> Bool {
   @mixture.value & ~scheme.max_piece(@piece) == 0
 }
 
-internal fn Clue.hops(self) -> List<Int> { @mixture.hops.list().map(hop => Int(hop)) }
-
 // A packet only mixes pieces from the same place in each identity, so each place has a peeler.
 internal type Survey {
   internal readonly scheme: Scheme,
@@ -129,6 +127,13 @@ internal fn Survey.add(edit self, clue: Clue, is_newest: Bool) -> Verdict {
 internal fn Survey.status(self) -> Status {
   if @learned < @hop_count * @peelers.size { return :learning }
   if @confirmations < rounds_to_confirm * @peelers.size { :complete } else { :confirmed }
+}
+
+// The hops that may have another relay, given a clue that contradicts the route. Until the route is
+// confirmed it may be a blend, in which a change at one hop has skewed what's known of any other.
+internal fn Survey.suspects(self, clue: Clue) -> List<Int> {
+  if @status() is not :confirmed { return List.filled_by(@hop_count, hop => Int(hop)) }
+  clue.mixture.hops.list().map(hop => Int(hop))
 }
 
 internal fn Survey.route(self) -> Route {
