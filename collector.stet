@@ -60,6 +60,9 @@ internal spec fn Collector.has_route(self) -> Bool { @survey is not none }
 // If more than max_out_of_order packets in a row are behind the newest, the sensor's numbers are
 // taken to have started over.
 pub fn Collector.new(scheme: Scheme, max_out_of_order: Size = 64) -> Collector {
+  claim result.scheme == scheme and result.numbering.max_out_of_order == max_out_of_order
+  claim not result.has_route()
+
   Collector { scheme, numbering: Numbering.new(max_out_of_order) }
 }
 

@@ -161,7 +161,7 @@ test "stragglers from the old route stay out of the new one" {
 }
 
 test "a sensor whose numbers start over is only ignored for a while" {
-  limit = each(0, 1, 64)
+  limit = each(0, 1, 64, 100)
   var collector = Collector.new(byte_scheme, max_out_of_order: limit)
   _ = collector.feed([10], 1000, 1100)
   _ = collector.feed([10, 20], 1100, 1200)
