@@ -61,13 +61,14 @@ These hold for every scheme and route. The claims about a whole run of packets a
 - **On an unchanged route,** no packet is refused or late, no change is reported, and every hop that's reported as known is correct, whichever packets are lost, repeated or reordered.
 - **After a change, the same goes for the new route,** whatever the collector had seen before, except that packets may be late. While packets keep to the new route, at most one change is reported, and from then on every known hop is correct. Once a packet of the new route has shown the change, stragglers from the old one do no harm either. That last part stops at a run of more than `max_out_of_order` packets behind the newest, all after the change, which is taken for a restart.
 - **The route is just what its own packets settle,** whatever arrives. Some real route would have sent all of them, so a contradictory packet is never merged. A hop is known if all such routes have the same relay there, and unknown only if two of them differ.
-- **A change is only reported for a contradiction.** It has the old route as it stood, and the new route is built from the contradicting packet alone.
+- **A change is only reported for a contradiction.** It has the old route as it stood and the packet as it arrived, and its evidence is `:different_length` just when their lengths differ. The new route is built from that packet alone.
+- **A packet that's `:agreed` rules no route out.**
 - **A packet is late** just when its number is no higher than the one that showed the last change, and the numbers haven't started over since. A late packet leaves the route as it was.
 - **A route is `:learning` just while a hop is unknown,** and `unknown_hops` and `identities` agree with its `hops`.
 - **Repeats never confirm a route.** That takes 56 agreeing packets for each piece after the route is complete, each ahead of the newest, and with a number that the route hadn't been given. That many always do confirm it if each has a higher number than any before it.
 
 ## What's only tested
-- The evidence's contents, and whether a merged packet is called `:learned` or `:agreed`. model.tests checks these, with the outcomes, hops and status, against a search of every possible small route.
+- The `expected` field and the `suspects`, and that a packet is only `:learned` if it says something new. model.tests checks these, with the outcomes, hops and status, against a search of every possible small route.
 - That a route is still confirmed after the sensor's numbers start over.
 - The wire format and the printed texts. The proofs show that relays and collector agree with each other, and not that they follow the formulas below.
 - That the hash mixes well enough to learn a route in the packets that are listed below. The one in a million is worked out for an ideal hash, and is neither proved nor measured.

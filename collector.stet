@@ -120,6 +120,17 @@ pub fn Collector.observe(edit self, packet: Packet) -> Outcome fails ImpossibleP
     change.previous == (old self).route() and @survey == survey_from(@scheme, packet)
   }
 
+  // Its evidence is the packet as it arrived, and says truly whether the length differs.
+  claim if succeeds and result is :changed(change) {
+    change.packet == packet
+      and (change.evidence is :different_length) == (packet.hop_count != change.previous.hops.size)
+  }
+
+  // A packet that agrees rules nothing out, so a caller that ignores it misses no hop.
+  claim every identities: [u64] {
+    if succeeds and result is :agreed { @fits(identities) == (old self).fits(identities) }
+  }
+
   // A packet is late just when it was sent no later than the one that showed the last change, and
   // the numbers haven't started over since. It then leaves the route exactly as it was.
   claim if succeeds { (result is :late) == (old @numbering).is_late(packet.number) }

@@ -107,6 +107,10 @@ internal fn Survey.add(edit self, clue: Clue, is_newest: Bool) -> Verdict {
     @has_counted(old self, clue.number, is_newest)
   }
 
+  claim every identities: [u64] {
+    if result is :agreed { @fits(identities) == (old self).fits(identities) }
+  }
+
   claim if result is :learned { (old self).status() is :learning }
   claim if (old self).is_blank() { result is not :contradicted(_) }
 
