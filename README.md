@@ -31,7 +31,9 @@ fn main() {
 demo/main.stet follows a lossy line of 30 pylons through two changes of route. Build it with `stet build demo/main.stet -o tmp/demo`, and run tmp/demo.
 
 ## Using it
-A field and an identity may each have 1 to 64 bits. The packet's header must also have a number that counts up, and a hop count, which allows up to 255 relays. You put the three on the wire yourself. The number may wrap, but give it a range well above the packets that a route takes to learn and confirm, since a repeated number does neither.
+A field and an identity may each have 1 to 64 bits. The packet's header must also have a number that counts up, and a hop count, which allows up to 255 relays. You put the three on the wire yourself. Give the number a range well above the packets that a route takes to learn and confirm, since a repeated number does neither. Eight bits are too few to confirm 48 relays with 16-bit identities, at a byte a packet, if a fifth are lost.
+
+The number may wrap or be reset, but the collector only notices after `max_out_of_order` packets. Those may be set aside as late, if the route has ever changed. And if it changes just then, a straggler from before the wrap is reported as a change back, which can stand for as many packets.
 
 | Call | What it does |
 |-|-|
@@ -48,7 +50,7 @@ A field and an identity may each have 1 to 64 bits. The packet's header must als
 | `:learned` | said something new about the route. |
 | `:agreed` | said what was already known. |
 | `:changed(change)` | contradicted the route, and started a new one. `change` has the `previous` route, the `packet` and the `evidence`: either `:different_length`, or `:different_field` with the `expected` field and the `suspects`, of which at least one hop has changed. Those are the hops in the packet's field if the previous route was confirmed, and otherwise all of them. |
-| `:late` | was sent no later than the one that showed the last change, so it was set aside. |
+| `:late` | has a number no higher than the one that showed the last change, so it may have taken the old route, and was set aside. |
 
 A route's status goes from `:learning` to `:complete` to `:confirmed`. **If the route may have changed while it was being learned, wait for `:confirmed`.** Until then, packets from two routes of one length can blend into a route that never existed. Confirming takes 56 more agreeing packets for each piece of an identity, not counting repeats. If the hash behaves as if random, a wrong route survives that less than once in a million times.
 
@@ -59,19 +61,19 @@ These hold for every scheme and route. The claims about a whole run of packets a
 - **No packet can stop a relay or a collector.** No call in the package panics, and `forward`, `observe` and `route` always finish. Running out of memory isn't covered.
 - **A forwarded field always fits** in `field_bits`. A relay refuses only the identities and packets named above, and never allocates. It keeps no state, since `forward` can't edit it.
 - **On an unchanged route,** no packet is refused or late, no change is reported, and every hop that's reported as known is correct, whichever packets are lost, repeated or reordered.
-- **After a change, the same goes for the new route,** whatever the collector had seen before, except that packets may be late. While packets keep to the new route, at most one change is reported, and from then on every known hop is correct. Once a packet of the new route has shown the change, stragglers from the old one do no harm either. That last part stops at a run of more than `max_out_of_order` packets behind the newest, all after the change, which is taken for a restart.
+- **After a change, the same goes for the new route,** whatever the collector had seen before, except that packets may be late. While packets keep to the new route, at most one change is reported, and from then on every known hop is correct. Once a packet of the new route has shown the change, stragglers from the old one do no harm either, if their numbers are lower than the new route's. That last part stops at a run of more than `max_out_of_order` packets behind the newest, all after the change, which is taken for a restart.
 - **The route is just what its own packets settle,** whatever arrives. Some real route would have sent all of them, so a contradictory packet is never merged. A hop is known if all such routes have the same relay there, and unknown only if two of them differ.
 - **A change is only reported for a contradiction.** It has the old route as it stood and the packet as it arrived, and its evidence is `:different_length` just when their lengths differ. The new route is built from that packet alone.
 - **A packet that's `:agreed` rules no route out.**
-- **A packet is late** just when its number is no higher than the one that showed the last change, and the numbers haven't started over since. A late packet leaves the route as it was.
+- **A packet is late** just when its number is no higher than the one that showed the last change, and no run of packets has been taken for a restart since. A late packet leaves the route as it was.
 - **A route is `:learning` just while a hop is unknown,** and `unknown_hops` and `identities` agree with its `hops`.
 - **Repeats never confirm a route.** That takes 56 agreeing packets for each piece after the route is complete, each ahead of the newest, and with a number that the route hadn't been given. That many always do confirm it if each has a higher number than any before it.
 
 ## What's only tested
 - The `expected` field and the `suspects`, and that a packet is only `:learned` if it says something new. model.tests checks these, with the outcomes, hops and status, against a search of every possible small route.
-- That a route is still confirmed after the sensor's numbers start over.
+- That a route is still confirmed after the sensor's numbers start over once. If they do so twice before it's confirmed, it may stay `:complete`.
 - The wire format and the printed texts. The proofs show that relays and collector agree with each other, and not that they follow the formulas below.
-- That the hash mixes well enough to learn a route in the packets that are listed below. The one in a million is worked out for an ideal hash, and is neither proved nor measured.
+- That the hash mixes well enough to learn a route in the packets that are listed below. The one in a million is worked out for an ideal hash, and is neither proved nor tested.
 
 ## Cost
 bench/main.stet measured these on one x86-64 core, with a fifth of the packets lost. Median and 99% count the packets received until the route is complete. Forward is one relay's time for a packet, and Learn and Check are the collector's, before and after the route is complete.

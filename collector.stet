@@ -7,8 +7,8 @@ import ./scheme { Scheme }
 import ./survey { Clue, Survey }
 
 // What a packet did. It may teach something new, agree with what was known, or start a new route. A
-// `late` packet is set aside, because it was sent before the last change and may have taken the old
-// route.
+// `late` packet is set aside, because its number is from before the last change, so it may have
+// taken the old route.
 pub type Outcome = learned | agreed | late | changed(Change)
 
 // `previous` is the old route as it stood before the packet that contradicted it.
@@ -131,8 +131,8 @@ pub fn Collector.observe(edit self, packet: Packet) -> Outcome fails ImpossibleP
     if succeeds and result is :agreed { @fits(identities) == (old self).fits(identities) }
   }
 
-  // A packet is late just when it was sent no later than the one that showed the last change, and
-  // the numbers haven't started over since. It then leaves the route exactly as it was.
+  // A packet is late just when its number is no higher than the one that showed the last change,
+  // and no restart has been noticed since. It then leaves the route exactly as it was.
   claim if succeeds { (result is :late) == (old @numbering).is_late(packet.number) }
   claim if succeeds and result is :late { @survey == old @survey }
   claim @numbering.max_out_of_order == old @numbering.max_out_of_order
