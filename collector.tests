@@ -325,3 +325,54 @@ test "before any change, an overtaken packet that contradicts the route starts a
   while send(byte_scheme, other, number) == send(byte_scheme, [10, 20], number) { number += 1 }
   expect collector.feed(other, number, number + 1).size == 1
 }
+
+const route_a: List<u64> = [10, 20]
+const route_b: List<u64> = [10, 15, 20]
+
+// A collector, with the numbers of the packets that it called changes, and late.
+type Tally { collector: Collector, changes: List<u64> = [], late: List<u64> = [] }
+
+// Sends the packets from `first` to `last` along a route. Each arrives `times` times running.
+fn Tally.feed(edit self, identities: [u64], first: u64, last: u64, times: Size = 1) {
+  for number in first..=last {
+    for _ in 0..times {
+      match @collector.observe(send(@collector.scheme, identities, number)) {
+        :changed(_) => @changes.push(number)
+        :late => @late.push(number)
+        :learned | :agreed => {}
+      }
+    }
+  }
+}
+
+fn Tally.has_confirmed(self, identities: [u64]) -> Bool {
+  @collector.status() is :confirmed and @collector.current().identities() == identities
+}
+
+test "copies of one packet aren't taken for a restart" {
+  var tally = Tally { collector: Collector.new(byte_scheme) }
+  tally.feed(route_a, 0, 198)
+  tally.feed(route_b, 200, 399)
+  tally.feed(route_b, 399, 399, times: 100)
+  tally.feed(route_a, 199, 199, times: 100)
+  tally.feed(route_b, 400, 400)
+  expect tally.changes == [200] and tally.late == List.filled(100, u64(199))
+  expect tally.has_confirmed(route_b)
+}
+
+test "a reset is noticed after as many numbers, though each packet arrives twice" {
+  var tally = Tally { collector: Collector.new(byte_scheme) }
+  tally.feed(route_a, 0, 199)
+  tally.feed(route_b, 200, 399)
+  tally.feed(route_b, 0, 99, times: 2)
+  expect tally.changes == [200] and tally.late == List.filled_by(128, at => u64(at / 2))
+}
+
+test "a refused packet doesn't come between a packet and its copy" {
+  var tally = Tally { collector: Collector.new(byte_scheme, max_out_of_order: 0) }
+  tally.feed(route_a, 0, 9)
+  tally.feed(route_b, 10, 10)
+  expect tally.collector.observe(Packet { number: 11, field: 1 }) fails ImpossiblePacket { .. }
+  tally.feed(route_a, 10, 10)
+  expect tally.changes == [10] and tally.late == [10]
+}
