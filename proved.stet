@@ -76,7 +76,8 @@ pub fn watch_new_route(take collector: Collector, identities: [u64], numbers: [u
 // It also holds among stragglers from the old route, which are the packets below `first_new`. Once
 // the new route's packet `showing` has been reported as a change, they do no harm, until a run of
 // packets is behind the newest for long enough to look like a restart. Both the run and the newest
-// are counted from `showing`, so nothing that came before the change can end this early.
+// are counted from `showing`, so nothing that came before the change can end this early. Nor can
+// copies of the packet that just arrived, which aren't counted.
 pub fn watch_with_stragglers(
   take collector: Collector,
   old_route: [u64],
@@ -94,22 +95,41 @@ pub fn watch_with_stragglers(
   limit = collector.numbering.max_out_of_order
   if collector.observe(send(scheme, new_route, showing)) is not :changed(_) { return none }
 
-  var newest = showing, behind = 0
+  var newest = showing, previous = showing, behind = 0
   for number in numbers {
     invariant collector.scheme == scheme and collector.fits(new_route)
     invariant collector.numbering.changed_at == showing
     invariant collector.numbering.newest == newest and collector.numbering.out_of_order == behind
     invariant collector.numbering.max_out_of_order == limit
 
-    if number <= newest and behind >= limit { break }
-    behind = if number <= newest { behind + 1 } else { 0 }
+    if number != previous {
+      behind = if number <= newest { behind + 1 } else { 0 }
+    }
+
+    if behind > limit { break }
     newest = max(newest, number)
+    previous = number
 
     packet = send(scheme, if number < first_new { old_route } else { new_route }, number)
     if collector.observe(packet) is :changed(_) { fail FalseAlarm {} }
   }
 
   collector.route()
+}
+
+// Whatever came before a packet, its copies report no change and forget none, however many there
+// are. Nor do they bring a restart nearer or put one off. The packet itself may be refused.
+pub fn watch_copies(edit collector: Collector, packet: Packet, copies: Size) {
+  claim never fails FalseAlarm
+
+  _ = collector.observe(packet)
+  numbering = collector.numbering
+  for _ in 0..copies {
+    invariant collector.numbering == numbering
+
+    if collector.observe(packet) is :changed(_) { fail FalseAlarm {} }
+    if collector.numbering != numbering { fail FalseAlarm {} }
+  }
 }
 
 pub data FalseAlarm {}

@@ -41,3 +41,9 @@ test "only the first of several passes counts toward confirming" {
   agreement = watch_status(byte_scheme, packets + packets + packets, 64)
   expect agreement == Agreement { status: :complete, unrepeated: 99, rising: 99 }
 }
+
+test "copies of the packet that showed a change leave the new route in place" {
+  var collector = collector_of([10, 20])
+  watch_copies(edit collector, send(byte_scheme, [7, 8, 9], 100), 200)
+  expect collector.observe(send(byte_scheme, [10, 20], 99)) == :late
+}
