@@ -3,7 +3,7 @@
 ## Open questions
 - **How does a relay know its place on the route?** SPEC.md doesn't say. We assume that a packet already carries a one-byte hop count (or a hop limit to subtract from), as well as its number. That byte is why a route has at most 255 relays.
 - **What if the route changes before it has been learned?** Packets from two routes of one length can agree with a third route that never existed, and no collector can tell until one contradicts the rest. We report such hops as known until then, since SPEC.md only promises correct hops on an unchanged route. A caller that needs more can wait for the status `confirmed`.
-- **Is a long run of old numbers a restart, or a replay?** The packets don't say. We take more than `max_out_of_order` in a row for a restart, so that a sensor that was reset isn't ignored for good. A restart forgets the last change. So after any such run, even of repeats of the newest packet, one packet of the old route is reported as a change back. A caller whose numbers never start over can set a huge limit.
+- **Is a long run of old numbers a restart, or a replay?** The packets don't say. We take more than `max_out_of_order` in a row for a restart, so that a sensor that was reset isn't ignored for good. A restart forgets the last change. So after any such run, one packet of the old route is reported as a change back. A caller whose numbers never start over can set a huge limit.
 - **Should the collector be told where the numbers wrap?** It isn't, so a wrap looks like any other restart. Up to `max_out_of_order` good packets after one may be late. And if packet 0 shows a change and packet 65,535 then straggles in, the old route is reported again until the restart is noticed. An option for the number's width would mend both for a wrap, though not for a reset.
 - **Must a route always be confirmed in the end?** We keep its packets' numbers in a fixed space, and would rather not confirm than count a repeat. So a sensor that restarts twice at random numbers before its route is confirmed leaves it `complete` for good, about a third of the time. Keeping every number until then would mend that, but the collector's memory would no longer be fixed.
 - **Can packets be damaged or forged?** We assume that the link layer drops those. A damaged field that some route could have produced looks like a change of route.
@@ -19,6 +19,7 @@
 8. Repeats never count toward confirming a route, even after a restart of the numbers.
 9. No packet can stop a relay or a collector.
 10. A change's suspects include a hop that changed, unless a wrong route was confirmed.
+11. Copies of the packet that just arrived never make the collector forget a change.
 
 ## Other rules
 - Every identity that fits is valid, including 0, and a route may pass the same relay twice.

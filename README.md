@@ -39,7 +39,7 @@ The number may wrap or be reset, but the collector only notices after `max_out_o
 |-|-|
 | `Relay.new(scheme, identity)` | Fails if the identity doesn't fit the scheme. |
 | `relay.forward(packet)` | Returns the packet to send on. Fails if its field is too wide, or it has passed 255 relays. |
-| `Collector.new(scheme, max_out_of_order: 64)` | Follows one sensor. If more packets in a row than that are behind the newest, it takes the sensor's numbers to have started over. |
+| `Collector.new(scheme, max_out_of_order: 64)` | Follows one sensor. If more packets in a row than that are behind the newest, it takes the sensor's numbers to have started over. A copy, which is a packet with the same number as the last one that wasn't refused, neither adds to that run nor ends it. |
 | `collector.observe(packet)` | Returns an outcome, as below. Fails, and changes nothing, if no route could have produced the packet. |
 | `collector.route()` | Returns the current route, or none before the first packet. `collector.status()` is just its status. |
 | `route.hops` | Each hop's identity, or none while it's unknown. Hop 0 is nearest to the sensor. |
@@ -61,7 +61,8 @@ These hold for every scheme and route. The claims about a whole run of packets a
 - **No packet can stop a relay or a collector.** No call in the package panics, and `forward`, `observe` and `route` always finish. Running out of memory isn't covered.
 - **A forwarded field always fits** in `field_bits`. A relay refuses only the identities and packets named above, and never allocates. It keeps no state, since `forward` can't edit it.
 - **On an unchanged route,** no packet is refused or late, no change is reported, and every hop that's reported as known is correct, whichever packets are lost, repeated or reordered.
-- **After a change, the same goes for the new route,** whatever the collector had seen before, except that packets may be late. While packets keep to the new route, at most one change is reported, and from then on every known hop is correct. Once a packet of the new route has shown the change, stragglers from the old one do no harm either, if their numbers are lower than the new route's. That last part stops at a run of more than `max_out_of_order` packets behind the newest, all after the change, which is taken for a restart.
+- **After a change, the same goes for the new route,** whatever the collector had seen before, except that packets may be late. While packets keep to the new route, at most one change is reported, and from then on every known hop is correct. Once a packet of the new route has shown the change, stragglers from the old one do no harm either, if their numbers are lower than the new route's. That last part stops at a run of more than `max_out_of_order` packets behind the newest, all after the change and not counting copies, which is taken for a restart.
+- **Copies of the packet that just arrived never make the collector forget a change,** or report one, however many there are. They don't bring a restart nearer, or put one off.
 - **The route is just what its own packets settle,** whatever arrives. Some real route would have sent all of them, so a contradictory packet is never merged. A hop is known if all such routes have the same relay there, and unknown only if two of them differ.
 - **A change is only reported for a contradiction.** It has the old route as it stood and the packet as it arrived, and its evidence is `:different_length` just when their lengths differ. The new route is built from that packet alone.
 - **A packet that's `:agreed` rules no route out.**

@@ -58,7 +58,7 @@ internal spec fn Collector.leaves_open(self, hop: Int) -> Bool {
 internal spec fn Collector.has_route(self) -> Bool { @survey is not none }
 
 // If more than max_out_of_order packets in a row are behind the newest, the sensor's numbers are
-// taken to have started over.
+// taken to have started over. A packet with the same number as the one before it isn't counted.
 pub fn Collector.new(scheme: Scheme, max_out_of_order: Size = 64) -> Collector {
   claim result.scheme == scheme and result.numbering.max_out_of_order == max_out_of_order
   claim not result.has_route()
@@ -139,6 +139,7 @@ pub fn Collector.observe(edit self, packet: Packet) -> Outcome fails ImpossibleP
   claim if succeeds and result is :changed(_) {
     @numbering.changed_at == packet.number
       and @numbering.newest == packet.number
+      and @numbering.previous == packet.number
       and @numbering.out_of_order == 0
   }
 

@@ -22,8 +22,10 @@ fn unanimous(values: [u64]) -> u64? {
 type Model {
   scheme: Scheme,
   max_out_of_order: Size,
-  arrivals: List<u64> = [],  // The numbers since they last started over, or the route changed.
+  // The numbers since they last started over, or the route changed, without the copies.
+  arrivals: List<u64> = [],
   changed_at: u64? = none,
+  last_packet: Packet? = none,       // The last that wasn't refused.
   candidates: List<List<u64>> = [],  // The routes that would have sent all of this route's packets.
   numbers: Set<u64> = Set(),         // The numbers of those packets.
   may_count: Int = 0,                // How many of them may count toward confirming the route.
@@ -37,7 +39,7 @@ fn Model.hops(self) -> List<u64?> {
 // Returns whether the packet is ahead of the newest.
 fn Model.arrive(edit self, number: u64) -> Bool {
   is_ahead = @arrivals.all(earlier => earlier < number)
-  @arrivals.push(number)
+  if @arrivals.last() != number { @arrivals.push(number) }
   newest_at = @arrivals.find(@arrivals.max() else 0) else panic("the highest is in the list")
   if @arrivals.size - 1 - newest_at > @max_out_of_order {
     @arrivals = [number]
@@ -75,6 +77,7 @@ fn Model.check(edit self, edit collector: Collector, packet: Packet) {
   }
 
   outcome = collector.observe(packet)
+  @last_packet = packet
   is_ahead = @arrive(packet.number)
   left = @candidates.filter(route => send(@scheme, route, packet.number) == packet)
   if @candidates.is_empty() {
@@ -135,6 +138,7 @@ type RunLength = u8 where 1 <= it <= 80
 type Step =
   | advance(RunLength)
   | replay(RunLength)
+  | retransmit(RunLength)
   | lose(Few)
   | straggle(Few)
   | swap_relay
@@ -165,6 +169,9 @@ fn compare(world: World, max_out_of_order: Size, steps: [Step], seed: Int) {
         next += 1
       }
       :replay(count) => for packet in sent.last_items(count) { model.check(edit collector, packet) }
+      :retransmit(count) => if model.last_packet is some(packet) {
+        for _ in 0..count { model.check(edit collector, packet) }
+      }
       :lose(count) => next += count
       :straggle(by) => model.check(edit collector, send(scheme, old_route, next - by))
       :swap_relay => if not route.is_empty() {
@@ -198,10 +205,10 @@ test "it agrees on the suspects when a confirmed route changes" {
   compare(each(World.all), 64, steps, each(1, 2, 3))
 }
 
-test "it agrees through stragglers, changes, replays and a restart" {
+test "it agrees through stragglers, changes, copies, replays and a restart" {
   early_swap: List<Step> = [:advance(10), :lose(4), :swap_relay, :advance(3), :straggle(4)]
   reroute: List<Step> = [:advance(25), :reroute, :lose(3), :advance(1), :straggle(3), :straggle(1)]
-  repeats: List<Step> = [:advance(70), :replay(60), :replay(60)]
+  repeats: List<Step> = [:retransmit(80), :advance(70), :replay(60), :replay(60)]
   restart: List<Step> = [:restart, :advance(80), :advance(80), :noise(1, 4), :noise(0, 0)]
   compare(each(World.all), each(0, 3, 64), early_swap + reroute + repeats + restart, 1)
 }

@@ -100,6 +100,7 @@ pub fn watch_with_stragglers(
     invariant collector.scheme == scheme and collector.fits(new_route)
     invariant collector.numbering.changed_at == showing
     invariant collector.numbering.newest == newest and collector.numbering.out_of_order == behind
+    invariant collector.numbering.previous == previous and previous <= newest and behind <= limit
     invariant collector.numbering.max_out_of_order == limit
 
     if number != previous {
@@ -124,9 +125,16 @@ pub fn watch_copies(edit collector: Collector, packet: Packet, copies: Size) {
 
   _ = collector.observe(packet)
   numbering = collector.numbering
+  spec scheme = collector.scheme
   for _ in 0..copies {
-    invariant collector.numbering == numbering
+    invariant collector.numbering == numbering and collector.scheme == scheme
+    invariant numbering.is_late(packet.number) or every identities: [u64] {
+      if collector.fits(identities) {
+        packet.hop_count == identities.size and Clue.new(scheme, packet).fits(scheme, identities)
+      }
+    }
 
+    proof if collector.survey is some(current) { some_real_route_fits(current) }
     if collector.observe(packet) is :changed(_) { fail FalseAlarm {} }
     if collector.numbering != numbering { fail FalseAlarm {} }
   }
