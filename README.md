@@ -39,8 +39,8 @@ The number may wrap or be reset, but the collector only notices after `max_out_o
 |-|-|
 | `Relay.new(scheme, identity)` | Fails if the identity doesn't fit the scheme. |
 | `relay.forward(packet)` | Returns the packet to send on. Fails if its field is too wide, or it has passed 255 relays. |
-| `Collector.new(scheme, max_out_of_order: 64)` | Follows one sensor. If more packets in a row than that are behind the newest, it takes the sensor's numbers to have started over. A copy, which is a packet with the same number as the last one that wasn't refused, neither adds to that run nor ends it. |
-| `collector.observe(packet)` | Returns an outcome, as below. Fails, and changes nothing, if no route could have produced the packet. |
+| `Collector.new(scheme, max_out_of_order: 64, number_bits: none)` | Follows one sensor. If more packets in a row than that are behind the newest, it takes the sensor's numbers to have started over. A copy, which is a packet with the same number as the last one that wasn't refused, neither adds to that run nor ends it. `number_bits` is the width of the packet number, from 1 to 64. |
+| `collector.observe(packet)` | Returns an outcome, as below. Fails, and changes nothing, if no route could have produced the packet, or its number doesn't fit in `number_bits`. |
 | `collector.route()` | Returns the current route, or none before the first packet. `collector.status()` is just its status. |
 | `route.hops` | Each hop's identity, or none while it's unknown. Hop 0 is nearest to the sensor. |
 | `route.unknown_hops()`, `route.identities()` | The positions of the gaps, and the whole route once there are none. |

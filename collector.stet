@@ -1,9 +1,10 @@
 // The collector's side, which follows the route of one sensor's packets as it changes.
 
+import ./counter { Counter }
 import ./numbering { Numbering }
 import ./relay { Packet }
 import ./route { Route, Status }
-import ./scheme { Scheme }
+import ./scheme { Bits, Scheme }
 import ./survey { Clue, Survey }
 
 // What a packet did. It may teach something new, agree with what was known, or start a new route. A
@@ -29,11 +30,18 @@ pub Change is Shown {
   }
 }
 
-// No route could have produced this packet, so it's damaged or was sent under another scheme.
-pub data ImpossiblePacket { number: u64 }
+// No route could have produced this packet, so it's damaged or was sent under another scheme. The
+// fault is in its field, unless its number is too wide for the collector's `number_bits`.
+pub data ImpossiblePacket { number: u64, is_number_too_wide: Bool = false }
 
 pub ImpossiblePacket is Shown {
-  fn text(self) -> Text { "no route could have produced the field of packet {@number}" }
+  fn text(self) -> Text {
+    if @is_number_too_wide {
+      return "the number of packet {@number} doesn't fit in number_bits"
+    }
+
+    "no route could have produced the field of packet {@number}"
+  }
 }
 
 pub type Collector {
@@ -55,15 +63,24 @@ internal spec fn Collector.leaves_open(self, hop: Int) -> Bool {
   }
 }
 
+internal spec fn Collector.accepts(self, number: u64) -> Bool { @numbering.counter.has(number) }
+
 internal spec fn Collector.has_route(self) -> Bool { @survey is not none }
 
 // If more than max_out_of_order packets in a row are behind the newest, the sensor's numbers are
 // taken to have started over. A packet with the same number as the one before it isn't counted.
-pub fn Collector.new(scheme: Scheme, max_out_of_order: Size = 64) -> Collector {
+//
+// number_bits is the width of the packet number.
+pub fn Collector.new(
+  scheme: Scheme,
+  max_out_of_order: Size = 64,
+  number_bits: Bits? = none,
+) -> Collector {
   claim result.scheme == scheme and result.numbering.max_out_of_order == max_out_of_order
+  claim result.numbering.counter.bits == number_bits
   claim not result.has_route()
 
-  Collector { scheme, numbering: Numbering.new(max_out_of_order) }
+  Collector { scheme, numbering: Numbering.new(Counter { bits: number_bits }, max_out_of_order) }
 }
 
 // The current route, or none before the first packet.
@@ -93,7 +110,7 @@ pub fn Collector.status(self) -> Status { @survey.map(survey => survey.status())
 
 pub fn Collector.observe(edit self, packet: Packet) -> Outcome fails ImpossiblePacket {
   claim terminates
-  claim fails == not Clue.new(@scheme, packet).is_possible(@scheme)
+  claim succeeds == (@accepts(packet.number) and Clue.new(@scheme, packet).is_possible(@scheme))
   claim if fails { self == old self } else { @has_route() }
 
   // A packet from the current route never rules that route out.
@@ -136,6 +153,7 @@ pub fn Collector.observe(edit self, packet: Packet) -> Outcome fails ImpossibleP
   claim if succeeds { (result is :late) == (old @numbering).is_late(packet.number) }
   claim if succeeds and result is :late { @survey == old @survey }
   claim @numbering.max_out_of_order == old @numbering.max_out_of_order
+  claim @numbering.counter == old @numbering.counter
   claim if succeeds and result is :changed(_) {
     @numbering.changed_at == packet.number
       and @numbering.newest == packet.number
@@ -157,6 +175,10 @@ pub fn Collector.observe(edit self, packet: Packet) -> Outcome fails ImpossibleP
 
   claim if succeeds and result is :learned { (old self).status() is :learning }
   claim if succeeds and not (old self).has_route() { @survey == survey_from(@scheme, packet) }
+
+  if not @numbering.counter.has(packet.number) {
+    fail ImpossiblePacket { number: packet.number, is_number_too_wide: true }
+  }
 
   clue = Clue.new(@scheme, packet)
   if not clue.is_possible(@scheme) { fail ImpossiblePacket { number: packet.number } }

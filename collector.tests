@@ -376,3 +376,33 @@ test "a refused packet doesn't come between a packet and its copy" {
   tally.feed(route_a, 10, 10)
   expect tally.changes == [10] and tally.late == [10]
 }
+
+test "a number that's too wide is refused, and changes nothing" {
+  number_bits: Bits = each(1, 8, 63)
+  too_wide = u64(1) << number_bits
+  var collector = Collector.new(byte_scheme, number_bits: number_bits)
+  if each(true, false) {
+    _ = collector.observe(send(byte_scheme, route_a, too_wide - 1))
+  }
+
+  before = collector
+  number = each(too_wide, u64.max_value())
+  expect collector.observe(send(byte_scheme, route_b, number)) fails ImpossiblePacket {
+    is_number_too_wide: true,
+    ..,
+  }
+
+  expect collector == before
+}
+
+test "a refusal says whether the number or the field is at fault" {
+  var collector = Collector.new(byte_scheme, number_bits: 8), reasons = List<Text>()
+  for packet in [Packet { number: 256 }, Packet { number: 255, field: 1 }] {
+    _ = collector.observe(packet) catch e { reasons.push("{e}") }
+  }
+
+  expect reasons == [
+    "the number of packet 256 doesn't fit in number_bits",
+    "no route could have produced the field of packet 255",
+  ]
+}

@@ -1,10 +1,13 @@
 // Follows a sensor's packet numbers, to recognize packets that were sent before a change of route.
 
+import ./counter { Counter }
+
 // A packet is `late` if it was sent no later than the one that showed the last change, and
 // `overtaken` if it's otherwise out of order or a repeat.
 internal type Arrival = newest | overtaken | late
 
 internal type Numbering {
+  internal readonly counter: Counter,
   internal readonly max_out_of_order: Size,
   internal readonly newest: u64? = none,
   internal readonly previous: u64? = none,   // A packet with this number again is a copy.
@@ -39,7 +42,9 @@ internal spec fn Numbering.follows(self, before: Numbering, number: u64) -> Bool
     }
 }
 
-internal fn Numbering.new(max_out_of_order: Size) -> Numbering { Numbering { max_out_of_order } }
+internal fn Numbering.new(counter: Counter, max_out_of_order: Size) -> Numbering {
+  Numbering { counter, max_out_of_order }
+}
 
 // A new route's numbers are followed from the packet that showed it. Otherwise a run that began on
 // the old route could end in a restart, which would forget the change.
@@ -49,7 +54,11 @@ internal fn Numbering.note_change(edit self, number: u64) {
 }
 
 fn Numbering.start_from(edit self, number: u64) {
-  self = Numbering { max_out_of_order: @max_out_of_order, newest: number, previous: number }
+  self = Numbering {
+    ..Numbering.new(@counter, @max_out_of_order),
+    newest: number,
+    previous: number,
+  }
 }
 
 internal fn Numbering.arrive(edit self, number: u64) -> Arrival {

@@ -6,7 +6,7 @@ import ./hop_set { HopSet }
 import ./peeler { fits_mask, xor_of, xor_of_nothing, xor_of_one, xor_of_toggled }
 import ./relay { Packet, Relay }
 import ./route { Route, Status }
-import ./scheme { Piece, Plan, Scheme, fits_in }
+import ./scheme { Bits, Piece, Plan, Scheme, fits_in }
 import ./survey { Clue, some_real_route_fits }
 
 // On an unchanged route, no packet is refused or set aside, no change is reported, and every known
@@ -17,8 +17,10 @@ pub fn watch_unchanged_route(
   identities: [u64],
   numbers: [u64],
   max_out_of_order: Size,
+  number_bits: Bits? = none,
 ) -> Route? {
   proved require scheme.allows(identities)
+  proved require every number in numbers { fits_in(number, number_bits else 64) }
   claim succeeds
   claim if succeeds {
     if result is some(route) { route.is_true_of(identities) } else { numbers.is_empty() }
@@ -32,10 +34,11 @@ pub fn watch_unchanged_route(
     }
   }
 
-  var collector = Collector.new(scheme, max_out_of_order)
+  var collector = Collector.new(scheme, max_out_of_order, number_bits)
   for at, number in numbers {
     invariant collector.scheme == scheme and collector.fits(identities)
     invariant collector.numbering.changed_at is none
+    invariant collector.numbering.counter.bits == number_bits
     invariant every other: [u64] {
       if collector.has_route() and collector.fits(other) {
         looks_the_same(scheme, identities, other, numbers[..at])
@@ -56,6 +59,7 @@ pub fn watch_unchanged_route(
 // returns none if it reported no change.
 pub fn watch_new_route(take collector: Collector, identities: [u64], numbers: [u64]) -> Route? {
   proved require collector.scheme.allows(identities)
+  proved require every number in numbers { collector.accepts(number) }
   claim succeeds
   claim if succeeds and result is some(route) { route.is_true_of(identities) }
 
@@ -87,7 +91,7 @@ pub fn watch_with_stragglers(
   numbers: [u64],
 ) -> Route? {
   proved require collector.scheme.allows(old_route) and collector.scheme.allows(new_route)
-  proved require showing >= first_new
+  proved require showing >= first_new and collector.numbering.counter.bits is none
   claim succeeds
   claim if succeeds and result is some(route) { route.is_true_of(new_route) }
 
@@ -147,7 +151,12 @@ pub data FalseAlarm {}
 pub data Report { route: Route, packets: List<Packet> }
 
 // Whatever arrives, even noise, the collector reports just what its route's packets settle.
-pub fn watch_any_packets(scheme: Scheme, arrivals: [Packet], max_out_of_order: Size) -> Report? {
+pub fn watch_any_packets(
+  scheme: Scheme,
+  arrivals: [Packet],
+  max_out_of_order: Size,
+  number_bits: Bits? = none,
+) -> Report? {
   // Some real route would have sent them all, so none of them contradicts the rest.
   claim if result is some(report) {
     any identities: [u64] { would_send(scheme, identities, report.packets) }
@@ -172,7 +181,7 @@ pub fn watch_any_packets(scheme: Scheme, arrivals: [Packet], max_out_of_order: S
     }
   }
 
-  var collector = Collector.new(scheme, max_out_of_order), packets = List<Packet>()
+  var collector = Collector.new(scheme, max_out_of_order, number_bits), packets = List<Packet>()
   for packet in arrivals {
     invariant every identities: [u64] {
       collector.fits(identities) == would_send(scheme, identities, packets)

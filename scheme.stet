@@ -112,7 +112,7 @@ internal fn Plan.contributors(self, hop_count: u8) -> HopSet {
   }
 }
 
-fn all_ones(width: Bits) -> u64 { u64.max_value() >> (64 - width) }
+internal fn all_ones(width: Bits) -> u64 { u64.max_value() >> (64 - width) }
 
 // Output number `index` of the SplitMix64 generator, counting from 0.
 fn hash(seed: u64, index: u64) -> u64 {
