@@ -406,3 +406,78 @@ test "a refusal says whether the number or the field is at fault" {
     "no route could have produced the field of packet 255",
   ]
 }
+
+fn tally_with_width(number_bits: Bits) -> Tally {
+  Tally { collector: Collector.new(byte_scheme, number_bits: number_bits) }
+}
+
+test "a change just after a wrap is reported at once" {
+  var tally = tally_with_width(16)
+  tally.feed(route_a, 65_000, 65_199)
+  tally.feed(route_b, 65_200, 65_535)
+  tally.feed(route_b, 0, 4)
+  tally.feed(route_a, 5, 299)
+  expect tally.changes == [65_200, 5] and tally.late == [] and tally.has_confirmed(route_a)
+}
+
+test "a straggler from before a wrap doesn't undo a change at the wrap" {
+  number_bits: Bits = each(16, 63, 64)
+  last = u64.max_value() >> (64 - number_bits)
+  var tally = tally_with_width(number_bits)
+  tally.feed(route_a, last - 235, last - 1)
+  tally.feed(route_b, 0, 0)
+  tally.feed(route_a, last, last)
+  tally.feed(route_b, 1, 299)
+  expect tally.changes == [0] and tally.late == [last] and tally.has_confirmed(route_b)
+}
+
+test "a number is ahead for half of the range, and behind after that" {
+  number_bits: Bits = each(5, 8, 64)
+  half_on = 10 + (u64(1) << (number_bits - 1))
+  var tally = tally_with_width(number_bits)
+  tally.feed(route_a, 0, 9)
+  tally.feed(route_b, 10, 10)
+
+  number = each(half_on, half_on + 1)
+  tally.feed(route_b, number, number)
+  expect tally.changes == [10] and tally.late == if number == half_on { [] } else { [number] }
+}
+
+test "a change's number isn't late when it comes round again" {
+  var tally = tally_with_width(8)
+  tally.feed(route_a, 0, 9)
+  tally.feed(route_b, 10, 255)
+  tally.feed(route_b, 0, 255)
+  tally.feed(route_b, 0, 12)
+  tally.feed(route_b, 9, 9)
+  expect tally.changes == [10] and tally.late == []
+}
+
+test "numbers from an earlier lap don't confirm a route" {
+  var tally = tally_with_width(6)
+  for _ in 0..20 { tally.feed(route_a, 0, 63) }
+  expect tally.changes == [] and tally.late == [] and tally.collector.status() == :complete
+  expect tally.collector.current().identities() == route_a
+}
+
+test "packets after a wrap count toward confirming at once" {
+  var tally = tally_with_width(16)
+  tally.feed([], 10_000, 10_000)
+
+  // A long silence mustn't make the numbers after the wrap look like repeats.
+  tally.feed([], 40_000, 40_000)
+  tally.feed([], 65_535, 65_535)
+  tally.feed([], 0, 108)
+  expect tally.collector.status() == :complete
+  tally.feed([], 109, 109)
+  expect tally.collector.status() == :confirmed
+}
+
+test "a reset is still noticed when the width is given" {
+  var tally = tally_with_width(16)
+  tally.feed(route_a, 1000, 1099)
+  tally.feed(route_b, 1100, 1199)
+  tally.feed(route_a, 0, 299)
+  expect tally.changes == [1100, 64] and tally.late == List.filled_by(64, at => u64(at))
+  expect tally.has_confirmed(route_a)
+}
