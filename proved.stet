@@ -8,6 +8,7 @@ import ./relay { Packet, Relay }
 import ./route { Route, Status }
 import ./scheme { Bits, Piece, Plan, Scheme, fits_in }
 import ./survey { Clue, some_real_route_fits }
+import ./timeline { Sent, Stamp, Timeline }
 
 // On an unchanged route, no packet is refused or set aside, no change is reported, and every known
 // hop is correct. A hop is only unknown if the same packets could have come through another relay
@@ -77,50 +78,70 @@ pub fn watch_new_route(take collector: Collector, identities: [u64], numbers: [u
   if has_changed { collector.route() } else { none }
 }
 
-// It also holds among stragglers from the old route, which are the packets below `first_new`. Once
-// the new route's packet `showing` has been reported as a change, they do no harm, until a run of
-// packets is behind the newest for long enough to look like a restart. Both the run and the newest
-// are counted from `showing`, so nothing that came before the change can end this early. Nor can
-// copies of the packet that just arrived, which aren't counted.
+// It also holds among stragglers from the old route, which are the packets sent before `first_new`.
+// Once the new route's packet `showing` has been reported as a change, they do no harm, until a run
+// of packets is behind the newest for long enough to look like a restart, or one is out of reach.
+// The timeline begins at `showing`, so nothing that came before the change can end this early.
 pub fn watch_with_stragglers(
   take collector: Collector,
   old_route: [u64],
   new_route: [u64],
-  first_new: u64,
-  showing: u64,
-  numbers: [u64],
+  first_new: i128,
+  showing: Stamp,
+  stamps: [Stamp],
 ) -> Route? {
   proved require collector.scheme.allows(old_route) and collector.scheme.allows(new_route)
-  proved require showing >= first_new and collector.numbering.counter.bits is none
+  proved require showing.time(collector.numbering.counter.bits) >= first_new
+  proved require every stamp in stamps { collector.accepts(stamp.number) }
+  proved require collector.accepts(showing.number)
   claim succeeds
   claim if succeeds and result is some(route) { route.is_true_of(new_route) }
 
   scheme = collector.scheme
-  limit = collector.numbering.max_out_of_order
-  if collector.observe(send(scheme, new_route, showing)) is not :changed(_) { return none }
+  if collector.observe(send(scheme, new_route, showing.number)) is not :changed(_) { return none }
 
-  var newest = showing, previous = showing, behind = 0
-  for number in numbers {
+  var timeline = Timeline.from_change(collector, showing)
+  for stamp in stamps {
     invariant collector.scheme == scheme and collector.fits(new_route)
-    invariant collector.numbering.changed_at == showing
-    invariant collector.numbering.newest == newest and collector.numbering.out_of_order == behind
-    invariant collector.numbering.previous == previous and previous <= newest and behind <= limit
-    invariant collector.numbering.max_out_of_order == limit
+    invariant timeline.is_followed_by(collector.numbering) and timeline.change == showing
+    invariant timeline.bits == old collector.numbering.counter.bits
 
-    if number != previous {
-      behind = if number <= newest { behind + 1 } else { 0 }
-    }
+    if not timeline.reaches(stamp) { break }
+    timeline.arrive(stamp)
+    if timeline.change is none { break }
 
-    if behind > limit { break }
-    newest = max(newest, number)
-    previous = number
-
-    packet = send(scheme, if number < first_new { old_route } else { new_route }, number)
-    if collector.observe(packet) is :changed(_) { fail FalseAlarm {} }
+    route = if stamp.time(timeline.bits) < first_new { old_route } else { new_route }
+    if collector.observe(send(scheme, route, stamp.number)) is :changed(_) { fail FalseAlarm {} }
   }
 
   collector.route()
 }
+
+// From any change on, a packet is late just when it was sent no later than the one that showed the
+// last change, and there has been no restart since. That holds however often the counter wraps, and
+// whatever the packets say, until one is out of reach. This returns how many were late.
+pub fn watch_late_packets(take collector: Collector, showing: Sent, arrivals: [Sent]) -> Int {
+  claim never fails Misjudged
+
+  if collector.observe(showing.packet) is not :changed(_) { return 0 }
+
+  var timeline = Timeline.from_change(collector, showing.stamp()), late = 0
+  for sent in arrivals {
+    invariant timeline.is_followed_by(collector.numbering)
+
+    if not timeline.reaches(sent.stamp()) { break }
+    outcome = collector.observe(sent.packet) catch _ { continue }
+    timeline.arrive(sent.stamp())
+
+    if (outcome is :late) != timeline.is_before_change(sent.stamp()) { fail Misjudged {} }
+    if outcome is :late { late += 1 }
+    if outcome is :changed(_) { timeline = Timeline.from_change(collector, sent.stamp()) }
+  }
+
+  late
+}
+
+pub data Misjudged {}
 
 // Whatever came before a packet, its copies report no change and forget none, however many there
 // are. Nor do they bring a restart nearer or put one off. The packet itself may be refused.

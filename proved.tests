@@ -6,8 +6,15 @@ fn numbers_in(from: u64, to: u64) -> List<u64> {
   List.filled_by(Int(to - from), at => from + u64(at))
 }
 
-fn collector_of(identities: [u64]) -> Collector {
-  var collector = Collector.new(byte_scheme)
+// The stamp of a packet that was sent after this many others, by a sensor with 8-bit numbers.
+fn stamp_at(time: u64) -> Stamp { Stamp { lap: Int(time / 256), number: time % 256 } }
+
+fn sent_at(time: u64, identities: [u64]) -> Sent {
+  Sent { lap: stamp_at(time).lap, packet: send(byte_scheme, identities, stamp_at(time).number) }
+}
+
+fn collector_of(identities: [u64], number_bits: Bits? = none) -> Collector {
+  var collector = Collector.new(byte_scheme, number_bits: number_bits)
   for number in u64(0)..100 { _ = collector.observe(send(byte_scheme, identities, number)) }
   collector
 }
@@ -24,8 +31,23 @@ test "a new route is learned after one change" {
 
 test "a new route is learned among stragglers" {
   numbers = numbers_in(60, 100) + numbers_in(111, 114) + numbers_in(80, 150)
-  route = watch_with_stragglers(collector_of([10, 20]), [10, 20], [7, 8, 9], 100, 110, numbers)
+  stamps = numbers.map(number => Stamp { number })
+  showing = Stamp { number: 110 }
+  route = watch_with_stragglers(collector_of([10, 20]), [10, 20], [7, 8, 9], 100, showing, stamps)
   expect route?.identities() == [7, 8, 9]
+}
+
+test "a new route is learned among stragglers from before a wrap" {
+  stamps = (numbers_in(230, 256) + numbers_in(257, 700)).map(time => stamp_at(time))
+  collector = collector_of([10, 20], 8)
+  route = watch_with_stragglers(collector, [10, 20], [7, 8, 9], 256, stamp_at(256), stamps)
+  expect route?.identities() == [7, 8, 9]
+}
+
+test "only the stragglers are late, through several laps" {
+  times = numbers_in(101, 1000) + numbers_in(1001, 1002) + numbers_in(995, 1500)
+  arrivals = times.map(time => sent_at(time, if time <= 1000 { [7] } else { [7, 8, 9] }))
+  expect watch_late_packets(collector_of([10, 20], 8), sent_at(100, [7]), arrivals) == 7
 }
 
 test "a report has just the packets of the current route" {

@@ -1,0 +1,82 @@
+// When a sensor's packets were really sent, which no collector is told. The claims in proved.stet
+// judge the collector by this, so it shares none of the collector's arithmetic.
+
+import ./collector { Collector }
+import ./numbering { Numbering }
+import ./relay { Packet }
+import ./scheme { Bits }
+
+// A packet's number, and how many times the counter had wrapped when it was sent.
+pub data Stamp { lap: Size = 0, number: u64 }
+
+pub data Sent { lap: Size = 0, packet: Packet }
+
+internal fn Sent.stamp(self) -> Stamp { Stamp { lap: @lap, number: @packet.number } }
+
+internal fn range_of(bits: Bits) -> i128 { i128(u64.max_value() >> (64 - bits)) + 1 }
+
+// How many packets were sent before this one. Without a width there are no laps.
+internal fn Stamp.time(self, bits: Bits?) -> i128 {
+  if bits is some(width) { i128(@lap) * range_of(width) + @number } else { i128(@number) }
+}
+
+internal type Timeline {
+  internal readonly bits: Bits?,
+  limit: Size,
+  internal readonly newest: Stamp,
+  previous: u64,
+  behind: Size = 0,
+  internal readonly change: Stamp?,  // It's none after a restart.
+}
+
+internal fn Timeline.from_change(collector: Collector, showing: Stamp) -> Timeline {
+  Timeline {
+    bits: collector.numbering.counter.bits,
+    limit: collector.numbering.max_out_of_order,
+    newest: showing,
+    previous: showing.number,
+    change: showing,
+  }
+}
+
+// Whether this packet is less than half of the range behind the newest, or at most half ahead.
+internal fn Timeline.reaches(self, stamp: Stamp) -> Bool {
+  width = @bits else return true
+  half = range_of(width) / 2
+  -half < stamp.time(@bits) - @newest.time(@bits) <= half
+}
+
+internal fn Timeline.is_before_change(self, stamp: Stamp) -> Bool {
+  @change is some(change) and stamp.time(@bits) <= change.time(@bits)
+}
+
+internal fn Timeline.arrive(edit self, stamp: Stamp) {
+  if stamp.time(@bits) > @newest.time(@bits) {
+    @newest = stamp
+    @behind = 0
+  } else if stamp.number != @previous {
+    if @behind < @limit {
+      @behind += 1
+    } else {
+      self = Timeline { ..self, newest: stamp, behind: 0, change: none }
+    }
+  }
+
+  @previous = stamp.number
+}
+
+// Whether a collector's numbering stands where this does. It needs the last change only while a
+// packet from before it is within reach.
+internal spec fn Timeline.is_followed_by(self, numbering: Numbering) -> Bool {
+  numbering.counter.bits == @bits
+    and numbering.max_out_of_order == @limit
+    and numbering.newest == @newest.number
+    and numbering.previous == @previous
+    and numbering.out_of_order == @behind
+    and if @change is some(change) {
+      change.time(@bits) <= @newest.time(@bits)
+        and numbering.changed_at == if @reaches(change) { change.number } else { none }
+    } else {
+      numbering.changed_at is none
+    }
+}
