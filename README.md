@@ -33,7 +33,9 @@ demo/main.stet follows a lossy line of 30 pylons through two changes of route. B
 ## Using it
 A field and an identity may each have 1 to 64 bits. The packet's header must also have a number that counts up, and a hop count, which allows up to 255 relays. You put the three on the wire yourself. Give the number a range well above the packets that a route takes to learn and confirm, since a repeated number does neither. Eight bits are too few to confirm 48 relays with 16-bit identities, at a byte a packet, if a fifth are lost.
 
-The number may wrap or be reset, but the collector only notices after `max_out_of_order` packets. Those may be set aside as late, if the route has ever changed. And if it changes just then, a straggler from before the wrap is reported as a change back, which can stand for as many packets.
+**If the number wraps, give the collector its width,** as in `Collector.new(scheme, number_bits: 16)`. A number is then ahead of the newest if it's from one step to half of the range further on, counting round through 0, and any other is behind it. So a wrap isn't a restart: the last change is remembered, and its number isn't late when it comes round again. But a delay or a silence of half the range can put a packet on the wrong side of the newest.
+
+Without a width, a higher number is ahead, and a wrap looks like a reset. The collector only notices a reset after `max_out_of_order` packets behind the newest. Those may be set aside as late, if the route has ever changed. And if it changes just then, a straggler from before the reset is reported as a change back, which can stand for as many packets.
 
 | Call | What it does |
 |-|-|
@@ -50,7 +52,7 @@ The number may wrap or be reset, but the collector only notices after `max_out_o
 | `:learned` | said something new about the route. |
 | `:agreed` | said what was already known. |
 | `:changed(change)` | contradicted the route, and started a new one. `change` has the `previous` route, the `packet` and the `evidence`: either `:different_length`, or `:different_field` with the `expected` field and the `suspects`, of which at least one hop has changed. Those are the hops in the packet's field if the previous route was confirmed, and otherwise all of them. |
-| `:late` | has a number no higher than the one that showed the last change, so it may have taken the old route, and was set aside. |
+| `:late` | is at or before the one that showed the last change, so it may have taken the old route, and was set aside. |
 
 A route's status goes from `:learning` to `:complete` to `:confirmed`. **If the route may have changed while it was being learned, wait for `:confirmed`.** Until then, packets from two routes of one length can blend into a route that never existed. Confirming takes 56 more agreeing packets for each piece of an identity, not counting repeats. If the hash behaves as if random, a wrong route survives that less than once in a million times.
 
@@ -61,14 +63,14 @@ These hold for every scheme and route. The claims about a whole run of packets a
 - **No packet can stop a relay or a collector.** No call in the package panics, and `forward`, `observe` and `route` always finish. Running out of memory isn't covered.
 - **A forwarded field always fits** in `field_bits`. A relay refuses only the identities and packets named above, and never allocates. It keeps no state, since `forward` can't edit it.
 - **On an unchanged route,** no packet is refused or late, no change is reported, and every hop that's reported as known is correct, whichever packets are lost, repeated or reordered.
-- **After a change, the same goes for the new route,** whatever the collector had seen before, except that packets may be late. While packets keep to the new route, at most one change is reported, and from then on every known hop is correct. Once a packet of the new route has shown the change, stragglers from the old one do no harm either, if their numbers are lower than the new route's. That last part stops at a run of more than `max_out_of_order` packets behind the newest, all after the change and not counting copies, which is taken for a restart.
+- **After a change, the same goes for the new route,** whatever the collector had seen before, except that packets may be late. While packets keep to the new route, at most one change is reported, and from then on every known hop is correct. Once a packet of the new route has shown the change, stragglers from the old one do no harm either, if they were sent before the new route's packets. That last part stops at a run of more than `max_out_of_order` packets behind the newest, all after the change and not counting copies, which is taken for a restart. With a width, it also stops at a packet that's half the range or more from the newest.
 - **Copies of the packet that just arrived never make the collector forget a change,** or report one, however many there are. They don't bring a restart nearer, or put one off.
 - **The route is just what its own packets settle,** whatever arrives. Some real route would have sent all of them, so a contradictory packet is never merged. A hop is known if all such routes have the same relay there, and unknown only if two of them differ.
 - **A change is only reported for a contradiction.** It has the old route as it stood and the packet as it arrived, and its evidence is `:different_length` just when their lengths differ. The new route is built from that packet alone.
 - **A packet that's `:agreed` rules no route out.**
-- **A packet is late** just when its number is no higher than the one that showed the last change, and no run of packets has been taken for a restart since. A late packet leaves the route as it was.
+- **A packet is late** just when it was sent no later than the one that showed the last change, and no run of packets has been taken for a restart since. With a width, that holds however often the counter wraps, so long as it isn't reset and each packet arrives less than half the range from the newest. Without one, a higher number is taken to have been sent later. A late packet leaves the route as it was.
 - **A route is `:learning` just while a hop is unknown,** and `unknown_hops` and `identities` agree with its `hops`.
-- **Repeats never confirm a route.** That takes 56 agreeing packets for each piece after the route is complete, each ahead of the newest, and with a number that the route hadn't been given. That many always do confirm it if each has a higher number than any before it.
+- **Repeats never confirm a route,** on any lap of the counter. That takes 56 agreeing packets for each piece after the route is complete, each ahead of the newest, and with a number that the route hadn't been given. Without a width, that many always do confirm it if each has a higher number than any before it.
 
 ## What's only tested
 - The `expected` field and the `suspects`, and that a packet is only `:learned` if it says something new. model.tests checks these, with the outcomes, hops and status, against a search of every possible small route.

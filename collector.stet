@@ -70,7 +70,7 @@ internal spec fn Collector.has_route(self) -> Bool { @survey is not none }
 // If more than max_out_of_order packets in a row are behind the newest, the sensor's numbers are
 // taken to have started over. A packet with the same number as the one before it isn't counted.
 //
-// number_bits is the width of the packet number.
+// number_bits is the width of the packet number. Without it, a wrap looks like any other restart.
 pub fn Collector.new(
   scheme: Scheme,
   max_out_of_order: Size = 64,
@@ -148,8 +148,8 @@ pub fn Collector.observe(edit self, packet: Packet) -> Outcome fails ImpossibleP
     if succeeds and result is :agreed { @fits(identities) == (old self).fits(identities) }
   }
 
-  // A packet is late just when its number is no higher than the one that showed the last change,
-  // and no restart has been noticed since. It then leaves the route exactly as it was.
+  // A packet is late just when it's at or before the one that showed the last change, and no
+  // restart has been noticed since. It then leaves the route exactly as it was.
   claim if succeeds { (result is :late) == (old @numbering).is_late(packet.number) }
   claim if succeeds and result is :late { @survey == old @survey }
   claim @numbering.max_out_of_order == old @numbering.max_out_of_order
@@ -162,9 +162,7 @@ pub fn Collector.observe(edit self, packet: Packet) -> Outcome fails ImpossibleP
   }
 
   claim if succeeds and result is not :changed(_) {
-    has_restarted = (old @numbering).restarts_at(packet.number)
     @numbering.follows(old @numbering, packet.number)
-      and @numbering.changed_at == if has_restarted { none } else { old @numbering.changed_at }
   }
 
   // A packet that's merged only counts toward confirming the route if it's ahead of the newest.

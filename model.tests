@@ -6,7 +6,7 @@ import ./collector { Change, Collector, ImpossiblePacket, Mismatch, Outcome }
 import ./network { random_route, send }
 import ./relay { Packet }
 import ./route { Route }
-import ./scheme { Scheme }
+import ./scheme { Bits, Scheme }
 
 fn all_routes(scheme: Scheme, hop_count: u8) -> List<List<u64>> {
   bits = scheme.identity_bits
@@ -22,9 +22,11 @@ fn unanimous(values: [u64]) -> u64? {
 type Model {
   scheme: Scheme,
   max_out_of_order: Size,
-  // The numbers since they last started over, or the route changed, without the copies.
-  arrivals: List<u64> = [],
-  changed_at: u64? = none,
+  number_bits: Bits?,
+  // The places of the packets since the numbers last started over, or the route changed, without
+  // the copies. A place is like a number, but it goes on rising through a wrap.
+  arrivals: List<i128> = [],
+  changed_at: i128? = none,
   last_packet: Packet? = none,       // The last that wasn't refused.
   candidates: List<List<u64>> = [],  // The routes that would have sent all of this route's packets.
   numbers: Set<u64> = Set(),         // The numbers of those packets.
@@ -36,13 +38,21 @@ fn Model.hops(self) -> List<u64?> {
   List.filled_by(@candidates[0].size, hop => unanimous(@candidates.map(route => route[hop])))
 }
 
+fn Model.place_of(self, number: u64) -> i128 {
+  bits = @number_bits else return number
+  newest = @arrivals.max() else return number
+  range = i128(1) << bits
+  steps_on = (number - newest).floor_mod(range)
+  if steps_on <= range / 2 { newest + steps_on } else { newest - (range - steps_on) }
+}
+
 // Returns whether the packet is ahead of the newest.
-fn Model.arrive(edit self, number: u64) -> Bool {
-  is_ahead = @arrivals.all(earlier => earlier < number)
-  if @arrivals.last() != number { @arrivals.push(number) }
+fn Model.arrive(edit self, place: i128) -> Bool {
+  is_ahead = @arrivals.all(earlier => earlier < place)
+  if @arrivals.last() != place { @arrivals.push(place) }
   newest_at = @arrivals.find(@arrivals.max() else 0) else panic("the highest is in the list")
   if @arrivals.size - 1 - newest_at > @max_out_of_order {
-    @arrivals = [number]
+    @arrivals = [place]
     @changed_at = none
   }
 
@@ -70,7 +80,7 @@ fn Model.check(edit self, edit collector: Collector, packet: Packet) {
   senders = all_routes(@scheme, packet.hop_count)
     .filter(route => send(@scheme, route, packet.number) == packet)
   before = collector
-  if senders.is_empty() {
+  if senders.is_empty() or packet.number.bit_width() > (@number_bits else 64) {
     expect collector.observe(packet) fails ImpossiblePacket { .. }
     expect collector == before
     return
@@ -78,12 +88,13 @@ fn Model.check(edit self, edit collector: Collector, packet: Packet) {
 
   outcome = collector.observe(packet)
   @last_packet = packet
-  is_ahead = @arrive(packet.number)
+  place = @place_of(packet.number)
+  is_ahead = @arrive(place)
   left = @candidates.filter(route => send(@scheme, route, packet.number) == packet)
   if @candidates.is_empty() {
     expect outcome == :learned
     @start_route(packet.number, senders)
-  } else if @changed_at is some(changed_at) and packet.number <= changed_at {
+  } else if @changed_at is some(changed_at) and place <= changed_at {
     expect outcome == :late and collector.route() == before.route()
   } else if left.is_empty() {
     :changed(change) = outcome else panic("expected a change, not {outcome}")
@@ -103,8 +114,8 @@ fn Model.check(edit self, edit collector: Collector, packet: Packet) {
       }
 
     @start_route(packet.number, senders)
-    @changed_at = packet.number
-    @arrivals = [packet.number]
+    @changed_at = place
+    @arrivals = [place]
   } else {
     expect outcome == if left == @candidates { :agreed } else { :learned }
     if @candidates.size == 1 and is_ahead and not @numbers.has(packet.number) {
@@ -144,11 +155,13 @@ type Step =
   | swap_relay
   | reroute
   | restart
+  | skip_half_lap
+  | too_wide
   | noise(Few, Few)
 
 type Steps = List<Step> where it.size <= 12
 
-fn compare(world: World, max_out_of_order: Size, steps: [Step], seed: Int) {
+fn compare(world: World, max_out_of_order: Size, number_bits: Bits?, steps: [Step], seed: Int) {
   var rng = random.new(seed)
   scheme = Scheme {
     field_bits: world.field_bits,
@@ -156,24 +169,32 @@ fn compare(world: World, max_out_of_order: Size, steps: [Step], seed: Int) {
     key: rng.next(),
   }
 
-  var collector = Collector.new(scheme, max_out_of_order)
-  var model = Model { scheme, max_out_of_order }
+  var collector = Collector.new(scheme, max_out_of_order, number_bits)
+  var model = Model { scheme, max_out_of_order, number_bits }
   var route = random_route(scheme, u8(world.max_hops), seed), old_route = route
-  var next: u64 = 100, sent = List<Packet>()
+
+  // The sensor sends the low bits of its count. With a width, they first wrap within 100 packets.
+  mask = u64.max_value() >> (64 - (number_bits else 64))
+  var next: u64 = if number_bits is none { 100 } else { mask -% u64(rng.below(100)) }
+  var sent = List<Packet>()
   for step in steps {
     match step {
       :advance(count) => for _ in 0..count {
-        packet = send(scheme, route, next)
+        packet = send(scheme, route, next & mask)
         model.check(edit collector, packet)
         sent.push(packet)
-        next += 1
+        next = next +% 1
       }
       :replay(count) => for packet in sent.last_items(count) { model.check(edit collector, packet) }
       :retransmit(count) => if model.last_packet is some(packet) {
         for _ in 0..count { model.check(edit collector, packet) }
       }
-      :lose(count) => next += count
-      :straggle(by) => model.check(edit collector, send(scheme, old_route, next - by))
+      :lose(count) => next = next +% count
+      :skip_half_lap => next = next +% (mask / 2 -% u64(rng.below(3)))
+      :too_wide => if mask < u64.max_value() {
+        model.check(edit collector, send(scheme, route, next | (mask + 1)))
+      }
+      :straggle(by) => model.check(edit collector, send(scheme, old_route, (next -% by) & mask))
       :swap_relay => if not route.is_empty() {
         old_route = route
         route[rng.below(route.size)] ^= 1 << rng.below(scheme.identity_bits)
@@ -185,7 +206,7 @@ fn compare(world: World, max_out_of_order: Size, steps: [Step], seed: Int) {
       :restart => next = u64(4 + rng.below(100))
       :noise(hop_count, field) => {
         hops = u8(min(Int(hop_count), world.max_hops))
-        model.check(edit collector, Packet { number: next, hop_count: hops, field })
+        model.check(edit collector, Packet { number: next & mask, hop_count: hops, field })
       }
     }
   }
@@ -197,12 +218,22 @@ test "the collector agrees with a search of every route" (
   steps: Steps,
   seed: Int,
 ) {
-  compare(world, max_out_of_order, steps, seed)
+  compare(world, max_out_of_order, none, steps, seed)
+}
+
+test "it agrees when it's given the numbers' width" (
+  world: World,
+  max_out_of_order: Few,
+  number_bits: Bits,
+  steps: Steps,
+  seed: Int,
+) {
+  compare(world, max_out_of_order, number_bits, steps, seed)
 }
 
 test "it agrees on the suspects when a confirmed route changes" {
   steps: List<Step> = [:advance(80), :advance(80), :swap_relay, :advance(40)]
-  compare(each(World.all), 64, steps, each(1, 2, 3))
+  compare(each(World.all), 64, none, steps, each(1, 2, 3))
 }
 
 test "it agrees through stragglers, changes, copies, replays and a restart" {
@@ -210,5 +241,6 @@ test "it agrees through stragglers, changes, copies, replays and a restart" {
   reroute: List<Step> = [:advance(25), :reroute, :lose(3), :advance(1), :straggle(3), :straggle(1)]
   repeats: List<Step> = [:retransmit(80), :advance(70), :replay(60), :replay(60)]
   restart: List<Step> = [:restart, :advance(80), :advance(80), :noise(1, 4), :noise(0, 0)]
-  compare(each(World.all), each(0, 3, 64), early_swap + reroute + repeats + restart, 1)
+  steps = early_swap + reroute + repeats + restart
+  compare(each(World.all), each(0, 3, 64), each(none, 1, 6, 64), steps, 1)
 }

@@ -12,14 +12,20 @@ internal type Numbering {
   internal readonly newest: u64? = none,
   internal readonly previous: u64? = none,   // A packet with this number again is a copy.
   internal readonly out_of_order: Size = 0,  // The packets since the newest, apart from copies.
+  // The number that showed the last change, for as long as a packet can be late.
   internal readonly changed_at: u64? = none,
 }
-  claim if @changed_at is some(changed_at) { @is_behind(changed_at) }
+  claim if @newest is some(newest) { @counter.has(newest) }
+  claim if @changed_at is some(changed_at) { @counter.has(changed_at) and @is_behind(changed_at) }
   claim if @previous is some(previous) { @is_behind(previous) }
 
-// Whether this number is no higher than the newest.
-internal spec fn Numbering.is_behind(self, number: u64) -> Bool {
-  @newest is some(newest) and number <= newest
+// Whether this number is the newest or behind it.
+internal fn Numbering.is_behind(self, number: u64) -> Bool {
+  @newest is some(newest) and @counter.is_behind(number, newest)
+}
+
+fn Numbering.is_behind_change(self, number: u64) -> Bool {
+  @changed_at is some(changed_at) and @counter.is_behind(number, changed_at)
 }
 
 internal spec fn Numbering.restarts_at(self, number: u64) -> Bool {
@@ -27,12 +33,17 @@ internal spec fn Numbering.restarts_at(self, number: u64) -> Bool {
 }
 
 internal spec fn Numbering.is_late(self, number: u64) -> Bool {
-  @changed_at is some(changed_at) and number <= changed_at and not @restarts_at(number)
+  @is_behind(number) and @is_behind_change(number) and not @restarts_at(number)
 }
 
 // Whether this is where `before` stands once a packet with this number has arrived.
 internal spec fn Numbering.follows(self, before: Numbering, number: u64) -> Bool {
-  @max_out_of_order == before.max_out_of_order
+  keeps_change = before.changed_at is some(changed_at)
+    and @is_behind(changed_at)
+    and not before.restarts_at(number)
+  @counter == before.counter
+    and @max_out_of_order == before.max_out_of_order
+    and @changed_at == (if keeps_change { before.changed_at } else { none })
     and @previous == number
     and if before.is_behind(number) and not before.restarts_at(number) {
       @newest == before.newest
@@ -49,11 +60,15 @@ internal fn Numbering.new(counter: Counter, max_out_of_order: Size) -> Numbering
 // A new route's numbers are followed from the packet that showed it. Otherwise a run that began on
 // the old route could end in a restart, which would forget the change.
 internal fn Numbering.note_change(edit self, number: u64) {
+  proved require @counter.has(number)
+
   @start_from(number)
   @changed_at = number
 }
 
 fn Numbering.start_from(edit self, number: u64) {
+  proved require @counter.has(number)
+
   self = Numbering {
     ..Numbering.new(@counter, @max_out_of_order),
     newest: number,
@@ -62,22 +77,28 @@ fn Numbering.start_from(edit self, number: u64) {
 }
 
 internal fn Numbering.arrive(edit self, number: u64) -> Arrival {
+  proved require @counter.has(number)
   claim (result is :newest) == not (old self).is_behind(number)
   claim (result is :late) == (old self).is_late(number)
   claim @follows(old self, number)
-  claim @changed_at == if (old self).restarts_at(number) { none } else { old @changed_at }
 
-  if not (@newest is some(newest) and number <= newest) {
+  if not @is_behind(number) {
     @newest = number
     @previous = number
     @out_of_order = 0
+
+    // Half a lap on from a change, no packet can be from before it, and its number will come again.
+    if @changed_at is some(changed_at) and not @counter.is_behind(changed_at, number) {
+      @changed_at = none
+    }
+
     return :newest
   }
 
   // Radios retransmit, so a copy says nothing about the sensor's counter.
   if @previous != number {
-    // A run this long means that the counter wrapped or was reset. Without this, all of the
-    // sensor's packets would be late from then on.
+    // A run this long means that the counter was reset, or wrapped with no width given. Without
+    // this, the sensor's packets would be late until it caught up.
     if @out_of_order >= @max_out_of_order {
       @start_from(number)
       return :overtaken
@@ -87,5 +108,5 @@ internal fn Numbering.arrive(edit self, number: u64) -> Arrival {
     @out_of_order += 1
   }
 
-  if @changed_at is some(changed_at) and number <= changed_at { :late } else { :overtaken }
+  if @is_behind_change(number) { :late } else { :overtaken }
 }

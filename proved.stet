@@ -8,7 +8,7 @@ import ./relay { Packet, Relay }
 import ./route { Route, Status }
 import ./scheme { Bits, Piece, Plan, Scheme, fits_in }
 import ./survey { Clue, some_real_route_fits }
-import ./timeline { Sent, Stamp, Timeline }
+import ./timeline { Sent, Stamp, Timeline, stays_in_step }
 
 // On an unchanged route, no packet is refused or set aside, no change is reported, and every known
 // hop is correct. A hop is only unknown if the same packets could have come through another relay
@@ -106,12 +106,14 @@ pub fn watch_with_stragglers(
     invariant timeline.is_followed_by(collector.numbering) and timeline.change == showing
     invariant timeline.bits == old collector.numbering.counter.bits
 
-    if not timeline.reaches(stamp) { break }
-    timeline.arrive(stamp)
-    if timeline.change is none { break }
+    if not timeline.reaches(stamp) or timeline.after(stamp).change is none { break }
 
+    spec was = collector.numbering
     route = if stamp.time(timeline.bits) < first_new { old_route } else { new_route }
-    if collector.observe(send(scheme, route, stamp.number)) is :changed(_) { fail FalseAlarm {} }
+    outcome = collector.observe(send(scheme, route, stamp.number))
+    proof stays_in_step(timeline, stamp, was, collector.numbering)
+    if outcome is :changed(_) { fail FalseAlarm {} }
+    timeline = timeline.after(stamp)
   }
 
   collector.route()
@@ -130,8 +132,11 @@ pub fn watch_late_packets(take collector: Collector, showing: Sent, arrivals: [S
     invariant timeline.is_followed_by(collector.numbering)
 
     if not timeline.reaches(sent.stamp()) { break }
+
+    spec was = collector.numbering
     outcome = collector.observe(sent.packet) catch _ { continue }
-    timeline.arrive(sent.stamp())
+    proof stays_in_step(timeline, sent.stamp(), was, collector.numbering)
+    timeline = timeline.after(sent.stamp())
 
     if (outcome is :late) != timeline.is_before_change(sent.stamp()) { fail Misjudged {} }
     if outcome is :late { late += 1 }
@@ -226,22 +231,31 @@ pub data Agreement {
   rising: Int,      // Those with a higher number than any packet before them.
 }
 
-// Repeats never confirm a route, however long they go on, and 56 rounds of new packets always do.
-pub fn watch_status(scheme: Scheme, arrivals: [Packet], max_out_of_order: Size) -> Agreement {
+// Repeats never confirm a route, however long they go on and on whichever lap of the counter.
+// Without a width, 56 rounds of rising numbers always do.
+pub fn watch_status(
+  scheme: Scheme,
+  arrivals: [Packet],
+  max_out_of_order: Size,
+  number_bits: Bits? = none,
+) -> Agreement {
   claim if result.status is :confirmed { result.unrepeated >= 56 * scheme.piece_count() }
-  claim if result.rising >= 56 * scheme.piece_count() { result.status is :confirmed }
+  claim if number_bits is none and result.rising >= 56 * scheme.piece_count() {
+    result.status is :confirmed
+  }
 
-  var collector = Collector.new(scheme, max_out_of_order), numbers = Set<u64>()
+  var collector = Collector.new(scheme, max_out_of_order, number_bits), numbers = Set<u64>()
   var unrepeated = 0, rising = 0, highest: u64 = 0
   for at, packet in arrivals {
     invariant collector.scheme == scheme and 0 <= rising <= at and 0 <= unrepeated <= at
-    invariant every number: u64 {
-      number <= highest or not collector.numbering.is_behind(number)
-    }
+    invariant collector.numbering.counter.bits == number_bits
+    invariant if collector.numbering.newest is some(newest) { newest <= highest }
 
     invariant if collector.survey is some(current) {
       current.confirmations <= unrepeated
-        and (rising <= current.confirmations or current.status() is :confirmed)
+        and (number_bits is not none
+          or rising <= current.confirmations
+          or current.status() is :confirmed)
         and (rising == 0 or current.status() is not :learning)
         and current.seen.highest <= highest
         and every number in numbers { current.seen.may_have(number) }

@@ -2,6 +2,7 @@
 // judge the collector by this, so it shares none of the collector's arithmetic.
 
 import ./collector { Collector }
+import ./counter { Counter }
 import ./numbering { Numbering }
 import ./relay { Packet }
 import ./scheme { Bits }
@@ -50,19 +51,17 @@ internal fn Timeline.is_before_change(self, stamp: Stamp) -> Bool {
   @change is some(change) and stamp.time(@bits) <= change.time(@bits)
 }
 
-internal fn Timeline.arrive(edit self, stamp: Stamp) {
+internal fn Timeline.after(self, stamp: Stamp) -> Timeline {
+  previous = stamp.number
   if stamp.time(@bits) > @newest.time(@bits) {
-    @newest = stamp
-    @behind = 0
-  } else if stamp.number != @previous {
-    if @behind < @limit {
-      @behind += 1
-    } else {
-      self = Timeline { ..self, newest: stamp, behind: 0, change: none }
-    }
+    Timeline { ..self, previous, newest: stamp, behind: 0 }
+  } else if previous == @previous {
+    self
+  } else if @behind < @limit {
+    Timeline { ..self, previous, behind: @behind + 1 }
+  } else {
+    Timeline { ..self, previous, newest: stamp, behind: 0, change: none }
   }
-
-  @previous = stamp.number
 }
 
 // Whether a collector's numbering stands where this does. It needs the last change only while a
@@ -79,4 +78,30 @@ internal spec fn Timeline.is_followed_by(self, numbering: Numbering) -> Bool {
     } else {
       numbering.changed_at is none
     }
+}
+
+// Numbers tell which of two packets came first, if they were sent close enough together.
+proof fn numbers_show_order(counter: Counter, one: Stamp, other: Stamp) {
+  require counter.has(one.number), counter.has(other.number)
+
+  spec gap = one.time(counter.bits) - other.time(counter.bits)
+  claim if counter.bits is some(width) and -range_of(width) < gap <= range_of(width) / 2 {
+    counter.is_behind(one.number, other.number) == (-(range_of(width) / 2) < gap <= 0)
+  }
+}
+
+// So a numbering that follows a timeline judges the next packet as that does, and still follows it.
+internal proof fn stays_in_step(before: Timeline, stamp: Stamp, was: Numbering, now: Numbering) {
+  require before.is_followed_by(was), before.reaches(stamp), was.counter.has(stamp.number)
+
+  spec after = before.after(stamp)
+  claim was.is_late(stamp.number) == after.is_before_change(stamp)
+  claim was.is_behind(stamp.number) == (stamp.time(before.bits) <= before.newest.time(before.bits))
+  claim if now.follows(was, stamp.number) { after.is_followed_by(now) }
+
+  numbers_show_order(was.counter, stamp, before.newest)
+  if before.change is some(change) and before.reaches(change) {
+    numbers_show_order(was.counter, stamp, change)
+    numbers_show_order(was.counter, change, stamp)
+  }
 }
