@@ -8,7 +8,7 @@ import ./relay { Packet, Relay }
 import ./route { Route, Status }
 import ./scheme { Bits, Piece, Plan, Scheme, fits_in }
 import ./survey { Clue, some_real_route_fits }
-import ./timeline { Sent, Stamp, Timeline, stays_in_step }
+import ./timeline { Sent, Stamp, Timeline, range_of, stays_in_step }
 
 // On an unchanged route, no packet is refused or set aside, no change is reported, and every known
 // hop is correct. A hop is only unknown if the same packets could have come through another relay
@@ -106,7 +106,7 @@ pub fn watch_with_stragglers(
     invariant timeline.is_followed_by(collector.numbering) and timeline.change == showing
     invariant timeline.bits == old collector.numbering.counter.bits
 
-    if not timeline.reaches(stamp) or timeline.after(stamp).change is none { break }
+    if not timeline.reaches(stamp) or timeline.restarts_at(stamp) { break }
 
     spec was = collector.numbering
     route = if stamp.time(timeline.bits) < first_new { old_route } else { new_route }
@@ -284,6 +284,61 @@ pub fn watch_status(
 
   Agreement { status: collector.status(), unrepeated, rising }
 }
+
+// With a width, 56 rounds of new packets always confirm a route too, wherever a wrap falls among
+// them. `rising` counts those that are ahead of the newest, and less than a lap from the route's
+// earliest packet. This stops at a restart, or at a packet that's out of reach.
+pub fn watch_first_lap(
+  scheme: Scheme,
+  number_bits: Bits,
+  max_out_of_order: Size,
+  first: Sent,
+  arrivals: [Sent],
+) -> Progress {
+  claim if succeeds and result.rising >= 56 * scheme.piece_count() { result.status is :confirmed }
+
+  var collector = Collector.new(scheme, max_out_of_order, number_bits)
+  _ = collector.observe(first.packet)
+
+  var timeline = Timeline.from_first(collector, first.stamp())
+  var earliest = first.stamp().time(number_bits), rising = 0
+  for at, sent in arrivals {
+    invariant collector.scheme == scheme and 0 <= rising <= at
+    invariant timeline.is_followed_by(collector.numbering) and timeline.bits == number_bits
+    invariant collector.survey is some(current)
+      and (rising <= current.confirmations or current.status() is :confirmed)
+      and (rising == 0 or current.status() is not :learning)
+
+    stamp = sent.stamp()
+    if not timeline.reaches(stamp) or timeline.restarts_at(stamp) { break }
+
+    time = stamp.time(number_bits)
+    is_rising = timeline.newest.time(number_bits) < time < earliest + range_of(number_bits)
+    was_complete = collector.status() is not :learning
+
+    spec was = collector.numbering
+    outcome = collector.observe(sent.packet) catch _ { continue }
+    proof stays_in_step(timeline, stamp, was, collector.numbering)
+    timeline = timeline.after(stamp)
+
+    match outcome {
+      :learned | :agreed => {
+        if was_complete and is_rising { rising += 1 }
+        earliest = min(earliest, time)
+      }
+      :changed(_) => {
+        timeline = Timeline.from_change(collector, stamp)
+        earliest = time
+        rising = 0
+      }
+      :late => {}
+    }
+  }
+
+  Progress { status: collector.status(), rising }
+}
+
+pub data Progress { status: Status, rising: Int }
 
 // Whether all of these packets could have come through these relays.
 spec fn would_send(scheme: Scheme, identities: [u64], packets: [Packet]) -> Bool {

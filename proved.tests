@@ -69,3 +69,10 @@ test "copies of the packet that showed a change leave the new route in place" {
   watch_copies(edit collector, send(byte_scheme, [7, 8, 9], 100), 200)
   expect collector.observe(send(byte_scheme, [10, 20], 99)) == :late
 }
+
+test "only the first lap is sure to count toward confirming" {
+  times = numbers_in(41, 45) + numbers_in(39, 40) + numbers_in(150, 600)
+  progress =
+    watch_first_lap(byte_scheme, 8, 64, sent_at(40, []), times.map(time => sent_at(time, [])))
+  expect progress == Progress { status: :confirmed, rising: 4 + (39 + 256 - 150) }
+}

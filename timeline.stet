@@ -27,17 +27,21 @@ internal type Timeline {
   internal readonly newest: Stamp,
   previous: u64,
   behind: Size = 0,
-  internal readonly change: Stamp?,  // It's none after a restart.
+  internal readonly change: Stamp?,  // It's none before the first, and after a restart.
 }
 
-internal fn Timeline.from_change(collector: Collector, showing: Stamp) -> Timeline {
+internal fn Timeline.from_first(collector: Collector, first: Stamp) -> Timeline {
   Timeline {
     bits: collector.numbering.counter.bits,
     limit: collector.numbering.max_out_of_order,
-    newest: showing,
-    previous: showing.number,
-    change: showing,
+    newest: first,
+    previous: first.number,
+    change: none,
   }
+}
+
+internal fn Timeline.from_change(collector: Collector, showing: Stamp) -> Timeline {
+  Timeline { ..Timeline.from_first(collector, showing), change: showing }
 }
 
 // Whether this packet is less than half of the range behind the newest, or at most half ahead.
@@ -51,16 +55,18 @@ internal fn Timeline.is_before_change(self, stamp: Stamp) -> Bool {
   @change is some(change) and stamp.time(@bits) <= change.time(@bits)
 }
 
+internal fn Timeline.restarts_at(self, stamp: Stamp) -> Bool {
+  stamp.time(@bits) <= @newest.time(@bits) and stamp.number != @previous and @behind >= @limit
+}
+
 internal fn Timeline.after(self, stamp: Stamp) -> Timeline {
   previous = stamp.number
   if stamp.time(@bits) > @newest.time(@bits) {
     Timeline { ..self, previous, newest: stamp, behind: 0 }
-  } else if previous == @previous {
-    self
-  } else if @behind < @limit {
-    Timeline { ..self, previous, behind: @behind + 1 }
-  } else {
+  } else if @restarts_at(stamp) {
     Timeline { ..self, previous, newest: stamp, behind: 0, change: none }
+  } else {
+    Timeline { ..self, previous, behind: @behind + Int(previous != @previous) }
   }
 }
 
