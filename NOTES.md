@@ -26,5 +26,5 @@
 - A packet that passed no relays gives an empty route, which is complete at once.
 - A packet only counts toward confirming a route if it's ahead of the newest, and that route hasn't been given its number before. So overtaken packets don't count. Nor does the packet that starts the route.
 - The newest packet is the one that's furthest ahead since the route began, or since the numbers last started over. So packets from before a change never count toward a restart.
-- A route remembers its packets' numbers as two ranges. A new number inside one is taken for a repeat, which can delay or prevent confirming the route, but never hasten it.
+- A route remembers its packets' numbers as two ranges. A new number inside one is taken for a repeat, which can delay or prevent confirming the route, but never hasten it. That only affects packets after a restart, or a whole lap or more from the route's earliest.
 - The collector keeps no history. An old route is handed to the caller once, in the change that ends it.

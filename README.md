@@ -33,7 +33,7 @@ demo/main.stet follows a lossy line of 30 pylons through two changes of route. B
 ## Using it
 A field and an identity may each have 1 to 64 bits. The packet's header must also have a number that counts up, and a hop count, which allows up to 255 relays. You put the three on the wire yourself. Give the number a range well above the packets that a route takes to learn and confirm, since a repeated number does neither. Eight bits are too few to confirm 48 relays with 16-bit identities, at a byte a packet, if a fifth are lost.
 
-**If the number wraps, give the collector its width,** as in `Collector.new(scheme, number_bits: 16)`. A number is then ahead of the newest if it's from one step to half of the range further on, counting round through 0, and any other is behind it. So a wrap isn't a restart: the last change is remembered, and its number isn't late when it comes round again. But a delay or a silence of half the range can put a packet on the wrong side of the newest.
+**If the number wraps, give the collector its width,** as in `Collector.new(scheme, number_bits: 16)`. A number is then ahead of the newest if it's from one step to half of the range further on, counting round through 0, and any other is behind it. So a wrap isn't a restart: packets after it count toward confirming at once, the last change is remembered, and its number isn't late when it comes round again. But a delay or a silence of half the range can put a packet on the wrong side of the newest.
 
 Without a width, a higher number is ahead, and a wrap looks like a reset. The collector only notices a reset after `max_out_of_order` packets behind the newest. Those may be set aside as late, if the route has ever changed. And if it changes just then, a straggler from before the reset is reported as a change back, which can stand for as many packets.
 
@@ -70,7 +70,7 @@ These hold for every scheme and route. The claims about a whole run of packets a
 - **A packet that's `:agreed` rules no route out.**
 - **A packet is late** just when it was sent no later than the one that showed the last change, and no run of packets has been taken for a restart since. With a width, that holds however often the counter wraps, so long as it isn't reset and each packet arrives less than half the range from the newest. Without one, a higher number is taken to have been sent later. A late packet leaves the route as it was.
 - **A route is `:learning` just while a hop is unknown,** and `unknown_hops` and `identities` agree with its `hops`.
-- **Repeats never confirm a route,** on any lap of the counter. That takes 56 agreeing packets for each piece after the route is complete, each ahead of the newest, and with a number that the route hadn't been given. Without a width, that many always do confirm it if each has a higher number than any before it.
+- **Repeats never confirm a route,** on any lap of the counter. That takes 56 agreeing packets for each piece after the route is complete, each ahead of the newest, and with a number that the route hadn't been given. Without a width, that many always do confirm it if each has a higher number than any before it. With one, they do if each is ahead of the newest and less than a lap from the route's earliest packet, wherever a wrap falls. That's proved for runs with no restart, in which each packet arrives less than half the range from the newest.
 
 ## What's only tested
 - The `expected` field and the `suspects`, and that a packet is only `:learned` if it says something new. model.tests checks these, with the outcomes, hops and status, against a search of every possible small route.

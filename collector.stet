@@ -159,6 +159,7 @@ pub fn Collector.observe(edit self, packet: Packet) -> Outcome fails ImpossibleP
       and @numbering.newest == packet.number
       and @numbering.previous == packet.number
       and @numbering.out_of_order == 0
+      and @numbering.lap_left == @numbering.counter.max()
   }
 
   claim if succeeds and result is not :changed(_) {
@@ -167,8 +168,9 @@ pub fn Collector.observe(edit self, packet: Packet) -> Outcome fails ImpossibleP
 
   // A packet that's merged only counts toward confirming the route if it's ahead of the newest.
   claim if succeeds and result is :learned | :agreed and old @survey is some(before) {
-    @survey is some(after)
-      and after.has_counted(before, packet.number, not (old @numbering).is_behind(packet.number))
+    is_newest = not (old @numbering).is_behind(packet.number)
+    is_unused = (old @numbering).is_unused(packet.number)
+    @survey is some(after) and after.has_counted(before, packet.number, is_newest, is_unused)
   }
 
   claim if succeeds and result is :learned { (old self).status() is :learning }
@@ -181,6 +183,7 @@ pub fn Collector.observe(edit self, packet: Packet) -> Outcome fails ImpossibleP
   clue = Clue.new(@scheme, packet)
   if not clue.is_possible(@scheme) { fail ImpossiblePacket { number: packet.number } }
 
+  is_unused = @numbering.is_unused(packet.number)
   arrival = @numbering.arrive(packet.number)
   edit survey = @survey else {
     @survey = survey_from(@scheme, packet)
@@ -192,7 +195,7 @@ pub fn Collector.observe(edit self, packet: Packet) -> Outcome fails ImpossibleP
   evidence: Evidence = if packet.hop_count != survey.hop_count {
     :different_length
   } else {
-    match survey.add(clue, is_newest: arrival is :newest) {
+    match survey.add(clue, is_newest: arrival is :newest, is_unused: is_unused) {
       :learned => return :learned
       :agreed => return :agreed
       :contradicted(expected) => {

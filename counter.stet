@@ -15,6 +15,7 @@ internal fn Counter.has(self, number: u64) -> Bool {
 
 // How far it is from one number on to another, counting round through 0.
 internal fn Counter.steps(self, from: u64, to: u64) -> u64 {
+  claim result <= @max()
   claim if @has(from) and @has(to) {
     result == if from <= to { to - from } else { to + (@max() + 1) - from }
   }

@@ -30,8 +30,9 @@ type Model {
   last_packet: Packet? = none,       // The last that wasn't refused.
   candidates: List<List<u64>> = [],  // The routes that would have sent all of this route's packets.
   numbers: Set<u64> = Set(),         // The numbers of those packets.
+  earliest: i128? = none,            // The lowest of their places, or none after a restart.
   may_count: Int = 0,                // How many of them may count toward confirming the route.
-  must_count: Int = 0,               // Those that were also above all the others, which have to.
+  must_count: Int = 0,               // Those that have to: above all others, or on the first lap.
 }
 
 fn Model.hops(self) -> List<u64?> {
@@ -54,12 +55,14 @@ fn Model.arrive(edit self, place: i128) -> Bool {
   if @arrivals.size - 1 - newest_at > @max_out_of_order {
     @arrivals = [place]
     @changed_at = none
+    @earliest = none
   }
 
   is_ahead
 }
 
-fn Model.start_route(edit self, number: u64, take candidates: List<List<u64>>) {
+fn Model.start_route(edit self, number: u64, place: i128, take candidates: List<List<u64>>) {
+  @earliest = place
   @candidates = candidates
   @numbers = Set.of([number])
   @may_count = 0
@@ -93,7 +96,7 @@ fn Model.check(edit self, edit collector: Collector, packet: Packet) {
   left = @candidates.filter(route => send(@scheme, route, packet.number) == packet)
   if @candidates.is_empty() {
     expect outcome == :learned
-    @start_route(packet.number, senders)
+    @start_route(packet.number, place, senders)
   } else if @changed_at is some(changed_at) and place <= changed_at {
     expect outcome == :late and collector.route() == before.route()
   } else if left.is_empty() {
@@ -113,18 +116,21 @@ fn Model.check(edit self, edit collector: Collector, packet: Packet) {
         :different_field(Mismatch { expected: old_packet.field, suspects })
       }
 
-    @start_route(packet.number, senders)
+    @start_route(packet.number, place, senders)
     @changed_at = place
     @arrivals = [place]
   } else {
     expect outcome == if left == @candidates { :agreed } else { :learned }
     if @candidates.size == 1 and is_ahead and not @numbers.has(packet.number) {
       @may_count += 1
-      if @numbers.all(earlier => earlier < packet.number) { @must_count += 1 }
+      is_first_lap =
+        @earliest is some(earliest) and place - earliest < i128(1) << (@number_bits else 64)
+      if is_first_lap or @numbers.all(earlier => earlier < packet.number) { @must_count += 1 }
     }
 
     @candidates = left
     @numbers.add(packet.number)
+    @earliest = @earliest.map(earliest => min(earliest, place))
   }
 
   route = collector.route() else panic("there should be a route")

@@ -14,7 +14,10 @@ internal type Numbering {
   internal readonly out_of_order: Size = 0,  // The packets since the newest, apart from copies.
   // The number that showed the last change, for as long as a packet can be late.
   internal readonly changed_at: u64? = none,
+  // How many numbers are left, after the newest, before the route's first lap is over.
+  internal readonly lap_left: u64 = 0,
 }
+  claim @lap_left <= @counter.max()
   claim if @newest is some(newest) { @counter.has(newest) }
   claim if @changed_at is some(changed_at) { @counter.has(changed_at) and @is_behind(changed_at) }
   claim if @previous is some(previous) { @is_behind(previous) }
@@ -26,6 +29,11 @@ internal fn Numbering.is_behind(self, number: u64) -> Bool {
 
 fn Numbering.is_behind_change(self, number: u64) -> Bool {
   @changed_at is some(changed_at) and @counter.is_behind(number, changed_at)
+}
+
+// Whether this number is still to come on the route's first lap, so that it can't be a repeat.
+internal fn Numbering.is_unused(self, number: u64) -> Bool {
+  @newest is some(newest) and 0 < @counter.steps(newest, number) <= @lap_left
 }
 
 internal spec fn Numbering.restarts_at(self, number: u64) -> Bool {
@@ -45,12 +53,25 @@ internal spec fn Numbering.follows(self, before: Numbering, number: u64) -> Bool
     and @max_out_of_order == before.max_out_of_order
     and @changed_at == (if keeps_change { before.changed_at } else { none })
     and @previous == number
+    and @lap_left == before.lap_left_after(number)
     and if before.is_behind(number) and not before.restarts_at(number) {
       @newest == before.newest
         and @out_of_order == before.out_of_order + Int(before.previous != number)
     } else {
       @newest == number and @out_of_order == 0
     }
+}
+
+// What's left of the lap once this packet has arrived. After a restart, any number may be a repeat.
+internal spec fn Numbering.lap_left_after(self, number: u64) -> Int {
+  newest = @newest else return @counter.max()
+  if not @is_behind(number) { return max(@lap_left - @counter.steps(newest, number), 0) }
+  if @restarts_at(number) { return 0 }
+  if @is_late(number) {
+    @lap_left
+  } else {
+    min(@lap_left, @counter.max() - @counter.steps(number, newest))
+  }
 }
 
 internal fn Numbering.new(counter: Counter, max_out_of_order: Size) -> Numbering {
@@ -73,6 +94,7 @@ fn Numbering.start_from(edit self, number: u64) {
     ..Numbering.new(@counter, @max_out_of_order),
     newest: number,
     previous: number,
+    lap_left: @counter.max(),
   }
 }
 
@@ -82,7 +104,13 @@ internal fn Numbering.arrive(edit self, number: u64) -> Arrival {
   claim (result is :late) == (old self).is_late(number)
   claim @follows(old self, number)
 
+  newest = @newest else {
+    @start_from(number)
+    return :newest
+  }
+
   if not @is_behind(number) {
+    @lap_left = @lap_left.saturating_sub(@counter.steps(newest, number))
     @newest = number
     @previous = number
     @out_of_order = 0
@@ -101,6 +129,7 @@ internal fn Numbering.arrive(edit self, number: u64) -> Arrival {
     // this, the sensor's packets would be late until it caught up.
     if @out_of_order >= @max_out_of_order {
       @start_from(number)
+      @lap_left = 0
       return :overtaken
     }
 
@@ -108,5 +137,20 @@ internal fn Numbering.arrive(edit self, number: u64) -> Arrival {
     @out_of_order += 1
   }
 
-  if @is_behind_change(number) { :late } else { :overtaken }
+  if @is_behind_change(number) { return :late }
+
+  // If this is the route's earliest packet, the lap now ends just before its number.
+  @lap_left = min(@lap_left, @counter.max() - @counter.steps(number, newest))
+  :overtaken
+}
+
+// A packet that reaches the route uses its number up, and no number becomes unused again.
+internal proof fn numbers_stay_used(was: Numbering, now: Numbering, number: u64) {
+  require was.counter.has(number), now.follows(was, number)
+  claim was.is_late(number) or not now.is_unused(number)
+  claim every other: u64 {
+    if was.newest is not none and was.counter.has(other) and now.is_unused(other) {
+      was.is_unused(other)
+    }
+  }
 }

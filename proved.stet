@@ -3,6 +3,7 @@
 
 import ./collector { Collector }
 import ./hop_set { HopSet }
+import ./numbering { numbers_stay_used }
 import ./peeler { fits_mask, xor_of, xor_of_nothing, xor_of_one, xor_of_toggled }
 import ./relay { Packet, Relay }
 import ./route { Route, Status }
@@ -253,18 +254,29 @@ pub fn watch_status(
 
     invariant if collector.survey is some(current) {
       current.confirmations <= unrepeated
+        and collector.numbering.newest is not none
         and (number_bits is not none
           or rising <= current.confirmations
           or current.status() is :confirmed)
         and (rising == 0 or current.status() is not :learning)
         and current.seen.highest <= highest
-        and every number in numbers { current.seen.may_have(number) }
+        and every number in numbers {
+          current.seen.may_have(number)
+            and collector.accepts(number)
+            and not collector.numbering.is_unused(number)
+        }
     } else {
       rising == 0 and numbers.is_empty()
     }
 
     was_complete = collector.status() is not :learning
-    match (collector.observe(packet) catch _ { continue }) {
+    spec was = collector.numbering
+    outcome = collector.observe(packet) catch _ { continue }
+    proof if outcome is not :changed(_) {
+      numbers_stay_used(was, collector.numbering, packet.number)
+    }
+
+    match outcome {
       :learned => numbers.add(packet.number)
       :agreed => {
         if was_complete and not numbers.has(packet.number) { unrepeated += 1 }
@@ -305,6 +317,9 @@ pub fn watch_first_lap(
   for at, sent in arrivals {
     invariant collector.scheme == scheme and 0 <= rising <= at
     invariant timeline.is_followed_by(collector.numbering) and timeline.bits == number_bits
+    invariant earliest <= timeline.newest.time(number_bits)
+    invariant timeline.newest.time(number_bits) + collector.numbering.lap_left
+      >= earliest + range_of(number_bits) - 1
     invariant collector.survey is some(current)
       and (rising <= current.confirmations or current.status() is :confirmed)
       and (rising == 0 or current.status() is not :learning)

@@ -71,8 +71,15 @@ internal spec fn Survey.leaves_open(self, hop: Int) -> Bool {
 }
 
 // Whether the status and the numbers seen are those of `before`, after it merged this packet.
-internal spec fn Survey.has_counted(self, before: Survey, number: u64, is_newest: Bool) -> Bool {
-  counts = before.status() is :complete and is_newest and not before.seen.may_have(number)
+internal spec fn Survey.has_counted(
+  self,
+  before: Survey,
+  number: u64,
+  is_newest: Bool,
+  is_unused: Bool,
+) -> Bool {
+  counts =
+    before.status() is :complete and is_newest and (is_unused or not before.seen.may_have(number))
   @confirmations == before.confirmations + Int(counts)
     and (before.status() is :learning or @status() is not :learning)
     and @seen.follows(before.seen, number)
@@ -93,7 +100,8 @@ internal fn Survey.new(scheme: Scheme, hop_count: u8) -> Survey {
 
 // A repeated packet agrees with whatever it helped to build, so only a new one can confirm a route.
 // Being the newest isn't enough for that, since a long run of repeats looks like a restart.
-internal fn Survey.add(edit self, clue: Clue, is_newest: Bool) -> Verdict {
+// `is_unused` says that the number is known to be new, which `seen` can lose track of at a wrap.
+internal fn Survey.add(edit self, clue: Clue, is_newest: Bool, is_unused: Bool = false) -> Verdict {
   require clue.piece < @peelers.size
   proved require clue.is_possible(@scheme) and clue.mixture.hops.is_below(@hop_count)
   claim every identities: [u64] {
@@ -104,7 +112,7 @@ internal fn Survey.add(edit self, clue: Clue, is_newest: Bool) -> Verdict {
   claim if result is :contradicted(_) {
     self == old self
   } else {
-    @has_counted(old self, clue.number, is_newest)
+    @has_counted(old self, clue.number, is_newest, is_unused)
   }
 
   claim every identities: [u64] {
@@ -118,8 +126,8 @@ internal fn Survey.add(edit self, clue: Clue, is_newest: Bool) -> Verdict {
   proof ranks_add_up(@peelers, @hop_count)
   match verdict {
     :learned => @learned += 1
-    :agreed => if is_newest and @status() is :complete and not @seen.may_have(clue.number) {
-      @confirmations += 1
+    :agreed => if is_newest and @status() is :complete {
+      if is_unused or not @seen.may_have(clue.number) { @confirmations += 1 }
     }
     :contradicted(_) => return verdict
   }

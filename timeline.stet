@@ -103,6 +103,15 @@ internal proof fn stays_in_step(before: Timeline, stamp: Stamp, was: Numbering, 
   spec after = before.after(stamp)
   claim was.is_late(stamp.number) == after.is_before_change(stamp)
   claim was.is_behind(stamp.number) == (stamp.time(before.bits) <= before.newest.time(before.bits))
+  claim if before.bits is not none {
+    gap = stamp.time(before.bits) - before.newest.time(before.bits)
+    if gap > 0 {
+      was.counter.steps(before.newest.number, stamp.number) == gap
+    } else {
+      was.counter.steps(stamp.number, before.newest.number) == -gap
+    }
+  }
+
   claim if now.follows(was, stamp.number) { after.is_followed_by(now) }
 
   numbers_show_order(was.counter, stamp, before.newest)
