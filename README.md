@@ -67,13 +67,14 @@ These hold for every scheme and route. The claims about a whole run of packets a
 - **Copies of the packet that just arrived never make the collector forget a change,** or report one, however many there are. They don't bring a restart nearer, or put one off.
 - **The route is just what its own packets settle,** whatever arrives. Some real route would have sent all of them, so a contradictory packet is never merged. A hop is known if all such routes have the same relay there, and unknown only if two of them differ.
 - **A change is only reported for a contradiction.** It has the old route as it stood and the packet as it arrived, and its evidence is `:different_length` just when their lengths differ. The new route is built from that packet alone.
+- **The evidence of a different field is true.** `expected` is the field that the old route would have given. The `suspects` are just the hops in the packet's field if that route was confirmed, and otherwise all of them. If the old route's packets could all have come through one line of relays, and this packet came through another, the two differ at one of the suspects.
 - **A packet that's `:agreed` rules no route out.**
 - **A packet is late** just when it was sent no later than the one that showed the last change, and no run of packets has been taken for a restart since. With a width, that holds however often the counter wraps, so long as it isn't reset and each packet arrives less than half the range from the newest. Without one, a higher number is taken to have been sent later. A late packet leaves the route as it was.
 - **A route is `:learning` just while a hop is unknown,** and `unknown_hops` and `identities` agree with its `hops`.
 - **Repeats never confirm a route,** on any lap of the counter. That takes 56 agreeing packets for each piece after the route is complete, each ahead of the newest, and with a number that the route hadn't been given. Without a width, that many always do confirm it if each has a higher number than any before it. With one, they do if each is ahead of the newest and less than a lap from the route's earliest packet, wherever a wrap falls. That's proved for runs with no restart, in which each packet arrives less than half the range from the newest.
 
 ## What's only tested
-- The `expected` field and the `suspects`, and that a packet is only `:learned` if it says something new. model.tests checks these, with the outcomes, hops and status, against a search of every possible small route.
+- That the `suspects` include a relay that changed when the old route was a blend, and that a packet is only `:learned` if it says something new. model.tests checks the outcomes, evidence, hops and status against a search of every possible small route.
 - That a route is still confirmed after the sensor's numbers start over once. If they do so twice before it's confirmed, it may stay `:complete`.
 - The wire format and the printed texts. The proofs show that relays and collector agree with each other, and not that they follow the formulas below.
 - That the hash mixes well enough to learn a route in the packets that are listed below. The one in a million is worked out for an ideal hash, and is neither proved nor tested.

@@ -143,6 +143,23 @@ pub fn Collector.observe(edit self, packet: Packet) -> Outcome fails ImpossibleP
       and (change.evidence is :different_length) == (packet.hop_count != change.previous.hops.size)
   }
 
+  // `expected` is the field that the old route would have given, whichever relays its gaps hid.
+  claim every identities: [u64] {
+    if succeeds
+        and result is :changed(change)
+        and change.evidence is :different_field(mismatch)
+        and (old self).fits(identities) {
+      mismatch.expected == Clue.new(@scheme, packet).field_from(@scheme, identities)
+    }
+  }
+
+  claim if succeeds
+      and result is :changed(change)
+      and change.evidence is :different_field(mismatch) {
+    old @survey is some(before)
+      and before.are_suspects(Clue.new(@scheme, packet), mismatch.suspects)
+  }
+
   // A packet that agrees rules nothing out, so a caller that ignores it misses no hop.
   claim every identities: [u64] {
     if succeeds and result is :agreed { @fits(identities) == (old self).fits(identities) }

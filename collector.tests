@@ -481,3 +481,33 @@ test "a reset is still noticed when the width is given" {
   expect tally.changes == [1100, 64] and tally.late == List.filled_by(64, at => u64(at))
   expect tally.has_confirmed(route_a)
 }
+
+// Swaps hop 200 of the longest route after the packet `last`, and returns the change that follows.
+fn swap_on_longest_route(last: u64) -> (u64, Mismatch) {
+  var identities = List.filled_by(255, hop => u64(301 + hop))
+  var collector = Collector.new(byte_scheme)
+  _ = collector.feed(identities, 0, last + 1)
+  identities[200] = 950
+
+  [change] = collector.feed(identities, last + 1, 1100) else panic("expected one change")
+  :different_field(mismatch) = change.evidence else panic("expected a different field")
+  (change.packet.number, mismatch)
+}
+
+test "a swap far along a confirmed route is among the suspects" {
+  (number, mismatch) = swap_on_longest_route(999)
+  expect number == 1000 and mismatch.expected == 235
+  expect mismatch.suspects.size == 133 and mismatch.suspects.has(200)
+}
+
+test "all 255 hops are suspects if the route wasn't confirmed" {
+  (number, mismatch) = swap_on_longest_route(299)
+  expect number == 569 and mismatch.suspects == List.filled_by(255, hop => Int(hop))
+}
+
+test "the expected field has all of its 64 bits" {
+  var collector = Collector.new(Scheme { field_bits: 64, identity_bits: 64 })
+  _ = collector.feed([u64.max_value()], 0, 100)
+  [change] = collector.feed([5], 100, 101) else panic("expected one change")
+  expect change.evidence == :different_field(Mismatch { expected: u64.max_value(), suspects: [0] })
+}

@@ -46,6 +46,8 @@ internal fn HopSet.first(self) -> u8? {
 }
 
 internal fn HopSet.list(self) -> List<u8> {
+  claim every hop: u8 { result.has(hop) == @has(hop) }
+
   var hops = List<u8>()
   for hop in u8(0)..=255 {
     if @has(hop) { hops.push(hop) }

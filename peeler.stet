@@ -22,7 +22,14 @@ internal spec fn xor_of(hops: HopSet, pieces: [u64]) -> u64 {
 
 internal spec fn Mixture.fits(self, pieces: [u64]) -> Bool { xor_of(@hops, pieces) == @value }
 
+// The bits in which the value differs from what these pieces would give.
+spec fn Mixture.error(self, pieces: [u64]) -> u64 { xor_of(@hops, pieces) ^ @value }
+
 fn Mixture.mix_in(edit self, other: Mixture) {
+  claim every pieces: [u64] {
+    if other.fits(pieces) { @error(pieces) == (old self).error(pieces) }
+  }
+
   claim every pieces: [u64] {
     if other.fits(pieces) { @fits(pieces) == (old self).fits(pieces) }
   }
@@ -37,10 +44,13 @@ fn Mixture.mix_in(edit self, other: Mixture) {
   @hops.toggle(other.hops)
   @value ^= other.value
   prove every pieces: [u64] {
-    if other.fits(pieces) { @fits(pieces) == (old self).fits(pieces) }
+    if other.fits(pieces) {
+      @fits(pieces) == (old self).fits(pieces) and @error(pieces) == (old self).error(pieces)
+    }
   } by {
     xor_of_toggled(old @hops, other.hops, @hops, pieces)
     xor_cancels(xor_of(old @hops, pieces), old @value, other.value)
+    xor_regroups(xor_of(old @hops, pieces), old @value, other.value)
   }
 }
 
@@ -133,6 +143,12 @@ internal fn Peeler.add(edit self, mixture: Mixture) -> Verdict {
       == (@fits(pieces) and result is not :contradicted(_))
   }
 
+  claim every pieces: [u64] {
+    if @fits(pieces) and result is :contradicted(implied) {
+      implied == xor_of(mixture.hops, pieces)
+    }
+  }
+
   claim if (old self).is_blank() and result is :contradicted(_) {
     mixture.hops == HopSet {} and mixture.value != 0
   }
@@ -148,6 +164,12 @@ internal fn Peeler.add(edit self, mixture: Mixture) -> Verdict {
 
   rest = @peel(mixture)
   pivot = rest.hops.first() else {
+    prove every pieces: [u64] {
+      if @fits(pieces) { mixture.value ^ rest.value == xor_of(mixture.hops, pieces) }
+    } by {
+      prove rest.value == xor_of(mixture.hops, pieces) ^ mixture.value
+    }
+
     return if rest.value == 0 { :agreed } else { :contradicted(mixture.value ^ rest.value) }
   }
 
@@ -176,7 +198,9 @@ internal fn Peeler.add(edit self, mixture: Mixture) -> Verdict {
 fn Peeler.peel(self, mixture: Mixture) -> Mixture {
   proved require mixture.hops.is_below(@rows.size)
   claim every pieces: [u64] {
-    if @fits(pieces) { result.fits(pieces) == mixture.fits(pieces) }
+    if @fits(pieces) {
+      result.fits(pieces) == mixture.fits(pieces) and result.error(pieces) == mixture.error(pieces)
+    }
   }
 
   claim every hop: u8 {

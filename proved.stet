@@ -1,10 +1,12 @@
 // This file is only here for its proofs, which are about several calls together. The package's
 // users can't import it.
 
-import ./collector { Collector }
+import ./collector { Collector, Mismatch }
 import ./hop_set { HopSet }
 import ./numbering { numbers_stay_used }
-import ./peeler { fits_mask, xor_of, xor_of_nothing, xor_of_one, xor_of_toggled }
+import ./peeler {
+  fits_mask, xor_of, xor_of_nothing, xor_of_same_pieces, xor_of_one, xor_of_toggled,
+}
 import ./relay { Packet, Relay }
 import ./route { Route, Status }
 import ./scheme { Bits, Piece, Plan, Scheme, fits_in }
@@ -172,6 +174,40 @@ pub fn watch_copies(edit collector: Collector, packet: Packet, copies: Size) {
 }
 
 pub data FalseAlarm {}
+
+// If the collector's route is true of `old_route`, and a packet through `new_route` contradicts its
+// field, the evidence is true of them: real relays on the old route give the `expected` field, and
+// one of the `suspects` has another relay. This returns none if there's no such evidence.
+pub fn watch_evidence(
+  take collector: Collector,
+  old_route: [u64],
+  new_route: [u64],
+  number: u64,
+) -> Mismatch? {
+  proved require collector.scheme.allows(new_route) and collector.fits(old_route)
+  claim if succeeds and result is some(mismatch) {
+    mismatch.expected == field_from(old collector.scheme, old_route, number)
+  }
+
+  claim if succeeds and result is some(mismatch) {
+    old_route.size == new_route.size and any hop in mismatch.suspects {
+      0 <= hop < old_route.size and old_route[hop] != new_route[hop]
+    }
+  }
+
+  scheme = collector.scheme
+  packet = send(scheme, new_route, number)
+  :changed(change) = collector.observe(packet) else return none
+  :different_field(mismatch) = change.evidence else return none
+
+  spec clue = Clue.new(scheme, packet)
+  proof xor_of_same_pieces(
+    clue.mixture.hops,
+    scheme.pieces_of(old_route, clue.piece),
+    scheme.pieces_of(new_route, clue.piece),
+  )
+  mismatch
+}
 
 // A route, and the packets that it was built from: those since the last change, with the one that
 // showed it, and without any that were late or refused.

@@ -50,6 +50,12 @@ test "only the stragglers are late, through several laps" {
   expect watch_late_packets(collector_of([10, 20], 8), sent_at(100, [7]), arrivals) == 7
 }
 
+test "a swapped relay gives evidence" {
+  evidence = numbers_in(100, 120)
+    .filter_map(number => watch_evidence(collector_of([10, 20]), [10, 20], [10, 25], number))
+  expect evidence.first() == Mismatch { expected: 10 ^ 20, suspects: [0, 1] }
+}
+
 test "a report has just the packets of the current route" {
   old_packets = numbers_in(0, 20).map(number => send(byte_scheme, [10], number))
   new_packets = numbers_in(20, 60).map(number => send(byte_scheme, [10, 20], number))

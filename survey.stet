@@ -2,7 +2,7 @@
 
 import ./hop_set { HopSet }
 import ./peeler {
-  Mixture, Peeler, Verdict, fits_mask, open_until_full, some_route_fits, varied_route_fits,
+  Mixture, Peeler, Verdict, fits_mask, open_until_full, some_route_fits, varied_route_fits, xor_of,
 }
 import ./relay { Packet }
 import ./route { Route, Status }
@@ -30,6 +30,12 @@ internal fn Clue.new(scheme: Scheme, packet: Packet) -> Clue {
 // Whether the clue is true of a route through these relays.
 internal spec fn Clue.fits(self, scheme: Scheme, identities: [u64]) -> Bool {
   @piece < scheme.piece_count() and @mixture.fits(scheme.pieces_of(identities, @piece))
+}
+
+// The field that a route through these relays would have given this clue's packet.
+internal spec fn Clue.field_from(self, scheme: Scheme, identities: [u64]) -> u64 {
+  if @piece >= scheme.piece_count() { return 0 }
+  xor_of(@mixture.hops, scheme.pieces_of(identities, @piece))
 }
 
 // Whether any route could give this clue. A field that no relay wrote to is still 0.
@@ -85,6 +91,15 @@ internal spec fn Survey.has_counted(
     and @seen.follows(before.seen, number)
 }
 
+// Whether these are just the hops in the clue's field if the route is confirmed, or else all of
+// them.
+internal spec fn Survey.are_suspects(self, clue: Clue, hops: [Int]) -> Bool {
+  (every hop in hops { 0 <= hop < @hop_count }) and every hop: u8 {
+    hops.has(hop)
+      == (hop < @hop_count and (@status() is not :confirmed or clue.mixture.hops.has(hop)))
+  }
+}
+
 spec fn Survey.is_blank(self) -> Bool {
   every peeler in @peelers { peeler.is_blank() }
 }
@@ -119,6 +134,12 @@ internal fn Survey.add(edit self, clue: Clue, is_newest: Bool, is_unused: Bool =
     if result is :agreed { @fits(identities) == (old self).fits(identities) }
   }
 
+  claim every identities: [u64] {
+    if @fits(identities) and result is :contradicted(expected) {
+      expected == clue.field_from(@scheme, identities)
+    }
+  }
+
   claim if result is :learned { (old self).status() is :learning }
   claim if (old self).is_blank() { result is not :contradicted(_) }
 
@@ -144,8 +165,15 @@ internal fn Survey.status(self) -> Status {
 // The hops that may have another relay, given a clue that contradicts the route. Until the route is
 // confirmed it may be a blend, in which a change at one hop has skewed what's known of any other.
 internal fn Survey.suspects(self, clue: Clue) -> List<Int> {
+  proved require clue.mixture.hops.is_below(@hop_count)
+  claim @are_suspects(clue, result)
+
   if @status() is not :confirmed { return List.filled_by(@hop_count, hop => Int(hop)) }
-  clue.mixture.hops.list().map(hop => Int(hop))
+
+  hops = clue.mixture.hops.list()
+  suspects = hops.map(hop => Int(hop))
+  prove every at, hop in hops { suspects[at] == hop and hops.has(hop) }
+  suspects
 }
 
 internal fn Survey.route(self) -> Route {

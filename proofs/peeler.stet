@@ -29,9 +29,22 @@ internal proof fn xor_of_one(hops: HopSet, hop: u8, pieces: [u64]) {
   claim xor_of(hops, pieces) == if hop < pieces.size { pieces[hop] } else { 0 }
 }
 
+// A mixture can only differ between two routes if one of its hops does.
+internal proof fn xor_of_same_pieces(hops: HopSet, one: [u64], other: [u64]) {
+  require one.size == other.size
+  claim xor_of(hops, one) == xor_of(hops, other)
+    or any hop: u8 { hop < one.size and hops.has(hop) and one[hop] != other[hop] }
+
+  if one.size > 0 {
+    xor_of_same_pieces(hops, one[..one.size - 1], other[..one.size - 1])
+  }
+}
+
 spec fn Peeler.is_peeled_below(self, limit: Int, mixture: Mixture, rest: Mixture) -> Bool {
   (every pieces: [u64] {
-    if @fits(pieces) { rest.fits(pieces) == mixture.fits(pieces) }
+    if @fits(pieces) {
+      rest.fits(pieces) == mixture.fits(pieces) and rest.error(pieces) == mixture.error(pieces)
+    }
   })
     and (not @is_blank() or rest == mixture)
     and every hop: u8 {
