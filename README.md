@@ -62,6 +62,7 @@ It follows one route at a time, so traffic that keeps alternating between paths 
 These hold for every scheme and route. The claims about a whole run of packets are in proved.stet.
 - **No packet can stop a relay or a collector.** No call in the package panics, and `forward`, `observe` and `route` always finish. Running out of memory isn't covered.
 - **A forwarded field always fits** in `field_bits`. A relay refuses only the identities and packets named above, and never allocates. It keeps no state, since `forward` can't edit it.
+- **Relays follow the wire format** below, at every hop. wire_format.stet has those formulas, written apart from the code.
 - **On an unchanged route,** no packet is refused or late, no change is reported, and every hop that's reported as known is correct, whichever packets are lost, repeated or reordered.
 - **After a change, the same goes for the new route,** whatever the collector had seen before, except that packets may be late. While packets keep to the new route, at most one change is reported, and from then on every known hop is correct. Once a packet of the new route has shown the change, stragglers from the old one do no harm either, if they were sent before the new route's packets. That last part stops at a run of more than `max_out_of_order` packets behind the newest, all after the change and not counting copies, which is taken for a restart. With a width, it also stops at a packet that's half the range or more from the newest.
 - **Copies of the packet that just arrived never make the collector forget a change,** or report one, however many there are. They don't bring a restart nearer, or put one off.
@@ -76,7 +77,7 @@ These hold for every scheme and route. The claims about a whole run of packets a
 ## What's only tested
 - That the `suspects` include a relay that changed when the old route was a blend, and that a packet is only `:learned` if it says something new. model.tests checks the outcomes, evidence, hops and status against a search of every possible small route.
 - That a route is still confirmed after the sensor's numbers start over once. If they do so twice before it's confirmed, it may stay `:complete`.
-- The wire format and the printed texts. The proofs show that relays and collector agree with each other, and not that they follow the formulas below.
+- The printed texts.
 - That the hash mixes well enough to learn a route in the packets that are listed below. The one in a million is worked out for an ideal hash, and is neither proved nor tested.
 
 ## Cost

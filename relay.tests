@@ -11,6 +11,21 @@ test "the wire format stays the same" {
   expect send(scheme, identities, u64.max_value()).field == 40
 }
 
+test "the wire format holds to the end of the longest route" {
+  identities = List.filled_by(255, hop => u64(301 + hop))
+  fields = List.filled_by(12, number => send(byte_scheme, identities, u64(number)).field)
+  expect fields == [3, 236, 140, 1, 3, 1, 1, 100, 44, 1, 60, 1]
+}
+
+// These came from Python too.
+test "the wire format holds when everything has 64 bits" {
+  scheme = Scheme { field_bits: 64, identity_bits: 64, key: u64.max_value() }
+  identities = List.filled_by(255, hop => u64(hop + 1) *% 0xfedc_ba98_7654_3211)
+  fields = List.filled_by(4, back => send(scheme, identities, u64.max_value() - u64(back)).field)
+  expect fields
+    == [0xa004_6272_6383_273c, 0xe6f8_091a_2b3c_4e67, 0x96af_1eef_0199_8846, 0x72ea_61d9_50c8_403c]
+}
+
 test "the field never grows" (scheme: Scheme, hop_count: u8, seed: Int, number: u64) {
   packet = send(scheme, random_route(scheme, hop_count, seed), number)
   expect packet.field.bit_width() <= scheme.field_bits
