@@ -166,8 +166,6 @@ internal fn Peeler.add(edit self, mixture: Mixture) -> Verdict {
   pivot = rest.hops.first() else {
     prove every pieces: [u64] {
       if @fits(pieces) { mixture.value ^ rest.value == xor_of(mixture.hops, pieces) }
-    } by {
-      prove rest.value == xor_of(mixture.hops, pieces) ^ mixture.value
     }
 
     return if rest.value == 0 { :agreed } else { :contradicted(mixture.value ^ rest.value) }

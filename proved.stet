@@ -132,6 +132,7 @@ pub fn watch_late_packets(take collector: Collector, showing: Sent, arrivals: [S
 
   var timeline = Timeline.from_change(collector, showing.stamp()), late = 0
   for sent in arrivals {
+    // The numbers alone keep the collector in step with the true times.
     invariant timeline.is_followed_by(collector.numbering)
 
     if not timeline.reaches(sent.stamp()) { break }

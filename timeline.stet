@@ -117,6 +117,5 @@ internal proof fn stays_in_step(before: Timeline, stamp: Stamp, was: Numbering, 
   numbers_show_order(was.counter, stamp, before.newest)
   if before.change is some(change) and before.reaches(change) {
     numbers_show_order(was.counter, stamp, change)
-    numbers_show_order(was.counter, change, stamp)
   }
 }

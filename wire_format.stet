@@ -33,11 +33,11 @@ spec fn field_after(relay: Relay, packet: Packet) -> u64 {
 pub fn forward_on_the_wire(relay: Relay, packet: Packet) -> Packet {
   claim if succeeds { result.field == field_after(relay, packet) }
 
+  // The code's plan has the same piece and seeds, and so the same decision and value.
   spec scheme = relay.scheme
   spec pieces = u64(scheme.piece_count())
   spec seed = hash(scheme.key, packet.number / pieces)
   spec plan = scheme.plan(packet.number)
-  prove scale(seed, pieces) < pieces
   prove plan.piece == (packet.number % pieces + scale(seed, pieces)) % pieces
   prove (plan.mode is :overwrite) == (seed % 2 == 0)
   prove plan.seed == if seed % 2 == 0 { seed } else { hash(seed, u64(plan.piece)) }
@@ -51,7 +51,6 @@ pub fn forward_on_the_wire(relay: Relay, packet: Packet) -> Packet {
   }
 
   spec piece = u64((packet.number % pieces + scale(seed, pieces)) % pieces)
-  prove piece == plan.piece
   prove scheme.piece_of(relay.identity, plan.piece)
     == (relay.identity >> (piece * scheme.field_bits))
       & (u64.max_value() >> (64 - scheme.field_bits))
