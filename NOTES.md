@@ -1,11 +1,7 @@
 # Notes
 
 ## Open questions
-- **How does a relay know its place on the route?** SPEC.md doesn't say. We assume that a packet already carries a one-byte hop count (or a hop limit to subtract from), as well as its number. That byte is why a route has at most 255 relays.
-- **What if the route changes before it has been learned?** Packets from two routes of one length can agree with a third route that never existed, and no collector can tell until one contradicts the rest. We report such hops as known until then, since SPEC.md only promises correct hops on an unchanged route. A caller that needs more can wait for the status `confirmed`.
-- **Is a long run of old numbers a restart, or a replay?** The packets don't say. We take more than `max_out_of_order` in a row for a restart, so that a sensor that was reset isn't ignored for good. A restart forgets the last change. So after any such run, one packet of the old route is reported as a change back. A caller whose numbers never start over can set a huge limit.
-- **Must a route always be confirmed in the end?** We keep its packets' numbers in a fixed space, and would rather not confirm than count a repeat. So a sensor that restarts twice at random numbers before its route is confirmed leaves it `complete` for good, about a third of the time. Keeping every number until then would mend that, but the collector's memory would no longer be fixed.
-- **Can packets be damaged or forged?** We assume that the link layer drops those. A damaged field that some route could have produced looks like a change of route.
+None.
 
 ## Rules that must always hold
 1. The field never grows, however many relays a packet passes.
@@ -20,8 +16,12 @@
 10. A change's suspects include a hop that changed, unless a wrong route was confirmed.
 11. Copies of the packet that just arrived never make the collector forget a change.
 12. With `number_bits` given, a packet that's sent after the one that showed the last change is never late, however often the counter wraps, so long as it isn't reset and each packet arrives less than half the range from the newest.
+13. The collector's memory stays fixed, even where that leaves a route unconfirmed.
 
 ## Other rules
+- A long run of differing old numbers is a restart, even if it was really a replay. A restart forgets the last change.
+- A route may be a blend of two routes until it's confirmed. Its hops are reported as known all the same.
+- Packets carry a one-byte hop count as well as their number, and the link drops damaged ones.
 - Every identity that fits is valid, including 0, and a route may pass the same relay twice.
 - A packet that passed no relays gives an empty route, which is complete at once.
 - A packet only counts toward confirming a route if it's ahead of the newest, and that route hasn't been given its number before. So overtaken packets don't count. Nor does the packet that starts the route.

@@ -33,9 +33,11 @@ demo/main.stet follows a lossy line of 30 pylons through two changes of route. B
 ## Using it
 A field and an identity may each have 1 to 64 bits. The packet's header must also have a number that counts up, and a hop count, which allows up to 255 relays. You put the three on the wire yourself. Give the number a range well above the packets that a route takes to learn and confirm, since a repeated number does neither. Eight bits are too few to confirm 48 relays with 16-bit identities, at a byte a packet, if a fifth are lost.
 
-**If the number wraps, give the collector its width,** as in `Collector.new(scheme, number_bits: 16)`. A number is then ahead of the newest if it's from one step to half of the range further on, counting round through 0, and any other is behind it. So a wrap isn't a restart: packets after it count toward confirming at once, the last change is remembered, and its number isn't late when it comes round again. But a delay or a silence of half the range can put a packet on the wrong side of the newest.
+**If the number wraps, give the collector its width,** as in `Collector.new(scheme, number_bits: 16)`. A number is then ahead of the newest if it's from one step to half of the range further on, counting round through 0, and any other is behind it. So a wrap isn't a restart: packets after it count toward confirming at once, the last change is remembered, and its number isn't late when it comes round again. But a delay or a silence of half the range can put a packet on the wrong side of the newest, which is the packet that's furthest ahead since the route began or the numbers started over.
 
 Without a width, a higher number is ahead, and a wrap looks like a reset. The collector only notices a reset after `max_out_of_order` packets behind the newest. Those may be set aside as late, if the route has ever changed. And if it changes just then, a straggler from before the reset is reported as a change back, which can stand for as many packets.
+
+A long run of differing old numbers is taken for a restart even if it was really a replay. A restart forgets the last change, so one packet of the old route is then reported as a change back. If your numbers never start over, a huge `max_out_of_order` avoids that.
 
 | Call | What it does |
 |-|-|
@@ -56,7 +58,9 @@ Without a width, a higher number is ahead, and a wrap looks like a reset. The co
 
 A route's status goes from `:learning` to `:complete` to `:confirmed`. **If the route may have changed while it was being learned, wait for `:confirmed`.** Until then, packets from two routes of one length can blend into a route that never existed. Confirming takes 56 more agreeing packets for each piece of an identity, not counting repeats. If the hash behaves as if random, a wrong route survives that less than once in a million times.
 
-It follows one route at a time, so traffic that keeps alternating between paths gives a stream of changes. It authenticates nothing, and a damaged field can look like a change, so check your link's CRC first.
+The collector's memory stays fixed, even where that leaves a route unconfirmed. After a restart, or a whole lap of the counter, it may take new numbers for repeats. So a route can stay `:complete` for good if the sensor restarts twice before it's confirmed, or if one lap isn't enough to confirm it.
+
+It follows one route at a time, so traffic that keeps alternating between paths gives a stream of changes. It authenticates nothing, and a damaged field can look like a change, so your link has to drop damaged packets, as by a CRC.
 
 ## What's proved
 These hold for every scheme and route. The claims about a whole run of packets are in proved.stet.
@@ -76,7 +80,7 @@ These hold for every scheme and route. The claims about a whole run of packets a
 
 ## What's only tested
 - That the `suspects` include a relay that changed when the old route was a blend, and that a packet is only `:learned` if it says something new. model.tests checks the outcomes, evidence, hops and status against a search of every possible small route.
-- That a route is still confirmed after the sensor's numbers start over once. If they do so twice before it's confirmed, it may stay `:complete`.
+- That a route is still confirmed after the sensor's numbers start over once.
 - The printed texts.
 - That the hash mixes well enough to learn a route in the packets that are listed below. The one in a million is worked out for an ideal hash, and is neither proved nor tested.
 
