@@ -35,7 +35,7 @@ A field and an identity may each have 1 to 64 bits. The packet's header must als
 
 **If the number wraps, give the collector its width,** as in `Collector.new(scheme, number_bits: 16)`. A number is then ahead of the newest if it's from one step to half of the range further on, counting round through 0, and any other is behind it. So a wrap isn't a restart: packets after it count toward confirming at once, the last change is remembered, and its number isn't late when it comes round again. But a delay or a silence of half the range can put a packet on the wrong side of the newest, which is the packet that's furthest ahead since the route began or the numbers started over.
 
-Without a width, a higher number is ahead, and a wrap looks like a reset. The collector only notices a reset after `max_out_of_order` packets behind the newest. Those may be set aside as late, if the route has ever changed. And if it changes just then, a straggler from before the reset is reported as a change back, which can stand for as many packets.
+Without a width, a higher number is ahead, and a wrap looks like a reset. With or without one, the collector only notices a reset after `max_out_of_order` packets behind the newest. Those may be set aside as late, if the route has ever changed. And if it changes just then, a straggler from before the reset is reported as a change back, which can stand for as many packets.
 
 A long run of differing old numbers is taken for a restart even if it was really a replay. A restart forgets the last change, so one packet of the old route is then reported as a change back. If your numbers never start over, a huge `max_out_of_order` avoids that.
 
@@ -43,7 +43,7 @@ A long run of differing old numbers is taken for a restart even if it was really
 |-|-|
 | `Relay.new(scheme, identity)` | Fails if the identity doesn't fit the scheme. |
 | `relay.forward(packet)` | Returns the packet to send on. Fails if its field is too wide, or it has passed 255 relays. |
-| `Collector.new(scheme, max_out_of_order: 64, number_bits: none)` | Follows one sensor. If more packets in a row than that are behind the newest, it takes the sensor's numbers to have started over. A copy, which is a packet with the same number as the last one that wasn't refused, neither adds to that run nor ends it. `number_bits` is the width of the packet number, from 1 to 64. |
+| `Collector.new(scheme, max_out_of_order: 64, number_bits: none)` | Follows one sensor. If more than `max_out_of_order` packets in a row are behind the newest, it takes the sensor's numbers to have started over. A copy, which is a packet with the same number as the last one that wasn't refused, neither adds to that run nor ends it. `number_bits` is the width of the packet number, from 1 to 64. |
 | `collector.observe(packet)` | Returns an outcome, as below. Fails, and changes nothing, if no route could have produced the packet, or its number doesn't fit in `number_bits`. |
 | `collector.route()` | Returns the current route, or none before the first packet. `collector.status()` is just its status. |
 | `route.hops` | Each hop's identity, or none while it's unknown. Hop 0 is nearest to the sensor. |
@@ -67,7 +67,7 @@ These hold for every scheme and route. The claims about a whole run of packets a
 - **No packet can stop a relay or a collector.** No call in the package panics, and `forward`, `observe` and `route` always finish. Running out of memory isn't covered.
 - **A forwarded field always fits** in `field_bits`. A relay refuses only the identities and packets named above, and never allocates. It keeps no state, since `forward` can't edit it.
 - **Relays follow the wire format** below, at every hop. wire_format.stet has those formulas, written apart from the code.
-- **On an unchanged route,** no packet is refused or late, no change is reported, and every hop that's reported as known is correct, whichever packets are lost, repeated or reordered.
+- **On an unchanged route,** no packet is refused if its number fits, none is late, no change is reported, and every hop that's reported as known is correct, whichever packets are lost, repeated or reordered.
 - **After a change, the same goes for the new route,** whatever the collector had seen before, except that packets may be late. While packets keep to the new route, at most one change is reported, and from then on every known hop is correct. Once a packet of the new route has shown the change, stragglers from the old one do no harm either, if they were sent before the new route's packets. That last part stops at a run of more than `max_out_of_order` packets behind the newest, all after the change and not counting copies, which is taken for a restart. With a width, it also stops at a packet that's half the range or more from the newest.
 - **Copies of the packet that just arrived never make the collector forget a change,** or report one, however many there are. They don't bring a restart nearer, or put one off.
 - **The route is just what its own packets settle,** whatever arrives. Some real route would have sent all of them, so a contradictory packet is never merged. A hop is known if all such routes have the same relay there, and unknown only if two of them differ.
