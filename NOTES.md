@@ -16,7 +16,11 @@ None.
 10. A change's suspects include a hop that changed, unless a wrong route was confirmed.
 11. Copies of the packet that just arrived never make the collector forget a change.
 12. With `number_bits` given, a packet that's sent after the one that showed the last change is never late, however often the counter wraps, so long as it isn't reset and each packet arrives less than half the range from the newest.
-13. The collector's memory stays fixed, even where that leaves a route unconfirmed.
+13. The collector's memory is bounded by its room for known routes, however many packets arrive, even where that leaves a route unconfirmed.
+14. Once a packet has arrived, a known route is a candidate just when it would have sent all of the current route's packets.
+15. Repeats never count toward recognizing a route.
+16. Known routes never alter a hop or a status, or whether a packet is learned, agreed, late, refused or a change.
+17. A planned route never gives way, no label is used twice, and no two known routes are the same.
 
 ## Other rules
 - A long run of differing old numbers is a restart, even if it was really a replay. A restart forgets the last change.
@@ -27,4 +31,9 @@ None.
 - A packet only counts toward confirming a route if it's ahead of the newest, and that route hasn't been given its number before. So overtaken packets don't count. Nor does the packet that starts the route.
 - The newest packet is the one that's furthest ahead since the route began, or since the numbers last started over. So packets from before a change never count toward a restart.
 - A route remembers its packets' numbers as two ranges. A new number inside one is taken for a repeat, which can delay or prevent confirming the route, but never hasten it. That only affects packets after a restart, or a whole lap or more from the route's earliest.
-- The collector keeps no history. An old route is handed to the caller once, in the change that ends it.
+- Apart from its known routes, the collector keeps no history. An old route is handed to the caller once, in the change that ends it.
+- A packet counts toward recognizing a route as it does toward confirming, except that the current route needn't be complete. It counts for every candidate, even while there are several. A restart of the numbers keeps the counts, and so does adding a route that's already known.
+- Only the packet that confirms a route remembers it. If it found no room, or was then forgotten or gave way, it isn't remembered until it's confirmed again after a change.
+- A route that's recognized because the caller added or forgot another has been recognized as much as by a packet, when it comes to which gives way.
+- A route with several faults is refused for the first of these: too many hops, an identity that's too wide, no room.
+- Labels end at 2^63 - 1, since none is reused. After that a new route is refused, or isn't remembered.
