@@ -1,6 +1,7 @@
 // The collector's side, which follows the route of one sensor's packets as it changes.
 
 import ./counter { Counter }
+import ./known_routes { KnownRoute, KnownRouteError, KnownRoutes, Label, Room }
 import ./numbering { Numbering }
 import ./relay { Packet }
 import ./route { Route, Status }
@@ -48,6 +49,7 @@ pub type Collector {
   pub readonly scheme: Scheme,
   internal readonly numbering: Numbering,
   internal readonly survey: Survey? = none,
+  internal readonly known: KnownRoutes,
 }
   claim if @survey is some(survey) { survey.scheme == @scheme } else { @numbering.newest is none }
 
@@ -71,16 +73,23 @@ internal spec fn Collector.has_route(self) -> Bool { @survey is not none }
 // taken to have started over. A packet with the same number as the one before it isn't counted.
 //
 // number_bits is the width of the packet number. Without it, a wrap looks like any other restart.
+//
+// max_known_routes is the room for routes that are planned, or were seen before.
 pub fn Collector.new(
   scheme: Scheme,
   max_out_of_order: Size = 64,
   number_bits: Bits? = none,
+  max_known_routes: Room = 0,
 ) -> Collector {
   claim result.scheme == scheme and result.numbering.max_out_of_order == max_out_of_order
   claim result.numbering.counter.bits == number_bits
   claim not result.has_route()
 
-  Collector { scheme, numbering: Numbering.new(Counter { bits: number_bits }, max_out_of_order) }
+  Collector {
+    scheme,
+    numbering: Numbering.new(Counter { bits: number_bits }, max_out_of_order),
+    known: KnownRoutes.new(scheme, max_known_routes),
+  }
 }
 
 // The current route, or none before the first packet.
@@ -107,6 +116,21 @@ pub fn Collector.route(self) -> Route? {
 
 // The current route's status, without the cost of building the route.
 pub fn Collector.status(self) -> Status { @survey.map(survey => survey.status()) else :learning }
+
+// The known routes, in order of label.
+pub fn Collector.known_routes(self) -> List<KnownRoute> { @known.list() }
+
+// Makes the route through these relays a planned one. If it's already known, it keeps its label.
+pub fn Collector.add_route(edit self, identities: [u64]) -> Label fails KnownRouteError {
+  if identities.size > 255 { fail :too_many_hops }
+  if identities.any(identity => identity > @scheme.max_identity()) { fail :identity_too_wide }
+
+  @known.plan(identities)
+}
+
+pub fn Collector.forget_route(edit self, label: Label) fails KnownRouteError {
+  @known.forget(label)
+}
 
 pub fn Collector.observe(edit self, packet: Packet) -> Outcome fails ImpossiblePacket {
   claim terminates

@@ -10,6 +10,7 @@ pub module
 must not panic
 
 import ./collector
+import ./known_routes
 import ./relay
 import ./route
 import ./scheme
@@ -27,3 +28,7 @@ pub type Change = collector.Change
 pub type Evidence = collector.Evidence
 pub type Mismatch = collector.Mismatch
 pub type ImpossiblePacket = collector.ImpossiblePacket
+pub type Room = known_routes.Room
+pub type Label = known_routes.Label
+pub type KnownRoute = known_routes.KnownRoute
+pub type KnownRouteError = known_routes.KnownRouteError

@@ -1,0 +1,65 @@
+// The routes that a collector knows by label, which it keeps beside the current route.
+
+import ./scheme { Scheme }
+
+pub type Room = Int where 0 <= it <= 64
+
+// Labels count up from 1, and are never reused.
+pub type Label = Int
+
+pub data KnownRoute { label: Label, identities: List<u64>, is_planned: Bool }
+
+pub type KnownRouteError =
+  | too_many_hops
+  | identity_too_wide
+  | no_room
+  | no_labels_left
+  | unknown_label
+
+pub KnownRouteError is Shown {
+  fn text(self) -> Text {
+    match self {
+      :too_many_hops => "the route has more than 255 hops"
+      :identity_too_wide => "an identity on the route doesn't fit in the scheme's identity_bits"
+      :no_room => "max_known_routes leaves no room for the route, and none can give way"
+      :no_labels_left => "every label has been used"
+      :unknown_label => "no known route has that label"
+    }
+  }
+}
+
+internal data Entry { label: Label, identities: List<u64> }
+
+internal type KnownRoutes {
+  internal readonly scheme: Scheme,
+  internal readonly room: Room,
+  internal readonly entries: List<Entry> = [],  // In order of label.
+  internal readonly last_label: Label = 0,
+}
+
+internal fn KnownRoutes.new(scheme: Scheme, room: Room) -> KnownRoutes {
+  KnownRoutes { scheme, room }
+}
+
+internal fn KnownRoutes.list(self) -> List<KnownRoute> {
+  @entries.map(entry => {
+    KnownRoute { label: entry.label, identities: entry.identities, is_planned: true }
+  })
+}
+
+internal fn KnownRoutes.plan(edit self, identities: [u64]) -> Label fails KnownRouteError {
+  if @entries.first_where(entry => entry.identities == identities) is some(known) {
+    return known.label
+  }
+
+  if @entries.size >= @room { fail :no_room }
+  label = @last_label.checked_add(1) else fail :no_labels_left
+  @entries.push(Entry { label, identities })
+  @last_label = label
+  label
+}
+
+internal fn KnownRoutes.forget(edit self, label: Label) fails KnownRouteError {
+  at = @entries.find_where(entry => entry.label == label) else fail :unknown_label
+  _ = @entries.remove(at)
+}
