@@ -120,12 +120,15 @@ pub fn Collector.status(self) -> Status { @survey.map(survey => survey.status())
 // The known routes, in order of label.
 pub fn Collector.known_routes(self) -> List<KnownRoute> { @known.list() }
 
+// The known routes that would have sent all of the current route's packets, in order of label.
+pub fn Collector.candidates(self) -> List<Label> { @known.candidates() }
+
 // Makes the route through these relays a planned one. If it's already known, it keeps its label.
 pub fn Collector.add_route(edit self, identities: [u64]) -> Label fails KnownRouteError {
   if identities.size > 255 { fail :too_many_hops }
   if identities.any(identity => identity > @scheme.max_identity()) { fail :identity_too_wide }
 
-  @known.plan(identities)
+  @known.plan(identities, is_candidate: @survey is some(survey) and survey.admits(identities))
 }
 
 pub fn Collector.forget_route(edit self, label: Label) fails KnownRouteError {
@@ -228,6 +231,7 @@ pub fn Collector.observe(edit self, packet: Packet) -> Outcome fails ImpossibleP
   arrival = @numbering.arrive(packet.number)
   edit survey = @survey else {
     @survey = survey_from(@scheme, packet)
+    @known.start_route(clue, packet.hop_count)
     return :learned
   }
 
@@ -237,8 +241,11 @@ pub fn Collector.observe(edit self, packet: Packet) -> Outcome fails ImpossibleP
     :different_length
   } else {
     match survey.add(clue, is_newest: arrival is :newest, is_unused: is_unused) {
-      :learned => return :learned
-      :agreed => return :agreed
+      :learned => {
+        @known.rule_out(clue)
+        return :learned
+      }
+      :agreed => return :agreed  // It rules no route out, so it costs no candidate either.
       :contradicted(expected) => {
         :different_field(Mismatch { expected, suspects: survey.suspects(clue) })
       }
@@ -248,6 +255,7 @@ pub fn Collector.observe(edit self, packet: Packet) -> Outcome fails ImpossibleP
   change = Change { previous: survey.route(), packet, evidence }
   @survey = survey_from(@scheme, packet)
   @numbering.note_change(packet.number)
+  @known.start_route(clue, packet.hop_count)
   :changed(change)
 }
 

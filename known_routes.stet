@@ -1,6 +1,7 @@
 // The routes that a collector knows by label, which it keeps beside the current route.
 
 import ./scheme { Scheme }
+import ./survey { Clue }
 
 pub type Room = Int where 0 <= it <= 64
 
@@ -28,7 +29,7 @@ pub KnownRouteError is Shown {
   }
 }
 
-internal data Entry { label: Label, identities: List<u64> }
+internal data Entry { label: Label, identities: List<u64>, is_candidate: Bool }
 
 internal type KnownRoutes {
   internal readonly scheme: Scheme,
@@ -47,14 +48,19 @@ internal fn KnownRoutes.list(self) -> List<KnownRoute> {
   })
 }
 
-internal fn KnownRoutes.plan(edit self, identities: [u64]) -> Label fails KnownRouteError {
+internal fn KnownRoutes.candidates(self) -> List<Label> {
+  @entries.filter_map(entry => if entry.is_candidate { entry.label } else { none })
+}
+
+internal fn KnownRoutes.plan(edit self, identities: [u64], is_candidate: Bool) -> Label
+    fails KnownRouteError {
   if @entries.first_where(entry => entry.identities == identities) is some(known) {
     return known.label
   }
 
   if @entries.size >= @room { fail :no_room }
   label = @last_label.checked_add(1) else fail :no_labels_left
-  @entries.push(Entry { label, identities })
+  @entries.push(Entry { label, identities, is_candidate })
   @last_label = label
   label
 }
@@ -62,4 +68,19 @@ internal fn KnownRoutes.plan(edit self, identities: [u64]) -> Label fails KnownR
 internal fn KnownRoutes.forget(edit self, label: Label) fails KnownRouteError {
   at = @entries.find_where(entry => entry.label == label) else fail :unknown_label
   _ = @entries.remove(at)
+}
+
+// Judges every known route afresh, by the packet that starts the current route.
+internal fn KnownRoutes.start_route(edit self, first: Clue, hop_count: u8) {
+  for edit entry in @entries {
+    entry.is_candidate =
+      entry.identities.size == hop_count and first.admits(@scheme, entry.identities)
+  }
+}
+
+// Drops the candidates that wouldn't have sent this packet.
+internal fn KnownRoutes.rule_out(edit self, clue: Clue) {
+  for edit entry in @entries {
+    entry.is_candidate = entry.is_candidate and clue.admits(@scheme, entry.identities)
+  }
 }

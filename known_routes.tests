@@ -1,18 +1,59 @@
 // These go through the collector, as a caller does.
 
-import ./collector { Collector }
+import ./collector { Collector, ImpossiblePacket }
+import ./network { random_route, send }
+import ./relay { Packet }
+import ./scheme { Bits }
 
 const byte_scheme = Scheme { field_bits: 8, identity_bits: 16 }
 
 const route_a: List<u64> = [10, 20]
 const route_b: List<u64> = [10, 15, 20]
 const route_c: List<u64> = [10, 30]
+const route_p = line_of(48)
+const route_q = with_spare(route_p, 20)
+const route_l = line_of(255)
+const route_m = with_spare(route_l, 200)
+
+fn line_of(hop_count: Size) -> List<u64> { List.filled_by(hop_count, hop => u64(301 + hop)) }
+
+fn with_spare(take identities: List<u64>, hop: Size) -> List<u64> {
+  identities[hop] = 950
+  identities
+}
 
 fn with_room(room: Room) -> Collector { Collector.new(byte_scheme, max_known_routes: room) }
 
 fn planned(label: Label, identities: [u64]) -> KnownRoute {
   KnownRoute { label, identities, is_planned: true }
 }
+
+// A collector, with each number at which what it says became different.
+type Watch {
+  collector: Collector,
+  candidates: List<(u64, List<Label>)> = [],
+  changes: List<u64> = [],
+}
+
+fn Watch.new(room: Room, routes: [List<u64>] = [], number_bits: Bits? = none) -> Watch {
+  var collector = Collector.new(byte_scheme, number_bits: number_bits, max_known_routes: room)
+  for route in routes { _ = collector.add_route(route) }
+  Watch { collector }
+}
+
+// Sends the packets from `first` to `last` along a route.
+fn Watch.feed(edit self, identities: [u64], first: u64, last: u64) {
+  for number in first..=last {
+    before = @collector
+    outcome = @collector.observe(send(byte_scheme, identities, number))
+    if outcome is :changed(_) { @changes.push(number) }
+    if @collector.candidates() != before.candidates() {
+      @candidates.push((number, @collector.candidates()))
+    }
+  }
+}
+
+fn Watch.unknown_hops(self) -> Int? { @collector.route()?.unknown_hops().size }
 
 test "a refusal says why, changes nothing and uses no label" {
   var collector = with_room(2)
@@ -48,8 +89,8 @@ test "forgetting a route frees its room, but not its label" {
 
 test "the labels never wrap" {
   var known = KnownRoutes { scheme: byte_scheme, room: 2, last_label: Int.max_value() - 1 }
-  expect known.plan(route_a) == Int.max_value()
-  expect known.plan(route_b) fails :no_labels_left
+  expect known.plan(route_a, is_candidate: false) == Int.max_value()
+  expect known.plan(route_b, is_candidate: false) fails :no_labels_left
 }
 
 expect KnownRouteError.all.map(error => "{error}") == [
@@ -59,3 +100,74 @@ expect KnownRouteError.all.map(error => "{error}") == [
   "every label has been used",
   "no known route has that label",
 ]
+
+test "a switch to the backup is named by its first packet" {
+  var watch = Watch.new(4, [route_p, route_q])
+  expect watch.collector.known_routes() == [planned(1, route_p), planned(2, route_q)]
+  expect watch.collector.candidates() == []
+  watch.feed(route_p, 0, 299)
+  watch.feed(route_q, 300, 300)
+  expect watch.unknown_hops() == 48
+  watch.feed(route_q, 301, 599)
+  expect watch.changes == [300] and watch.candidates == [(0, [1]), (300, [2])]
+}
+
+test "a change that goes unnoticed leaves no candidate until it's reported" {
+  var watch = Watch.new(2, [route_l, route_m])
+  watch.feed(route_l, 0, 299)
+  expect watch.collector.observe(send(byte_scheme, route_m, 300)) == :learned
+  expect watch.collector.candidates() == []
+  watch.feed(route_m, 301, 799)
+  expect watch.changes == [569]
+  expect watch.candidates == [(0, [1, 2]), (1, [1]), (569, [1, 2]), (572, [2])]
+}
+
+test "a route that's added is judged by the packets that came before it" {
+  var watch = Watch.new(3)
+  watch.feed(route_p, 0, 49)
+  expect watch.collector.add_route(route_p) == 1 and watch.collector.add_route(route_q) == 2
+  expect watch.collector.candidates() == [1]
+  watch.feed(route_p, 50, 299)
+  watch.collector.forget_route(1)
+  expect watch.collector.candidates() == []
+
+  watch.feed(route_p, 300, 599)
+  expect watch.changes == [] and watch.candidates == []
+  expect watch.collector.known_routes() == [planned(2, route_q)]
+  expect watch.collector.add_route(route_p) == 3 and watch.collector.candidates() == [3]
+}
+
+test "late and refused packets have no say in the candidates" {
+  var watch = Watch.new(2, [route_a, route_b])
+  watch.feed(route_a, 0, 8)
+  watch.feed(route_b, 10, 19)
+  before = watch.collector.known
+  expect watch.collector.observe(send(byte_scheme, route_a, 9)) == :late
+  expect watch.collector.observe(Packet { number: 20, field: 1 }) fails ImpossiblePacket { .. }
+  expect watch.collector.known == before and watch.collector.candidates() == [2]
+}
+
+test "a route that's one bit off is a candidate until a packet shows that bit" (
+  scheme: Scheme,
+  size: u8,
+  added_at: u8,
+  seed: Int,
+) {
+  real = random_route(scheme, max(size, 1), seed)
+  var near = copy real
+  near[seed.floor_mod(real.size)] ^= 1 << seed.floor_mod(scheme.identity_bits)
+
+  var collector = Collector.new(scheme, max_known_routes: 2), is_shown = false
+  for number in u64(0)..256 {
+    packet = send(scheme, real, number)
+    is_shown = is_shown or packet != send(scheme, near, number)
+    _ = collector.observe(packet)
+    if number == added_at {
+      expect collector.add_route(real) == 1 and collector.add_route(near) == 2
+    }
+
+    if number >= added_at {
+      expect collector.candidates() == if is_shown { [1] } else { [1, 2] }
+    }
+  }
+}

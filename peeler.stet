@@ -20,6 +20,18 @@ internal spec fn xor_of(hops: HopSet, pieces: [u64]) -> u64 {
   if hop < 256 and hops.has(u8(hop)) { earlier ^ last } else { earlier }
 }
 
+// What `xor_of` gives, for code to call.
+internal fn mix(hops: HopSet, values: [u64]) -> u64 {
+  proved require values.size <= 255
+
+  var mixed: u64 = 0
+  for hop, value in values {
+    mixed ^= if hops.has(u8(hop)) { value } else { 0 }
+  }
+
+  mixed
+}
+
 internal spec fn Mixture.fits(self, pieces: [u64]) -> Bool { xor_of(@hops, pieces) == @value }
 
 // The bits in which the value differs from what these pieces would give.
@@ -108,6 +120,11 @@ internal fn Peeler.new(hop_count: u8) -> Peeler {
   claim result.hop_count() == hop_count and result.rank() == 0
 
   Peeler { rows: List.filled(hop_count, Mixture {}) }
+}
+
+// What `fits` says, for code to call.
+internal fn Peeler.admits(self, pieces: [u64]) -> Bool {
+  pieces.size == @rows.size and @rows.all(row => mix(row.hops, pieces) == row.value)
 }
 
 // The hop's piece, if the mixtures so far settle it.

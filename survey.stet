@@ -2,7 +2,8 @@
 
 import ./hop_set { HopSet }
 import ./peeler {
-  Mixture, Peeler, Verdict, fits_mask, open_until_full, some_route_fits, varied_route_fits, xor_of,
+  Mixture, Peeler, Verdict, fits_mask, mix, open_until_full, some_route_fits, varied_route_fits,
+  xor_of,
 }
 import ./relay { Packet }
 import ./route { Route, Status }
@@ -36,6 +37,13 @@ internal spec fn Clue.fits(self, scheme: Scheme, identities: [u64]) -> Bool {
 internal spec fn Clue.field_from(self, scheme: Scheme, identities: [u64]) -> u64 {
   if @piece >= scheme.piece_count() { return 0 }
   xor_of(@mixture.hops, scheme.pieces_of(identities, @piece))
+}
+
+// What `fits` says, for code to call. Mixing whole identities mixes each of their pieces.
+internal fn Clue.admits(self, scheme: Scheme, identities: [u64]) -> Bool {
+  proved require @piece < scheme.piece_count() and identities.size <= 255
+
+  scheme.piece_of(mix(@mixture.hops, identities), @piece) == @mixture.value
 }
 
 // Whether any route could give this clue. A field that no relay wrote to is still 0.
@@ -160,6 +168,19 @@ internal fn Survey.add(edit self, clue: Clue, is_newest: Bool, is_unused: Bool =
 internal fn Survey.status(self) -> Status {
   if @learned < @hop_count * @peelers.size { return :learning }
   if @confirmations < rounds_to_confirm * @peelers.size { :complete } else { :confirmed }
+}
+
+// Whether these relays would have sent every packet so far. No packet is kept, but the peelers hold
+// all that they said.
+internal fn Survey.admits(self, identities: [u64]) -> Bool {
+  proved require @scheme.allows(identities)
+
+  for piece, peeler in @peelers {
+    pieces = identities.map(identity => @scheme.piece_of(identity, piece))
+    if not peeler.admits(pieces) { return false }
+  }
+
+  true
 }
 
 // The hops that may have another relay, given a clue that contradicts the route. Until the route is
