@@ -13,8 +13,9 @@ import ./survey { Clue, Survey }
 // taken the old route.
 pub type Outcome = learned | agreed | late | changed(Change)
 
-// `previous` is the old route as it stood before the packet that contradicted it.
-pub data Change { previous: Route, packet: Packet, evidence: Evidence }
+// `previous` is the old route as it stood before the packet that contradicted it, and
+// `recognized` is the known route that was recognized then.
+pub data Change { previous: Route, packet: Packet, evidence: Evidence, recognized: Label? = none }
 
 pub type Evidence = different_length | different_field(Mismatch)
 
@@ -122,6 +123,9 @@ pub fn Collector.known_routes(self) -> List<KnownRoute> { @known.list() }
 
 // The known routes that would have sent all of the current route's packets, in order of label.
 pub fn Collector.candidates(self) -> List<Label> { @known.candidates() }
+
+// The only candidate, once the current route is confirmed or enough packets have counted for it.
+pub fn Collector.recognized(self) -> Label? { @known.recognized(@status()) }
 
 // Makes the route through these relays a planned one. If it's already known, it keeps its label.
 pub fn Collector.add_route(edit self, identities: [u64]) -> Label fails KnownRouteError {
@@ -237,22 +241,30 @@ pub fn Collector.observe(edit self, packet: Packet) -> Outcome fails ImpossibleP
 
   if arrival is :late { return :late }
 
+  is_newest = arrival is :newest
+  counts = survey.counts(packet.number, is_newest, is_unused)
   evidence: Evidence = if packet.hop_count != survey.hop_count {
     :different_length
   } else {
-    match survey.add(clue, is_newest: arrival is :newest, is_unused: is_unused) {
+    match survey.add(clue, is_newest, is_unused) {
       :learned => {
         @known.rule_out(clue)
+        if counts { @known.count_packet() }
         return :learned
       }
-      :agreed => return :agreed  // It rules no route out, so it costs no candidate either.
+      :agreed => {
+        // It rules no route out, so it costs no candidate either.
+        if counts { @known.count_packet() }
+        return :agreed
+      }
       :contradicted(expected) => {
         :different_field(Mismatch { expected, suspects: survey.suspects(clue) })
       }
     }
   }
 
-  change = Change { previous: survey.route(), packet, evidence }
+  recognized = @known.recognized(survey.status())
+  change = Change { previous: survey.route(), packet, evidence, recognized }
   @survey = survey_from(@scheme, packet)
   @numbering.note_change(packet.number)
   @known.start_route(clue, packet.hop_count)

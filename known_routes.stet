@@ -1,7 +1,8 @@
 // The routes that a collector knows by label, which it keeps beside the current route.
 
+import ./route { Status }
 import ./scheme { Scheme }
-import ./survey { Clue }
+import ./survey { Clue, packets_to_confirm }
 
 pub type Room = Int where 0 <= it <= 64
 
@@ -29,7 +30,14 @@ pub KnownRouteError is Shown {
   }
 }
 
-internal data Entry { label: Label, identities: List<u64>, is_candidate: Bool }
+internal data Entry {
+  label: Label,
+  identities: List<u64>,
+  is_candidate: Bool,
+  // The packets that have counted since it became known and since the last change, until there are
+  // enough.
+  counted: Int = 0,
+}
 
 internal type KnownRoutes {
   internal readonly scheme: Scheme,
@@ -50,6 +58,18 @@ internal fn KnownRoutes.list(self) -> List<KnownRoute> {
 
 internal fn KnownRoutes.candidates(self) -> List<Label> {
   @entries.filter_map(entry => if entry.is_candidate { entry.label } else { none })
+}
+
+// `status` is the current route's.
+internal fn KnownRoutes.recognized(self, status: Status) -> Label? {
+  if @entries.count(entry => entry.is_candidate) != 1 { return none }
+
+  sole = try @entries.first_where(entry => entry.is_candidate)
+  if status is :confirmed or sole.counted >= packets_to_confirm(@scheme) {
+    sole.label
+  } else {
+    none
+  }
 }
 
 internal fn KnownRoutes.plan(edit self, identities: [u64], is_candidate: Bool) -> Label
@@ -75,6 +95,7 @@ internal fn KnownRoutes.start_route(edit self, first: Clue, hop_count: u8) {
   for edit entry in @entries {
     entry.is_candidate =
       entry.identities.size == hop_count and first.admits(@scheme, entry.identities)
+    entry.counted = 0
   }
 }
 
@@ -82,5 +103,11 @@ internal fn KnownRoutes.start_route(edit self, first: Clue, hop_count: u8) {
 internal fn KnownRoutes.rule_out(edit self, clue: Clue) {
   for edit entry in @entries {
     entry.is_candidate = entry.is_candidate and clue.admits(@scheme, entry.identities)
+  }
+}
+
+internal fn KnownRoutes.count_packet(edit self) {
+  for edit entry in @entries {
+    if entry.is_candidate and entry.counted < packets_to_confirm(@scheme) { entry.counted += 1 }
   }
 }

@@ -32,7 +32,9 @@ fn planned(label: Label, identities: [u64]) -> KnownRoute {
 type Watch {
   collector: Collector,
   candidates: List<(u64, List<Label>)> = [],
-  changes: List<u64> = [],
+  recognized: List<(u64, Label?)> = [],
+  confirmed: List<u64> = [],
+  changes: List<(u64, Label?)> = [],
 }
 
 fn Watch.new(room: Room, routes: [List<u64>] = [], number_bits: Bits? = none) -> Watch {
@@ -46,7 +48,15 @@ fn Watch.feed(edit self, identities: [u64], first: u64, last: u64) {
   for number in first..=last {
     before = @collector
     outcome = @collector.observe(send(byte_scheme, identities, number))
-    if outcome is :changed(_) { @changes.push(number) }
+    if outcome is :changed(change) { @changes.push((number, change.recognized)) }
+    if @collector.status() is :confirmed and before.status() is not :confirmed {
+      @confirmed.push(number)
+    }
+
+    if @collector.recognized() != before.recognized() {
+      @recognized.push((number, @collector.recognized()))
+    }
+
     if @collector.candidates() != before.candidates() {
       @candidates.push((number, @collector.candidates()))
     }
@@ -71,6 +81,10 @@ test "a refusal says why, changes nothing and uses no label" {
   expect collector.add_route(route_a) fails :no_room
   expect collector == before
   expect collector.known_routes() == [planned(1, []), planned(2, longest)]
+
+  var watch = Watch { collector }
+  watch.feed([], 0, 112)
+  expect watch.recognized == [(112, 1)]
 }
 
 test "by default there's no room" {
@@ -109,16 +123,19 @@ test "a switch to the backup is named by its first packet" {
   watch.feed(route_q, 300, 300)
   expect watch.unknown_hops() == 48
   watch.feed(route_q, 301, 599)
-  expect watch.changes == [300] and watch.candidates == [(0, [1]), (300, [2])]
+  expect watch.changes == [(300, 1)] and watch.candidates == [(0, [1]), (300, [2])]
+  expect watch.recognized == [(112, 1), (300, none), (412, 2)] and watch.confirmed[0] == 217
 }
 
 test "a change that goes unnoticed leaves no candidate until it's reported" {
   var watch = Watch.new(2, [route_l, route_m])
-  watch.feed(route_l, 0, 299)
+  watch.feed(route_l, 0, 112)
+  expect watch.recognized == [(112, 1)] and watch.unknown_hops() == 233
+  watch.feed(route_l, 113, 299)
   expect watch.collector.observe(send(byte_scheme, route_m, 300)) == :learned
-  expect watch.collector.candidates() == []
+  expect watch.collector.candidates() == [] and watch.collector.recognized() is none
   watch.feed(route_m, 301, 799)
-  expect watch.changes == [569]
+  expect watch.changes == [(569, none)] and watch.recognized == [(112, 1), (681, 2)]
   expect watch.candidates == [(0, [1, 2]), (1, [1]), (569, [1, 2]), (572, [2])]
 }
 
@@ -128,13 +145,15 @@ test "a route that's added is judged by the packets that came before it" {
   expect watch.collector.add_route(route_p) == 1 and watch.collector.add_route(route_q) == 2
   expect watch.collector.candidates() == [1]
   watch.feed(route_p, 50, 299)
+  expect watch.recognized == [(161, 1)]
   watch.collector.forget_route(1)
   expect watch.collector.candidates() == []
 
   watch.feed(route_p, 300, 599)
-  expect watch.changes == [] and watch.candidates == []
+  expect watch.changes == [] and watch.candidates == [] and watch.recognized == [(161, 1)]
   expect watch.collector.known_routes() == [planned(2, route_q)]
   expect watch.collector.add_route(route_p) == 3 and watch.collector.candidates() == [3]
+  expect watch.collector.recognized() == 3
 }
 
 test "late and refused packets have no say in the candidates" {
@@ -170,4 +189,58 @@ test "a route that's one bit off is a candidate until a packet shows that bit" (
       expect collector.candidates() == if is_shown { [1] } else { [1, 2] }
     }
   }
+}
+
+test "numbers from an earlier lap don't count toward recognizing" {
+  var watch = Watch.new(1, [route_a], number_bits: 6)
+  for _ in 0..20 { watch.feed(route_a, 0, 63) }
+  expect watch.candidates == [(0, [1])] and watch.recognized == []
+}
+
+test "a long run of repeats doesn't count, though it looks like a restart" {
+  var watch = Watch.new(1, [route_p])
+  for _ in 0..20 { watch.feed(route_p, 0, 111) }
+  expect watch.recognized == []
+  watch.feed(route_p, 112, 112)
+  expect watch.recognized == [(112, 1)]
+}
+
+test "late, repeated and overtaken packets don't count" {
+  var watch = Watch.new(2, [route_a, route_b])
+  watch.feed(route_a, 0, 8)
+  watch.feed(route_b, 10, 19)
+  watch.feed(route_a, 9, 9)
+  for number in [u64(19), 21, 20] { watch.feed(route_b, number, number) }
+  watch.feed(route_b, 22, 199)
+  expect watch.candidates == [(0, [1]), (10, [2])] and watch.recognized == [(123, 2)]
+}
+
+// Sends the packets among the first 210 that P and Q give the same field.
+fn Watch.feed_ambiguous(edit self) {
+  numbers = List
+    .filled_by(210, number => u64(number))
+    .filter(number => send(byte_scheme, route_p, number) == send(byte_scheme, route_q, number))
+  expect numbers.size == 150 and numbers[..5] == [2, 3, 4, 6, 7]
+  for number in numbers { @feed(route_p, number, number) }
+}
+
+test "packets count for each of several candidates, but only a sole one is recognized" {
+  var watch = Watch.new(2, [route_p, route_q])
+  watch.feed_ambiguous()
+  expect watch.candidates == [(2, [1, 2])] and watch.recognized == []
+  watch.collector.forget_route(2)
+  expect watch.collector.recognized() == 1
+
+  // A new rival undoes that, and starts its own count from nothing.
+  expect watch.collector.add_route(route_q) == 3 and watch.collector.recognized() is none
+  watch.collector.forget_route(1)
+  expect watch.collector.candidates() == [3] and watch.collector.recognized() is none
+}
+
+test "adding a known route again keeps its count" {
+  var watch = Watch.new(1, [route_p])
+  watch.feed(route_p, 0, 99)
+  expect watch.collector.add_route(route_p) == 1
+  watch.feed(route_p, 100, 199)
+  expect watch.recognized == [(112, 1)]
 }

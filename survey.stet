@@ -17,6 +17,9 @@ part proofs/survey
 // than once in a million times, even if packets are lost at random.
 const rounds_to_confirm = 56
 
+// It takes as many packets to recognize a known route, and for the same reason.
+internal fn packets_to_confirm(scheme: Scheme) -> Int { rounds_to_confirm * scheme.piece_count() }
+
 // What a packet says about its route, once the relays' decisions have been replayed.
 internal data Clue { number: u64, piece: Piece, mixture: Mixture }
 
@@ -124,6 +127,10 @@ internal fn Survey.new(scheme: Scheme, hop_count: u8) -> Survey {
 // A repeated packet agrees with whatever it helped to build, so only a new one can confirm a route.
 // Being the newest isn't enough for that, since a long run of repeats looks like a restart.
 // `is_unused` says that the number is known to be new, which `seen` can lose track of at a wrap.
+internal fn Survey.counts(self, number: u64, is_newest: Bool, is_unused: Bool) -> Bool {
+  is_newest and (is_unused or not @seen.may_have(number))
+}
+
 internal fn Survey.add(edit self, clue: Clue, is_newest: Bool, is_unused: Bool = false) -> Verdict {
   require clue.piece < @peelers.size
   proved require clue.is_possible(@scheme) and clue.mixture.hops.is_below(@hop_count)
@@ -155,8 +162,8 @@ internal fn Survey.add(edit self, clue: Clue, is_newest: Bool, is_unused: Bool =
   proof ranks_add_up(@peelers, @hop_count)
   match verdict {
     :learned => @learned += 1
-    :agreed => if is_newest and @status() is :complete {
-      if is_unused or not @seen.may_have(clue.number) { @confirmations += 1 }
+    :agreed => if @status() is :complete and @counts(clue.number, is_newest, is_unused) {
+      @confirmations += 1
     }
     :contradicted(_) => return verdict
   }
