@@ -132,11 +132,15 @@ pub fn Collector.add_route(edit self, identities: [u64]) -> Label fails KnownRou
   if identities.size > 255 { fail :too_many_hops }
   if identities.any(identity => identity > @scheme.max_identity()) { fail :identity_too_wide }
 
-  @known.plan(identities, is_candidate: @survey is some(survey) and survey.admits(identities))
+  is_candidate = @survey is some(survey) and survey.admits(identities)
+  label = @known.plan(identities, is_candidate)
+  @known.note_recognized(@status())
+  label
 }
 
 pub fn Collector.forget_route(edit self, label: Label) fails KnownRouteError {
   @known.forget(label)
+  @known.note_recognized(@status())
 }
 
 pub fn Collector.observe(edit self, packet: Packet) -> Outcome fails ImpossiblePacket {
@@ -243,18 +247,20 @@ pub fn Collector.observe(edit self, packet: Packet) -> Outcome fails ImpossibleP
 
   is_newest = arrival is :newest
   counts = survey.counts(packet.number, is_newest, is_unused)
+  was_confirmed = survey.status() is :confirmed
   evidence: Evidence = if packet.hop_count != survey.hop_count {
     :different_length
   } else {
     match survey.add(clue, is_newest, is_unused) {
       :learned => {
         @known.rule_out(clue)
-        if counts { @known.count_packet() }
+        @known.note_packet(counts, survey.status())
         return :learned
       }
       :agreed => {
         // It rules no route out, so it costs no candidate either.
-        if counts { @known.count_packet() }
+        @known.note_packet(counts, survey.status())
+        if not was_confirmed and survey.status() is :confirmed { @known.remember(survey) }
         return :agreed
       }
       :contradicted(expected) => {

@@ -2,13 +2,14 @@
 
 import ./route { Status }
 import ./scheme { Scheme }
-import ./survey { Clue, packets_to_confirm }
+import ./survey { Clue, Survey, packets_to_confirm }
 
 pub type Room = Int where 0 <= it <= 64
 
 // Labels count up from 1, and are never reused.
 pub type Label = Int
 
+// A route that isn't planned is remembered, and may give way to another.
 pub data KnownRoute { label: Label, identities: List<u64>, is_planned: Bool }
 
 pub type KnownRouteError =
@@ -43,6 +44,9 @@ internal type KnownRoutes {
   internal readonly scheme: Scheme,
   internal readonly room: Room,
   internal readonly entries: List<Entry> = [],  // In order of label.
+  // The labels of the routes that aren't planned, from the one that was last recognized longest
+  // ago.
+  internal readonly remembered: List<Label> = [],
   internal readonly last_label: Label = 0,
 }
 
@@ -52,7 +56,11 @@ internal fn KnownRoutes.new(scheme: Scheme, room: Room) -> KnownRoutes {
 
 internal fn KnownRoutes.list(self) -> List<KnownRoute> {
   @entries.map(entry => {
-    KnownRoute { label: entry.label, identities: entry.identities, is_planned: true }
+    KnownRoute {
+      label: entry.label,
+      identities: entry.identities,
+      is_planned: not @remembered.has(entry.label),
+    }
   })
 }
 
@@ -74,12 +82,36 @@ internal fn KnownRoutes.recognized(self, status: Status) -> Label? {
 
 internal fn KnownRoutes.plan(edit self, identities: [u64], is_candidate: Bool) -> Label
     fails KnownRouteError {
-  if @entries.first_where(entry => entry.identities == identities) is some(known) {
-    return known.label
+  label = @label_of(identities) else return @insert(identities, is_candidate)
+  @remembered.retain(other => other != label)
+  label
+}
+
+// Makes a route known that has just been confirmed, if there's room for it.
+internal fn KnownRoutes.remember(edit self, survey: Survey) {
+  proved require survey.status() is :confirmed
+
+  if @room == 0 { return }  // This only saves building the route.
+
+  identities = survey.route().identities() else panic("a confirmed route has every hop")
+  if @label_of(identities) is not none { return }
+
+  label = @insert(identities, is_candidate: true) catch _ { return }
+  @remembered.push(label)
+}
+
+fn KnownRoutes.label_of(self, identities: [u64]) -> Label? {
+  @entries.first_where(entry => entry.identities == identities)?.label
+}
+
+fn KnownRoutes.insert(edit self, identities: [u64], is_candidate: Bool) -> Label
+    fails KnownRouteError {
+  label = @last_label.checked_add(1) else fail :no_labels_left
+  if @entries.size >= @room {
+    stalest = @remembered.first() else fail :no_room
+    @forget(stalest)
   }
 
-  if @entries.size >= @room { fail :no_room }
-  label = @last_label.checked_add(1) else fail :no_labels_left
   @entries.push(Entry { label, identities, is_candidate })
   @last_label = label
   label
@@ -88,6 +120,7 @@ internal fn KnownRoutes.plan(edit self, identities: [u64], is_candidate: Bool) -
 internal fn KnownRoutes.forget(edit self, label: Label) fails KnownRouteError {
   at = @entries.find_where(entry => entry.label == label) else fail :unknown_label
   _ = @entries.remove(at)
+  @remembered.retain(other => other != label)
 }
 
 // Judges every known route afresh, by the packet that starts the current route.
@@ -106,8 +139,22 @@ internal fn KnownRoutes.rule_out(edit self, clue: Clue) {
   }
 }
 
-internal fn KnownRoutes.count_packet(edit self) {
-  for edit entry in @entries {
-    if entry.is_candidate and entry.counted < packets_to_confirm(@scheme) { entry.counted += 1 }
+// Takes note of a packet that was merged into the current route, which now has this status.
+internal fn KnownRoutes.note_packet(edit self, counts: Bool, status: Status) {
+  if counts {
+    for edit entry in @entries {
+      if entry.is_candidate and entry.counted < packets_to_confirm(@scheme) { entry.counted += 1 }
+    }
   }
+
+  @note_recognized(status)
+}
+
+// Makes the recognized route the last to give way. This has to follow whatever may make a route
+// recognized, which includes the caller's adding or forgetting another.
+internal fn KnownRoutes.note_recognized(edit self, status: Status) {
+  label = @recognized(status) else return
+  at = @remembered.find(label) else return
+  _ = @remembered.remove(at)
+  @remembered.push(label)
 }
