@@ -253,11 +253,15 @@ pub fn Collector.observe(edit self, packet: Packet) -> Outcome fails ImpossibleP
   } else {
     match survey.add(clue, is_newest, is_unused) {
       :learned => {
+        if @known.room == 0 { return :learned }
+
         @known.rule_out(clue)
         @known.note_packet(counts, survey.status())
         return :learned
       }
       :agreed => {
+        if @known.room == 0 { return :agreed }
+
         // It rules no route out, so it costs no candidate either.
         @known.note_packet(counts, survey.status())
         if not was_confirmed and survey.status() is :confirmed { @known.remember(survey) }

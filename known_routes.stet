@@ -91,8 +91,6 @@ internal fn KnownRoutes.plan(edit self, identities: [u64], is_candidate: Bool) -
 internal fn KnownRoutes.remember(edit self, survey: Survey) {
   proved require survey.status() is :confirmed
 
-  if @room == 0 { return }  // This only saves building the route.
-
   identities = survey.route().identities() else panic("a confirmed route has every hop")
   if @label_of(identities) is not none { return }
 
