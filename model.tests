@@ -3,6 +3,7 @@
 
 import random
 import ./collector { Change, Collector, ImpossiblePacket, Mismatch, Outcome }
+import ./known_routes { KnownRoute, Label, Room }
 import ./network { random_route, send }
 import ./relay { Packet }
 import ./route { Route }
@@ -19,6 +20,9 @@ fn unanimous(values: [u64]) -> u64? {
   if values.all(value => value == values[0]) { values[0] } else { none }
 }
 
+// A known route, with the packets that may and must have counted for it.
+data Known { route: KnownRoute, may_count: Int = 0, must_count: Int = 0, recognized_at: Int = 0 }
+
 type Model {
   scheme: Scheme,
   max_out_of_order: Size,
@@ -33,6 +37,10 @@ type Model {
   earliest: i128? = none,            // The lowest of their places, or none after a restart.
   may_count: Int = 0,                // How many of them may count toward confirming the route.
   must_count: Int = 0,               // Those that have to: above all others, or on the first lap.
+  room: Room,
+  known: List<Known> = [],
+  labels_used: Int = 0,
+  clock: Int = 0,  // It ticks after each call.
 }
 
 fn Model.hops(self) -> List<u64?> {
@@ -67,6 +75,71 @@ fn Model.start_route(edit self, number: u64, place: i128, take candidates: List<
   @numbers = Set.of([number])
   @may_count = 0
   @must_count = 0
+  for edit known in @known { known = Known { ..known, may_count: 0, must_count: 0 } }
+}
+
+fn Model.needed(self) -> Int { 56 * @scheme.identity_bits.ceil_div(@scheme.field_bits) }
+
+// Returns the route's label, or none if there's no room for it.
+fn Model.make_known(edit self, identities: [u64], is_planned: Bool) -> Label? {
+  if edit @known.first_where(known => known.route.identities == identities) is some(same) {
+    same.route.is_planned = same.route.is_planned or is_planned
+    return same.route.label
+  }
+
+  if @known.size == @room {
+    remembered = @known.filter(known => not known.route.is_planned)
+    stalest = try remembered.min_by(known => known.recognized_at)
+    @known.retain(known => known != stalest)
+  }
+
+  @labels_used += 1
+  @known.push(Known { route: KnownRoute { label: @labels_used, identities, is_planned } })
+  @labels_used
+}
+
+fn Model.check_known(edit self, collector: Collector) {
+  expect collector.known_routes() == @known.map(known => known.route)
+  left = @known.filter(known => @candidates.has(known.route.identities))
+  expect collector.candidates() == left.map(known => known.route.label)
+
+  is_confirmed = collector.status() is :confirmed
+  @clock += 1
+  if collector.recognized() is some(label) {
+    expect collector.candidates() == [label] and (is_confirmed or left[0].may_count >= @needed())
+    for edit known in @known {
+      if known.route.label == label { known.recognized_at = @clock }
+    }
+  } else {
+    expect left.size != 1 or (not is_confirmed and left[0].must_count < @needed())
+  }
+}
+
+fn Model.check_add(edit self, edit collector: Collector, identities: [u64]) {
+  before = collector
+  if @make_known(identities, is_planned: true) is some(label) {
+    expect collector.add_route(identities) == label
+  } else {
+    expect collector.add_route(identities) fails :no_room
+    expect collector == before
+  }
+
+  expect collector.route() == before.route()
+  @check_known(collector)
+}
+
+fn Model.check_forget(edit self, edit collector: Collector, label: Label) {
+  before = collector
+  if @known.any(known => known.route.label == label) {
+    collector.forget_route(label)
+    @known.retain(known => known.route.label != label)
+  } else {
+    expect collector.forget_route(label) fails :unknown_label
+    expect collector == before
+  }
+
+  expect collector.route() == before.route()
+  @check_known(collector)
 }
 
 // A hop is in a packet's field if some change to that relay alone would alter the field.
@@ -102,6 +175,7 @@ fn Model.check(edit self, edit collector: Collector, packet: Packet) {
   } else if left.is_empty() {
     :changed(change) = outcome else panic("expected a change, not {outcome}")
     expect change.previous == before.route() and change.packet == packet
+    expect change.recognized == before.recognized()
     old_packet = send(@scheme, @candidates[0], packet.number)
     expect change.evidence
       == if old_packet.hop_count != packet.hop_count {
@@ -121,11 +195,19 @@ fn Model.check(edit self, edit collector: Collector, packet: Packet) {
     @arrivals = [place]
   } else {
     expect outcome == if left == @candidates { :agreed } else { :learned }
-    if @candidates.size == 1 and is_ahead and not @numbers.has(packet.number) {
-      @may_count += 1
+    if is_ahead and not @numbers.has(packet.number) {
       is_first_lap =
         @earliest is some(earliest) and place - earliest < i128(1) << (@number_bits else 64)
-      if is_first_lap or @numbers.all(earlier => earlier < packet.number) { @must_count += 1 }
+      must_count = is_first_lap or @numbers.all(earlier => earlier < packet.number)
+      if @candidates.size == 1 {
+        @may_count += 1
+        @must_count += Int(must_count)
+      }
+
+      for edit known in @known {
+        known.may_count += 1
+        known.must_count += Int(must_count)
+      }
     }
 
     @candidates = left
@@ -137,8 +219,13 @@ fn Model.check(edit self, edit collector: Collector, packet: Packet) {
   expect route.hops == @hops() and route.status == collector.status()
   expect (route.status is :learning) == (@candidates.size > 1)
 
-  needed = 56 * @scheme.identity_bits.ceil_div(@scheme.field_bits)
-  expect if route.status is :confirmed { @may_count >= needed } else { @must_count < needed }
+  expect if route.status is :confirmed { @may_count >= @needed() } else { @must_count < @needed() }
+
+  if route.status is :confirmed and before.status() is not :confirmed {
+    _ = @make_known(@candidates[0], is_planned: false)
+  }
+
+  @check_known(collector)
 }
 
 // Each has at most 256 routes of a length. Some have several pieces, or a short last piece.
@@ -164,10 +251,20 @@ type Step =
   | skip_half_lap
   | too_wide
   | noise(Few, Few)
+  | go_back(Few)
+  | add_route(Few)
+  | forget_route(Few)
 
-type Steps = List<Step> where it.size <= 12
+type Steps = List<Step> where it.size <= 16
 
-fn compare(world: World, max_out_of_order: Size, number_bits: Bits?, steps: [Step], seed: Int) {
+fn compare(
+  world: World,
+  max_out_of_order: Size,
+  number_bits: Bits?,
+  steps: [Step],
+  seed: Int,
+  room: Room = 0,
+) {
   var rng = random.new(seed)
   scheme = Scheme {
     field_bits: world.field_bits,
@@ -175,15 +272,16 @@ fn compare(world: World, max_out_of_order: Size, number_bits: Bits?, steps: [Ste
     key: rng.next(),
   }
 
-  var collector = Collector.new(scheme, max_out_of_order, number_bits)
-  var model = Model { scheme, max_out_of_order, number_bits }
+  var collector = Collector.new(scheme, max_out_of_order, number_bits, room)
+  var model = Model { scheme, max_out_of_order, number_bits, room }
   var route = random_route(scheme, u8(world.max_hops), seed), old_route = route
 
   // The sensor sends the low bits of its count. With a width, they first wrap within 100 packets.
   mask = u64.max_value() >> (64 - (number_bits else 64))
   var next: u64 = if number_bits is none { 100 } else { mask -% u64(rng.below(100)) }
-  var sent = List<Packet>()
+  var sent = List<Packet>(), taken = List<List<u64>>()
   for step in steps {
+    if taken.last() != route { taken.push(route) }
     match step {
       :advance(count) => for _ in 0..count {
         packet = send(scheme, route, next & mask)
@@ -214,6 +312,12 @@ fn compare(world: World, max_out_of_order: Size, number_bits: Bits?, steps: [Ste
         hops = u8(min(Int(hop_count), world.max_hops))
         model.check(edit collector, Packet { number: next & mask, hop_count: hops, field })
       }
+      :go_back(by) => {
+        old_route = route
+        route = taken.last_items(by + 1)[0]
+      }
+      :add_route(back) => model.check_add(edit collector, taken.last_items(back + 1)[0])
+      :forget_route(back) => model.check_forget(edit collector, model.labels_used - back)
     }
   }
 }
@@ -223,8 +327,9 @@ test "the collector agrees with a search of every route" (
   max_out_of_order: Few,
   steps: Steps,
   seed: Int,
+  room: Few,
 ) {
-  compare(world, max_out_of_order, none, steps, seed)
+  compare(world, max_out_of_order, none, steps, seed, room)
 }
 
 test "it agrees when it's given the numbers' width" (
@@ -233,8 +338,9 @@ test "it agrees when it's given the numbers' width" (
   number_bits: Bits,
   steps: Steps,
   seed: Int,
+  room: Few,
 ) {
-  compare(world, max_out_of_order, number_bits, steps, seed)
+  compare(world, max_out_of_order, number_bits, steps, seed, room)
 }
 
 test "it agrees on the suspects when a confirmed route changes" {
@@ -249,4 +355,28 @@ test "it agrees through stragglers, changes, copies, replays and a restart" {
   restart: List<Step> = [:restart, :advance(80), :advance(80), :noise(1, 4), :noise(0, 0)]
   steps = early_swap + reroute + repeats + restart
   compare(each(World.all), each(0, 3, 64), each(none, 1, 6, 64), steps, 1)
+}
+
+// Generated steps seldom stay on a route for long enough to remember it, let alone several.
+test "it agrees while traffic moves among a few routes, which come and go" {
+  seed = each(0..12)
+  var rng = random.new(seed), steps = List<Step>()
+  for _ in 0..20 {
+    back = u8(rng.below(5))
+    moves: List<Step> = [:reroute, :swap_relay, :go_back(back), :go_back(back)]
+    errands: List<Step> = [
+      :add_route(back),
+      :forget_route(back),
+      :replay(60),
+      :straggle(4),
+      :restart,
+    ]
+    steps.push(moves[rng.below(moves.size)])
+    steps.push(:advance(u8(1 + rng.below(80))))
+    steps.push(errands[rng.below(errands.size)])
+    steps.push(:advance(80))
+  }
+
+  number_bits: Bits? = if seed < 8 { none } else { 8 }
+  compare(World.all[seed % World.all.size], 3, number_bits, steps, seed, room: 2 + seed % 3)
 }
