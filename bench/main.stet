@@ -1,7 +1,7 @@
 // Measures how many packets a route takes to learn, and how long each call takes.
 
 import random
-import routemix { Collector, Packet, Relay, Scheme }
+import routemix { Collector, Packet, Relay, Room, Scheme }
 
 const packet_count = 2_000_000
 
@@ -61,6 +61,50 @@ fn measure(hop_count: Size, scheme: Scheme) {
   )
 }
 
+// Fills the room with the route and others that are one bit off, which are the slowest to rule out.
+fn collector_knowing(scheme: Scheme, identities: [u64], room: Room) -> Collector {
+  var collector = Collector.new(scheme, max_known_routes: room)
+  for at in 0..room {
+    var known = copy identities
+    if at > 0 { known[at % known.size] ^= 1 << (at / known.size) }
+    _ = collector.add_route(known)
+  }
+
+  collector
+}
+
+fn measure_known(hop_count: Size, scheme: Scheme, room: Room) {
+  var rng = random.new(1)
+  identities = List.filled_by(hop_count, _ => rng.next() >> (64 - scheme.identity_bits))
+  var packets = send_all(identities.map(identity => Relay.new(scheme, identity)))
+  packets.retain(_ => rng.chance(0.8))
+
+  // A packet with one hop is a change, after which the route is learned again.
+  var collector = collector_knowing(scheme, identities, room)
+  var start = Clock.monotonic()
+  for packet in packets {
+    short = Packet { number: packet.number, hop_count: 1 }
+    _ = collector.observe(if collector.status() is :learning { packet } else { short })
+  }
+
+  learning = nanoseconds_each(start, packets.size)
+
+  collector = collector_knowing(scheme, identities, room)
+  start = Clock.monotonic()
+  for packet in packets { _ = collector.observe(packet) }
+  checking = nanoseconds_each(start, packets.size)
+  if collector.recognized() != 1 { panic("the route wasn't recognized") }
+
+  start = Clock.monotonic()
+  for _ in 0..1000 { _ = collector.add_route(identities) }
+  adding = nanoseconds_each(start, 1000 * 1000)
+
+  Console.print(
+    "| {hop_count} | {scheme.identity_bits} | {scheme.field_bits} | {room} | {learning} ns "
+      + "| {checking} ns | {adding} µs |"
+  )
+}
+
 fn main() {
   Console.print("| Hops | Identity bits | Field bits | Median | 99% | Forward | Learn | Check |")
   Console.print("|-:|-:|-:|-:|-:|-:|-:|-:|")
@@ -70,4 +114,10 @@ fn main() {
   measure(48, Scheme { identity_bits: 16, field_bits: 1 })
   measure(96, Scheme { identity_bits: 64, field_bits: 8 })
   measure(255, Scheme { identity_bits: 64, field_bits: 1 })
+
+  Console.print("\n| Hops | Identity bits | Field bits | Known routes | Learn | Check | Add |")
+  Console.print("|-:|-:|-:|-:|-:|-:|-:|")
+  measure_known(48, Scheme { identity_bits: 16, field_bits: 8 }, 4)
+  measure_known(48, Scheme { identity_bits: 16, field_bits: 8 }, 64)
+  measure_known(255, Scheme { identity_bits: 64, field_bits: 1 }, 64)
 }

@@ -1,8 +1,9 @@
 // Sends the longest route and the widest identities through the narrowest field, and then changes
 // a single bit of one identity. It does that again with 64-bit numbers, which wrap partway through.
+// Each time it runs with no known routes, and then with the most, all one bit from the first.
 
 import random
-import routemix { Bits, Collector, Packet, Relay, Scheme }
+import routemix { Bits, Collector, Packet, Relay, Room, Scheme }
 
 const scheme = Scheme { field_bits: 1, identity_bits: 64 }
 
@@ -22,18 +23,34 @@ fn confirm(edit collector: Collector, identities: [u64], from: u64) -> Int {
   changes
 }
 
-fn follow(number_bits: Bits?, first: u64) {
-  var rng = random.new(1), collector = Collector.new(scheme, number_bits: number_bits)
+fn follow(number_bits: Bits?, first: u64, room: Room) {
+  var rng = random.new(1)
+  var collector = Collector.new(scheme, number_bits: number_bits, max_known_routes: room)
   var identities = List.filled_by(255, _ => rng.next())
+  for hop in 1..room {
+    var near = copy identities
+    near[hop] ^= 1 << hop
+    _ = collector.add_route(near)
+  }
+
   if confirm(edit collector, identities, first) != 0 { panic("there was a false alarm") }
+  if room > 0 and collector.recognized() != room { panic("the route wasn't remembered") }
 
   identities[254] ^= 1 << 63
   if confirm(edit collector, identities, first + 30_000) != 1 {
     panic("there should be one change")
   }
+
+  // The first route was the only one that could give way.
+  if room > 0
+      and (collector.add_route(identities) != room + 1 or collector.recognized() != room + 1) {
+    panic("the second route wasn't remembered")
+  }
 }
 
 fn main() {
-  follow(none, 0)
-  follow(64, u64.max_value() - 40_000)
+  for room in [0, 64] {
+    follow(none, 0, room)
+    follow(64, u64.max_value() - 40_000, room)
+  }
 }
