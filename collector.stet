@@ -53,6 +53,7 @@ pub type Collector {
   internal readonly known: KnownRoutes,
 }
   claim if @survey is some(survey) { survey.scheme == @scheme } else { @numbering.newest is none }
+  claim @known.scheme == @scheme and @known.agrees_with(@survey)
 
 // Whether the current route could be the one through these relays.
 internal spec fn Collector.fits(self, identities: [u64]) -> Bool {
@@ -85,6 +86,7 @@ pub fn Collector.new(
   claim result.scheme == scheme and result.numbering.max_out_of_order == max_out_of_order
   claim result.numbering.counter.bits == number_bits
   claim not result.has_route()
+  claim result.known.room == max_known_routes and result.known.entries.is_empty()
 
   Collector {
     scheme,
@@ -122,13 +124,24 @@ pub fn Collector.status(self) -> Status { @survey.map(survey => survey.status())
 pub fn Collector.known_routes(self) -> List<KnownRoute> { @known.list() }
 
 // The known routes that would have sent all of the current route's packets, in order of label.
-pub fn Collector.candidates(self) -> List<Label> { @known.candidates() }
+pub fn Collector.candidates(self) -> List<Label> {
+  claim every label in result { @known.has(label) }
+  claim every entry in @known.entries {
+    result.has(entry.label) == (@has_route() and @fits(entry.identities))
+  }
+
+  claim every at in 1..result.size { result[at - 1] < result[at] }
+
+  @known.candidates()
+}
 
 // The only candidate, once the current route is confirmed or enough packets have counted for it.
 pub fn Collector.recognized(self) -> Label? { @known.recognized(@status()) }
 
 // Makes the route through these relays a planned one. If it's already known, it keeps its label.
 pub fn Collector.add_route(edit self, identities: [u64]) -> Label fails KnownRouteError {
+  claim @survey == old @survey and @numbering == old @numbering
+
   if identities.size > 255 { fail :too_many_hops }
   if identities.any(identity => identity > @scheme.max_identity()) { fail :identity_too_wide }
 
@@ -139,6 +152,8 @@ pub fn Collector.add_route(edit self, identities: [u64]) -> Label fails KnownRou
 }
 
 pub fn Collector.forget_route(edit self, label: Label) fails KnownRouteError {
+  claim @survey == old @survey and @numbering == old @numbering
+
   @known.forget(label)
   @known.note_recognized(@status())
 }

@@ -2,7 +2,7 @@
 
 import ./route { Status }
 import ./scheme { Scheme }
-import ./survey { Clue, Survey, packets_to_confirm }
+import ./survey { Clue, Survey, packets_to_confirm, whole_route_fits }
 
 pub type Room = Int where 0 <= it <= 64
 
@@ -49,6 +49,29 @@ internal type KnownRoutes {
   internal readonly remembered: List<Label> = [],
   internal readonly last_label: Label = 0,
 }
+  claim @entries.size <= @room and @last_label >= 0
+  claim every entry in @entries {
+    1 <= entry.label <= @last_label and @scheme.allows(entry.identities)
+  }
+  claim every at, one in @entries {
+    every later, other in @entries {
+      if at < later {
+        one.label < other.label and one.identities != other.identities
+      }
+    }
+  }
+  claim every label in @remembered { @has(label) }
+
+internal spec fn KnownRoutes.has(self, label: Label) -> Bool {
+  any entry in @entries { entry.label == label }
+}
+
+// Whether the candidates are just the routes that this survey leaves possible.
+internal spec fn KnownRoutes.agrees_with(self, survey: Survey?) -> Bool {
+  every entry in @entries {
+    entry.is_candidate == (survey is some(current) and current.fits(entry.identities))
+  }
+}
 
 internal fn KnownRoutes.new(scheme: Scheme, room: Room) -> KnownRoutes {
   KnownRoutes { scheme, room }
@@ -82,6 +105,12 @@ internal fn KnownRoutes.recognized(self, status: Status) -> Label? {
 
 internal fn KnownRoutes.plan(edit self, identities: [u64], is_candidate: Bool) -> Label
     fails KnownRouteError {
+  proved require @scheme.allows(identities)
+  claim every entry in @entries {
+    (old @entries).has(entry)
+      or (entry.identities == identities and entry.is_candidate == is_candidate)
+  }
+
   label = @label_of(identities) else return @insert(identities, is_candidate)
   @remembered.retain(other => other != label)
   label
@@ -89,9 +118,11 @@ internal fn KnownRoutes.plan(edit self, identities: [u64], is_candidate: Bool) -
 
 // Makes a route known that has just been confirmed, if there's room for it.
 internal fn KnownRoutes.remember(edit self, survey: Survey) {
-  proved require survey.status() is :confirmed
+  proved require survey.status() is :confirmed and survey.scheme == @scheme
+  claim if (old self).agrees_with(survey) { @agrees_with(survey) }
 
   identities = survey.route().identities() else panic("a confirmed route has every hop")
+  proof whole_route_fits(survey, identities)
   if @label_of(identities) is not none { return }
 
   label = @insert(identities, is_candidate: true) catch _ { return }
@@ -104,6 +135,14 @@ fn KnownRoutes.label_of(self, identities: [u64]) -> Label? {
 
 fn KnownRoutes.insert(edit self, identities: [u64], is_candidate: Bool) -> Label
     fails KnownRouteError {
+  proved require @scheme.allows(identities)
+  proved require every entry in @entries { entry.identities != identities }
+  claim if succeeds { @has(result) }
+  claim every entry in @entries {
+    (old @entries).has(entry)
+      or (entry.identities == identities and entry.is_candidate == is_candidate)
+  }
+
   label = @last_label.checked_add(1) else fail :no_labels_left
   if @entries.size >= @room {
     stalest = @remembered.first() else fail :no_room
@@ -116,6 +155,8 @@ fn KnownRoutes.insert(edit self, identities: [u64], is_candidate: Bool) -> Label
 }
 
 internal fn KnownRoutes.forget(edit self, label: Label) fails KnownRouteError {
+  claim every entry in @entries { (old @entries).has(entry) }
+
   at = @entries.find_where(entry => entry.label == label) else fail :unknown_label
   _ = @entries.remove(at)
   @remembered.retain(other => other != label)
@@ -123,6 +164,12 @@ internal fn KnownRoutes.forget(edit self, label: Label) fails KnownRouteError {
 
 // Judges every known route afresh, by the packet that starts the current route.
 internal fn KnownRoutes.start_route(edit self, first: Clue, hop_count: u8) {
+  proved require first.piece < @scheme.piece_count()
+  claim every entry in @entries {
+    entry.is_candidate
+      == (entry.identities.size == hop_count and first.fits(@scheme, entry.identities))
+  }
+
   for edit entry in @entries {
     entry.is_candidate =
       entry.identities.size == hop_count and first.admits(@scheme, entry.identities)
@@ -132,6 +179,13 @@ internal fn KnownRoutes.start_route(edit self, first: Clue, hop_count: u8) {
 
 // Drops the candidates that wouldn't have sent this packet.
 internal fn KnownRoutes.rule_out(edit self, clue: Clue) {
+  proved require clue.piece < @scheme.piece_count()
+  claim @entries.size == old @entries.size
+  claim every at, was in old @entries {
+    @entries[at]
+      == Entry { ..was, is_candidate: was.is_candidate and clue.fits(@scheme, was.identities) }
+  }
+
   for edit entry in @entries {
     entry.is_candidate = entry.is_candidate and clue.admits(@scheme, entry.identities)
   }

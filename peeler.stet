@@ -23,9 +23,12 @@ internal spec fn xor_of(hops: HopSet, pieces: [u64]) -> u64 {
 // What `xor_of` gives, for code to call.
 internal fn mix(hops: HopSet, values: [u64]) -> u64 {
   proved require values.size <= 255
+  claim result == xor_of(hops, values)
 
   var mixed: u64 = 0
   for hop, value in values {
+    invariant mixed == xor_of(hops, values[..hop])
+
     mixed ^= if hops.has(u8(hop)) { value } else { 0 }
   }
 
@@ -124,6 +127,8 @@ internal fn Peeler.new(hop_count: u8) -> Peeler {
 
 // What `fits` says, for code to call.
 internal fn Peeler.admits(self, pieces: [u64]) -> Bool {
+  claim result == @fits(pieces)
+
   pieces.size == @rows.size and @rows.all(row => mix(row.hops, pieces) == row.value)
 }
 

@@ -3,6 +3,7 @@
 
 import ./collector { Collector, Mismatch }
 import ./hop_set { HopSet }
+import ./known_routes { KnownRoute, Label, Room }
 import ./numbering { numbers_stay_used }
 import ./peeler {
   fits_mask, xor_of, xor_of_nothing, xor_of_same_pieces, xor_of_one, xor_of_toggled,
@@ -391,6 +392,55 @@ pub fn watch_first_lap(
 }
 
 pub data Progress { status: Status, rising: Int }
+
+// What a caller can do to a collector.
+pub type Call = observe(Packet) | add_route(List<u64>) | forget_route(Label)
+
+// `packets` are the current route's, as in a Report.
+pub data Shortlist { known: List<KnownRoute>, candidates: List<Label>, packets: List<Packet> }
+
+// Whatever arrives, and whenever routes are added or forgotten, the candidates are just the known
+// routes that would have sent all of the current route's packets.
+pub fn watch_candidates(
+  scheme: Scheme,
+  calls: [Call],
+  max_out_of_order: Size,
+  number_bits: Bits?,
+  room: Room,
+) -> Shortlist {
+  claim every route in result.known {
+    result.candidates.has(route.label)
+      == (result.packets.size > 0 and would_send(scheme, route.identities, result.packets))
+  }
+
+  claim every label in result.candidates {
+    any route in result.known { route.label == label }
+  }
+
+  claim result.known.size <= room
+
+  var collector = Collector.new(scheme, max_out_of_order, number_bits, room)
+  var packets = List<Packet>()
+  for call in calls {
+    invariant collector.scheme == scheme and collector.known.room == room
+    invariant collector.has_route() == (packets.size > 0)
+    invariant every identities: [u64] {
+      collector.fits(identities) == would_send(scheme, identities, packets)
+    }
+
+    match call {
+      :observe(packet) => match (collector.observe(packet) catch _ { continue }) {
+        :learned | :agreed => packets.push(packet)
+        :changed(_) => packets = [packet]
+        :late => {}
+      }
+      :add_route(identities) => _ = collector.add_route(identities) catch _ { continue }
+      :forget_route(label) => collector.forget_route(label) catch _ { continue }
+    }
+  }
+
+  Shortlist { known: collector.known_routes(), candidates: collector.candidates(), packets }
+}
 
 // Whether all of these packets could have come through these relays.
 spec fn would_send(scheme: Scheme, identities: [u64], packets: [Packet]) -> Bool {

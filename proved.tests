@@ -82,3 +82,14 @@ test "only the first lap is sure to count toward confirming" {
     watch_first_lap(byte_scheme, 8, 64, sent_at(40, []), times.map(time => sent_at(time, [])))
   expect progress == Progress { status: :confirmed, rising: 4 + (39 + 256 - 150) }
 }
+
+fn calls_to_observe(identities: [u64], from: u64, to: u64) -> List<Call> {
+  numbers_in(from, to).map(number => Call.observe(send(byte_scheme, identities, number)))
+}
+
+test "a shortlist has the routes that would have sent the current route's packets" {
+  adding: List<Call> = [:add_route([10]), :add_route([10, 20]), :add_route([7]), :forget_route(3)]
+  calls = calls_to_observe([10], 0, 20) + calls_to_observe([10, 20], 20, 30) + adding
+  shortlist = watch_candidates(byte_scheme, calls, 64, none, 3)
+  expect shortlist.known.size == 2 and shortlist.candidates == [2] and shortlist.packets.size == 10
+}

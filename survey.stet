@@ -45,6 +45,9 @@ internal spec fn Clue.field_from(self, scheme: Scheme, identities: [u64]) -> u64
 // What `fits` says, for code to call. Mixing whole identities mixes each of their pieces.
 internal fn Clue.admits(self, scheme: Scheme, identities: [u64]) -> Bool {
   proved require @piece < scheme.piece_count() and identities.size <= 255
+  claim result == @fits(scheme, identities) by {
+    piece_of_mix(scheme, @mixture.hops, identities, @piece)
+  }
 
   scheme.piece_of(mix(@mixture.hops, identities), @piece) == @mixture.value
 }
@@ -181,8 +184,11 @@ internal fn Survey.status(self) -> Status {
 // all that they said.
 internal fn Survey.admits(self, identities: [u64]) -> Bool {
   proved require @scheme.allows(identities)
+  claim result == @fits(identities)
 
   for piece, peeler in @peelers {
+    invariant every done in 0..piece { @peelers[done].fits(@scheme.pieces_of(identities, done)) }
+
     pieces = identities.map(identity => @scheme.piece_of(identity, piece))
     if not peeler.admits(pieces) { return false }
   }

@@ -221,3 +221,31 @@ proof fn lowest_bit_can_flip(scheme: Scheme, identity: u64, piece: Piece) {
 
   prove piece * scheme.field_bits < scheme.identity_bits
 }
+
+proof fn piece_of_mix(scheme: Scheme, hops: HopSet, identities: [u64], piece: Piece) {
+  require piece < scheme.piece_count()
+  claim scheme.piece_of(xor_of(hops, identities), piece)
+    == xor_of(hops, scheme.pieces_of(identities, piece))
+
+  if identities.last() is some(last) {
+    earlier = identities[..identities.size - 1]
+    piece_of_mix(scheme, hops, earlier, piece)
+    prove scheme.pieces_of(identities, piece)[..earlier.size] == scheme.pieces_of(earlier, piece)
+    xor_by_bits(xor_of(hops, earlier), last, piece * scheme.field_bits, scheme.max_field())
+  }
+}
+
+proof fn xor_by_bits(a: u64, b: u64, at: Shift, mask: u64) {
+  claim ((a ^ b) >> at) & mask == ((a >> at) & mask) ^ ((b >> at) & mask) by bits
+}
+
+// Once every hop is known, those identities are a route that's still possible.
+internal proof fn whole_route_fits(survey: Survey, identities: [u64]) {
+  require every other: [u64] {
+    if survey.fits(other) { other == identities }
+  }
+
+  claim survey.fits(identities)
+
+  some_real_route_fits(survey)
+}
