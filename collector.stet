@@ -141,6 +141,7 @@ pub fn Collector.recognized(self) -> Label? { @known.recognized(@status()) }
 // Makes the route through these relays a planned one. If it's already known, it keeps its label.
 pub fn Collector.add_route(edit self, identities: [u64]) -> Label fails KnownRouteError {
   claim @survey == old @survey and @numbering == old @numbering
+  claim @known.has_counted(old @known, false)
 
   if identities.size > 255 { fail :too_many_hops }
   if identities.any(identity => identity > @scheme.max_identity()) { fail :identity_too_wide }
@@ -153,6 +154,7 @@ pub fn Collector.add_route(edit self, identities: [u64]) -> Label fails KnownRou
 
 pub fn Collector.forget_route(edit self, label: Label) fails KnownRouteError {
   claim @survey == old @survey and @numbering == old @numbering
+  claim @known.has_counted(old @known, false)
 
   @known.forget(label)
   @known.note_recognized(@status())
@@ -243,6 +245,21 @@ pub fn Collector.observe(edit self, packet: Packet) -> Outcome fails ImpossibleP
   claim if succeeds and result is :learned { (old self).status() is :learning }
   claim if succeeds and not (old self).has_route() { @survey == survey_from(@scheme, packet) }
 
+  // It counts toward recognizing a route in the same way, and a new route's counts start from 0.
+  claim if succeeds and result is :learned | :agreed and old @survey is some(before) {
+    is_newest = not (old @numbering).is_behind(packet.number)
+    is_unused = (old @numbering).is_unused(packet.number)
+    @known.has_counted(old @known, before.counts(packet.number, is_newest, is_unused))
+  }
+
+  claim if succeeds and (result is :changed(_) or not (old self).has_route()) {
+    @known.last_label == old @known.last_label
+      and every entry in @known.entries { entry.counted == 0 }
+  }
+
+  claim if succeeds and result is :late { @known == old @known }
+  claim if succeeds and result is :changed(change) { change.recognized == (old self).recognized() }
+
   if not @numbering.counter.has(packet.number) {
     fail ImpossiblePacket { number: packet.number, is_number_too_wide: true }
   }
@@ -272,6 +289,7 @@ pub fn Collector.observe(edit self, packet: Packet) -> Outcome fails ImpossibleP
 
         @known.rule_out(clue)
         @known.note_packet(counts, survey.status())
+        prove @known.has_counted(old @known, counts)
         return :learned
       }
       :agreed => {
@@ -280,6 +298,7 @@ pub fn Collector.observe(edit self, packet: Packet) -> Outcome fails ImpossibleP
         // It rules no route out, so it costs no candidate either.
         @known.note_packet(counts, survey.status())
         if not was_confirmed and survey.status() is :confirmed { @known.remember(survey) }
+        prove @known.has_counted(old @known, counts)
         return :agreed
       }
       :contradicted(expected) => {

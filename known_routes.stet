@@ -66,6 +66,24 @@ internal spec fn KnownRoutes.has(self, label: Label) -> Bool {
   any entry in @entries { entry.label == label }
 }
 
+internal spec fn KnownRoutes.is_sole_candidate(self, label: Label) -> Bool {
+  @has(label) and every entry in @entries { entry.is_candidate == (entry.label == label) }
+}
+
+// Whether each route is one of `before`'s with its count kept, or a new one with none. A packet
+// that counts adds one to each candidate's, until it has enough.
+internal spec fn KnownRoutes.has_counted(self, before: KnownRoutes, counts: Bool) -> Bool {
+  @last_label >= before.last_label and every entry in @entries {
+    (entry.label > before.last_label and entry.counted == 0) or any was in before.entries {
+      was.label == entry.label
+        and (was.is_candidate or not entry.is_candidate)
+        and entry.counted
+          == was.counted
+            + Int(counts and entry.is_candidate and was.counted < 56 * @scheme.piece_count())
+    }
+  }
+}
+
 // Whether the candidates are just the routes that this survey leaves possible.
 internal spec fn KnownRoutes.agrees_with(self, survey: Survey?) -> Bool {
   every entry in @entries {
@@ -93,9 +111,17 @@ internal fn KnownRoutes.candidates(self) -> List<Label> {
 
 // `status` is the current route's.
 internal fn KnownRoutes.recognized(self, status: Status) -> Label? {
-  if @entries.count(entry => entry.is_candidate) != 1 { return none }
+  claim if result is some(label) { @has(label) }
+  claim every entry in @entries {
+    (result == entry.label)
+      == (@is_sole_candidate(entry.label)
+        and (status is :confirmed or entry.counted >= 56 * @scheme.piece_count()))
+  }
 
-  sole = try @entries.first_where(entry => entry.is_candidate)
+  at = try @entries.find_where(entry => entry.is_candidate)
+  if @entries.find_last_where(entry => entry.is_candidate) != at { return none }
+
+  sole = @entries[at]
   if status is :confirmed or sole.counted >= packets_to_confirm(@scheme) {
     sole.label
   } else {
@@ -106,6 +132,7 @@ internal fn KnownRoutes.recognized(self, status: Status) -> Label? {
 internal fn KnownRoutes.plan(edit self, identities: [u64], is_candidate: Bool) -> Label
     fails KnownRouteError {
   proved require @scheme.allows(identities)
+  claim @has_counted(old self, false)
   claim every entry in @entries {
     (old @entries).has(entry)
       or (entry.identities == identities and entry.is_candidate == is_candidate)
@@ -120,6 +147,7 @@ internal fn KnownRoutes.plan(edit self, identities: [u64], is_candidate: Bool) -
 internal fn KnownRoutes.remember(edit self, survey: Survey) {
   proved require survey.status() is :confirmed and survey.scheme == @scheme
   claim if (old self).agrees_with(survey) { @agrees_with(survey) }
+  claim @has_counted(old self, false)
 
   identities = survey.route().identities() else panic("a confirmed route has every hop")
   proof whole_route_fits(survey, identities)
@@ -138,6 +166,7 @@ fn KnownRoutes.insert(edit self, identities: [u64], is_candidate: Bool) -> Label
   proved require @scheme.allows(identities)
   proved require every entry in @entries { entry.identities != identities }
   claim if succeeds { @has(result) }
+  claim @has_counted(old self, false)
   claim every entry in @entries {
     (old @entries).has(entry)
       or (entry.identities == identities and entry.is_candidate == is_candidate)
@@ -165,6 +194,7 @@ internal fn KnownRoutes.forget(edit self, label: Label) fails KnownRouteError {
 // Judges every known route afresh, by the packet that starts the current route.
 internal fn KnownRoutes.start_route(edit self, first: Clue, hop_count: u8) {
   proved require first.piece < @scheme.piece_count()
+  claim every entry in @entries { entry.counted == 0 }
   claim every entry in @entries {
     entry.is_candidate
       == (entry.identities.size == hop_count and first.fits(@scheme, entry.identities))
@@ -193,6 +223,8 @@ internal fn KnownRoutes.rule_out(edit self, clue: Clue) {
 
 // Takes note of a packet that was merged into the current route, which now has this status.
 internal fn KnownRoutes.note_packet(edit self, counts: Bool, status: Status) {
+  claim @has_counted(old self, counts)
+
   if counts {
     for edit entry in @entries {
       if entry.is_candidate and entry.counted < packets_to_confirm(@scheme) { entry.counted += 1 }

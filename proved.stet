@@ -396,6 +396,15 @@ pub data Progress { status: Status, rising: Int }
 // What a caller can do to a collector.
 pub type Call = observe(Packet) | add_route(List<u64>) | forget_route(Label)
 
+// Adds or forgets a route, which may be refused.
+fn run_errand(edit collector: Collector, call: Call) {
+  match call {
+    :observe(_) => {}
+    :add_route(identities) => _ = collector.add_route(identities) catch _ { return }
+    :forget_route(label) => collector.forget_route(label) catch _ { return }
+  }
+}
+
 // `packets` are the current route's, as in a Report.
 pub data Shortlist { known: List<KnownRoute>, candidates: List<Label>, packets: List<Packet> }
 
@@ -428,18 +437,115 @@ pub fn watch_candidates(
       collector.fits(identities) == would_send(scheme, identities, packets)
     }
 
-    match call {
-      :observe(packet) => match (collector.observe(packet) catch _ { continue }) {
-        :learned | :agreed => packets.push(packet)
-        :changed(_) => packets = [packet]
-        :late => {}
-      }
-      :add_route(identities) => _ = collector.add_route(identities) catch _ { continue }
-      :forget_route(label) => collector.forget_route(label) catch _ { continue }
+    :observe(packet) = call else {
+      run_errand(edit collector, call)
+      continue
+    }
+
+    match (collector.observe(packet) catch _ { continue }) {
+      :learned | :agreed => packets.push(packet)
+      :changed(_) => packets = [packet]
+      :late => {}
     }
   }
 
   Shortlist { known: collector.known_routes(), candidates: collector.candidates(), packets }
+}
+
+// What became of one label. The counts are of the current route's packets since the label was given
+// out, without the packet that started that route.
+pub data Sighting {
+  status: Status,
+  candidates: List<Label>,
+  is_recognized: Bool,
+  unrepeated: Int,  // Those with a number that none of the route's earlier packets had.
+  rising: Int,      // Those with a higher number than any packet before them.
+}
+
+// Only a sole candidate is recognized, and repeats never count toward it. Without a width, 56
+// rounds of rising numbers are always enough.
+pub fn watch_label(
+  scheme: Scheme,
+  calls: [Call],
+  max_out_of_order: Size,
+  number_bits: Bits?,
+  room: Room,
+  label: Label,
+) -> Sighting {
+  spec needed = 56 * scheme.piece_count()
+  claim if result.is_recognized {
+    result.candidates == [label] and (result.status is :confirmed or result.unrepeated >= needed)
+  }
+
+  claim if result.candidates == [label]
+      and (result.status is :confirmed or (number_bits is none and result.rising >= needed)) {
+    result.is_recognized
+  }
+
+  var collector = Collector.new(scheme, max_out_of_order, number_bits, room), numbers = Set<u64>()
+  var unrepeated = 0, rising = 0, highest: u64 = 0
+  for at, call in calls {
+    invariant collector.scheme == scheme and 0 <= rising <= at and 0 <= unrepeated <= at
+    invariant collector.numbering.counter.bits == number_bits
+    invariant if collector.numbering.newest is some(newest) { newest <= highest }
+    invariant label <= collector.known.last_label or rising == 0
+    invariant every entry in collector.known.entries {
+      if entry.label == label and entry.is_candidate {
+        entry.counted <= unrepeated
+          and (number_bits is not none or entry.counted >= min(rising, needed))
+      }
+    }
+
+    invariant if collector.survey is some(current) {
+      collector.numbering.newest is not none
+        and current.seen.highest <= highest
+        and every number in numbers {
+          current.seen.may_have(number)
+            and collector.accepts(number)
+            and not collector.numbering.is_unused(number)
+        }
+    } else {
+      rising == 0
+        and numbers.is_empty()
+        and every entry in collector.known.entries { entry.counted == 0 }
+    }
+
+    :observe(packet) = call else {
+      run_errand(edit collector, call)
+      continue
+    }
+
+    is_followed = label <= collector.known.last_label and collector.survey is not none
+    spec was = collector.numbering
+    outcome = collector.observe(packet) catch _ { continue }
+    proof if outcome is not :changed(_) {
+      numbers_stay_used(was, collector.numbering, packet.number)
+    }
+
+    match outcome {
+      :learned | :agreed => {
+        if is_followed and not numbers.has(packet.number) { unrepeated += 1 }
+        if is_followed and packet.number > highest { rising += 1 }
+        numbers.add(packet.number)
+      }
+      :changed(_) => {
+        numbers = Set.of([packet.number])
+        unrepeated = 0
+        rising = 0
+      }
+      :late => {}
+    }
+
+    highest = max(highest, packet.number)
+  }
+
+  Sighting {
+    status: collector.status(),
+    candidates: collector.candidates(),
+    is_recognized: collector.recognized() == label,
+    unrepeated,
+    rising,
+  }
 }
 
 // Whether all of these packets could have come through these relays.

@@ -93,3 +93,13 @@ test "a shortlist has the routes that would have sent the current route's packet
   shortlist = watch_candidates(byte_scheme, calls, 64, none, 3)
   expect shortlist.known.size == 2 and shortlist.candidates == [2] and shortlist.packets.size == 10
 }
+
+test "only the first of several passes counts toward recognizing" {
+  last: u64 = each(121, 122)
+  route = numbers_in(301, 349)  // This is too long to be confirmed meanwhile.
+  pass = calls_to_observe(route, 10, last)
+  calls = calls_to_observe(route, 0, 10) + [Call.add_route(route)] + pass + pass + pass
+  sighting = watch_label(byte_scheme, calls, 64, none, 1, 1)
+  expect sighting.unrepeated == last - 10 and sighting.rising == last - 10
+  expect sighting.candidates == [1] and sighting.is_recognized == (last == 122)
+}
