@@ -1,7 +1,7 @@
 // This file is only here for its proofs, which are about several calls together. The package's
 // users can't import it.
 
-import ./collector { Collector, Mismatch }
+import ./collector { Change, Collector, Mismatch, Outcome }
 import ./hop_set { HopSet }
 import ./known_routes { KnownRoute, Label, Room }
 import ./numbering { numbers_stay_used }
@@ -546,6 +546,46 @@ pub fn watch_label(
     unrepeated,
     rising,
   }
+}
+
+// Known routes alter nothing else. A collector with any room, whose caller adds and forgets any
+// routes, says just what one with none does, apart from the label in a change.
+pub fn watch_twins(
+  scheme: Scheme,
+  calls: [Call],
+  max_out_of_order: Size,
+  number_bits: Bits?,
+  room: Room,
+) -> Route? {
+  claim succeeds
+
+  var collector = Collector.new(scheme, max_out_of_order, number_bits, room)
+  var twin = Collector.new(scheme, max_out_of_order, number_bits)
+  for call in calls {
+    invariant collector.scheme == twin.scheme and collector.numbering == twin.numbering
+    invariant collector.survey == twin.survey
+
+    if call is :observe(packet) {
+      if unlabeled_outcome(edit collector, packet) != unlabeled_outcome(edit twin, packet) {
+        fail Misjudged {}
+      }
+    } else {
+      run_errand(edit collector, call)
+    }
+
+    if collector.route() != twin.route() or collector.status() != twin.status() {
+      fail Misjudged {}
+    }
+  }
+
+  collector.route()
+}
+
+// This is none if the packet is refused.
+fn unlabeled_outcome(edit collector: Collector, packet: Packet) -> Outcome? {
+  outcome = collector.observe(packet) catch _ { return none }
+  :changed(change) = outcome else return outcome
+  Outcome.changed(Change { ..change, recognized: none })
 }
 
 // Whether all of these packets could have come through these relays.

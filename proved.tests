@@ -103,3 +103,10 @@ test "only the first of several passes counts toward recognizing" {
   expect sighting.unrepeated == last - 10 and sighting.rising == last - 10
   expect sighting.candidates == [1] and sighting.is_recognized == (last == 122)
 }
+
+test "a collector with known routes keeps in step with one that has none" {
+  calls = [Call.add_route([10, 30])]
+    + calls_to_observe([10, 20], 0, 200)
+    + calls_to_observe([10, 30], 200, 400)
+  expect watch_twins(byte_scheme, calls, 64, none, 2)?.identities() == [10, 30]
+}
