@@ -121,7 +121,16 @@ pub fn Collector.route(self) -> Route? {
 pub fn Collector.status(self) -> Status { @survey.map(survey => survey.status()) else :learning }
 
 // The known routes, in order of label.
-pub fn Collector.known_routes(self) -> List<KnownRoute> { @known.list() }
+pub fn Collector.known_routes(self) -> List<KnownRoute> {
+  claim result.size == @known.entries.size <= @known.room
+  claim every at, entry in @known.entries {
+    result[at].label == entry.label
+      and result[at].identities == entry.identities
+      and result[at].is_planned == not @known.remembered.has(entry.label)
+  }
+
+  @known.list()
+}
 
 // The known routes that would have sent all of the current route's packets, in order of label.
 pub fn Collector.candidates(self) -> List<Label> {
@@ -141,7 +150,17 @@ pub fn Collector.recognized(self) -> Label? { @known.recognized(@status()) }
 // Makes the route through these relays a planned one. If it's already known, it keeps its label.
 pub fn Collector.add_route(edit self, identities: [u64]) -> Label fails KnownRouteError {
   claim @survey == old @survey and @numbering == old @numbering
-  claim @known.has_counted(old @known, false)
+  claim @known.has_counted(old @known, false) and @known.keeps(old @known)
+  claim succeeds
+    == (@scheme.allows(identities)
+      and ((old @known).knows(identities) or not (old @known).is_full()))
+  claim if fails {
+    self == old self
+  } else {
+    @known.holds(result, identities) and not @known.remembered.has(result)
+  }
+
+  claim if (old @known).knows(identities) { @known.entries == old @known.entries }
 
   if identities.size > 255 { fail :too_many_hops }
   if identities.any(identity => identity > @scheme.max_identity()) { fail :identity_too_wide }
@@ -155,6 +174,14 @@ pub fn Collector.add_route(edit self, identities: [u64]) -> Label fails KnownRou
 pub fn Collector.forget_route(edit self, label: Label) fails KnownRouteError {
   claim @survey == old @survey and @numbering == old @numbering
   claim @known.has_counted(old @known, false)
+  claim succeeds == (old @known).has(label)
+  claim if fails { self == old self }
+  claim not @known.has(label) and @known.last_label == old @known.last_label
+  claim every was in old @known.entries {
+    was.label == label
+      or (@known.entries.has(was)
+        and @known.remembered.has(was.label) == (old @known.remembered).has(was.label))
+  }
 
   @known.forget(label)
   @known.note_recognized(@status())
@@ -258,6 +285,15 @@ pub fn Collector.observe(edit self, packet: Packet) -> Outcome fails ImpossibleP
   }
 
   claim if succeeds and result is :late { @known == old @known }
+
+  // Only the packet that confirms a route can make one known, and it does unless there's no room.
+  claim @known.keeps(old @known)
+  claim if (old self).status() is not :confirmed and @status() is :confirmed {
+    (old @known).is_full() or any entry in @known.entries { @fits(entry.identities) }
+  } else {
+    @known.last_label == old @known.last_label
+  }
+
   claim if succeeds and result is :changed(change) { change.recognized == (old self).recognized() }
 
   if not @numbering.counter.has(packet.number) {
@@ -289,7 +325,7 @@ pub fn Collector.observe(edit self, packet: Packet) -> Outcome fails ImpossibleP
 
         @known.rule_out(clue)
         @known.note_packet(counts, survey.status())
-        prove @known.has_counted(old @known, counts)
+        prove @known.has_counted(old @known, counts) and @known.keeps(old @known)
         return :learned
       }
       :agreed => {
@@ -297,8 +333,14 @@ pub fn Collector.observe(edit self, packet: Packet) -> Outcome fails ImpossibleP
 
         // It rules no route out, so it costs no candidate either.
         @known.note_packet(counts, survey.status())
-        if not was_confirmed and survey.status() is :confirmed { @known.remember(survey) }
-        prove @known.has_counted(old @known, counts)
+        if not was_confirmed and survey.status() is :confirmed {
+          prove @known.is_full() == (old @known).is_full()
+          @known.remember(survey)
+          prove (old @known).is_full()
+            or any entry in @known.entries { survey.fits(entry.identities) }
+        }
+
+        prove @known.has_counted(old @known, counts) and @known.keeps(old @known)
         return :agreed
       }
       :contradicted(expected) => {

@@ -61,9 +61,44 @@ internal type KnownRoutes {
     }
   }
   claim every label in @remembered { @has(label) }
+  claim every at, one in @remembered {
+    every later, other in @remembered {
+      if at < later { one != other }
+    }
+  }
 
 internal spec fn KnownRoutes.has(self, label: Label) -> Bool {
   any entry in @entries { entry.label == label }
+}
+
+internal spec fn KnownRoutes.holds(self, label: Label, identities: [u64]) -> Bool {
+  any entry in @entries { entry.label == label and entry.identities == identities }
+}
+
+internal spec fn KnownRoutes.knows(self, identities: [u64]) -> Bool {
+  any entry in @entries { entry.identities == identities }
+}
+
+// Whether a new route would be refused.
+internal spec fn KnownRoutes.is_full(self) -> Bool {
+  @room == 0
+    or (@entries.size == @room and @remembered.is_empty())
+    or @last_label == Int.max_value()
+}
+
+// Whether every route that `before` had is still here, unless it's a remembered one that gave way
+// for lack of room, and every planned one is still planned. Any new route has the next label.
+internal spec fn KnownRoutes.keeps(self, before: KnownRoutes) -> Bool {
+  is_added = @last_label == before.last_label + 1
+  (is_added or @last_label == before.last_label)
+    and (every was in before.entries {
+      @holds(was.label, was.identities)
+        or (is_added and before.entries.size == before.room and before.remembered.has(was.label))
+    })
+    and (every entry in @entries {
+      before.holds(entry.label, entry.identities) or (is_added and entry.label == @last_label)
+    })
+    and every label in @remembered { before.remembered.has(label) or label > before.last_label }
 }
 
 internal spec fn KnownRoutes.is_sole_candidate(self, label: Label) -> Bool {
@@ -132,6 +167,18 @@ internal fn KnownRoutes.recognized(self, status: Status) -> Label? {
 internal fn KnownRoutes.plan(edit self, identities: [u64], is_candidate: Bool) -> Label
     fails KnownRouteError {
   proved require @scheme.allows(identities)
+  claim fails == (not (old self).knows(identities) and (old self).is_full())
+  claim if fails {
+    self == old self
+  } else {
+    @holds(result, identities) and not @remembered.has(result)
+  }
+
+  claim if (old self).knows(identities) {
+    @entries == old @entries and @last_label == old @last_label
+  }
+
+  claim @keeps(old self)
   claim @has_counted(old self, false)
   claim every entry in @entries {
     (old @entries).has(entry)
@@ -147,6 +194,8 @@ internal fn KnownRoutes.plan(edit self, identities: [u64], is_candidate: Bool) -
 internal fn KnownRoutes.remember(edit self, survey: Survey) {
   proved require survey.status() is :confirmed and survey.scheme == @scheme
   claim if (old self).agrees_with(survey) { @agrees_with(survey) }
+  claim (old self).is_full() or any entry in @entries { survey.fits(entry.identities) }
+  claim @keeps(old self)
   claim @has_counted(old self, false)
 
   identities = survey.route().identities() else panic("a confirmed route has every hop")
@@ -165,7 +214,14 @@ fn KnownRoutes.insert(edit self, identities: [u64], is_candidate: Bool) -> Label
     fails KnownRouteError {
   proved require @scheme.allows(identities)
   proved require every entry in @entries { entry.identities != identities }
-  claim if succeeds { @has(result) }
+  claim fails == (old self).is_full()
+  claim if fails {
+    self == old self
+  } else {
+    result == old @last_label + 1 and @holds(result, identities) and not @remembered.has(result)
+  }
+
+  claim @keeps(old self)
   claim @has_counted(old self, false)
   claim every entry in @entries {
     (old @entries).has(entry)
@@ -184,7 +240,13 @@ fn KnownRoutes.insert(edit self, identities: [u64], is_candidate: Bool) -> Label
 }
 
 internal fn KnownRoutes.forget(edit self, label: Label) fails KnownRouteError {
-  claim every entry in @entries { (old @entries).has(entry) }
+  claim fails == not (old self).has(label)
+  claim if fails { self == old self } else { @entries.size == old @entries.size - 1 }
+  claim every entry in @entries { entry.label != label and (old @entries).has(entry) }
+  claim every was in old @entries { was.label == label or @entries.has(was) }
+  claim every other: Label {
+    @remembered.has(other) == (other != label and (old @remembered).has(other))
+  }
 
   at = @entries.find_where(entry => entry.label == label) else fail :unknown_label
   _ = @entries.remove(at)
@@ -194,6 +256,7 @@ internal fn KnownRoutes.forget(edit self, label: Label) fails KnownRouteError {
 // Judges every known route afresh, by the packet that starts the current route.
 internal fn KnownRoutes.start_route(edit self, first: Clue, hop_count: u8) {
   proved require first.piece < @scheme.piece_count()
+  claim @keeps(old self)
   claim every entry in @entries { entry.counted == 0 }
   claim every entry in @entries {
     entry.is_candidate
@@ -210,7 +273,7 @@ internal fn KnownRoutes.start_route(edit self, first: Clue, hop_count: u8) {
 // Drops the candidates that wouldn't have sent this packet.
 internal fn KnownRoutes.rule_out(edit self, clue: Clue) {
   proved require clue.piece < @scheme.piece_count()
-  claim @entries.size == old @entries.size
+  claim @keeps(old self) and @entries.size == old @entries.size
   claim every at, was in old @entries {
     @entries[at]
       == Entry { ..was, is_candidate: was.is_candidate and clue.fits(@scheme, was.identities) }
@@ -223,7 +286,7 @@ internal fn KnownRoutes.rule_out(edit self, clue: Clue) {
 
 // Takes note of a packet that was merged into the current route, which now has this status.
 internal fn KnownRoutes.note_packet(edit self, counts: Bool, status: Status) {
-  claim @has_counted(old self, counts)
+  claim @has_counted(old self, counts) and @keeps(old self) and @is_full() == (old self).is_full()
 
   if counts {
     for edit entry in @entries {
@@ -237,6 +300,8 @@ internal fn KnownRoutes.note_packet(edit self, counts: Bool, status: Status) {
 // Makes the recognized route the last to give way. This has to follow whatever may make a route
 // recognized, which includes the caller's adding or forgetting another.
 internal fn KnownRoutes.note_recognized(edit self, status: Status) {
+  claim every label: Label { @remembered.has(label) == (old @remembered).has(label) }
+
   label = @recognized(status) else return
   at = @remembered.find(label) else return
   _ = @remembered.remove(at)

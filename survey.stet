@@ -75,6 +75,7 @@ internal type Survey {
     peeler.hop_count() == @hop_count and peeler.is_within(@scheme.max_piece(piece))
   }
   claim @learned == @peelers.sum(peeler => peeler.rank())
+  claim @confirmations == 0 or @learned >= @hop_count * @peelers.size
 
 // Whether a route through these relays is still possible.
 internal spec fn Survey.fits(self, identities: [u64]) -> Bool {
