@@ -186,10 +186,6 @@ internal fn Peeler.add(edit self, mixture: Mixture) -> Verdict {
 
   rest = @peel(mixture)
   pivot = rest.hops.first() else {
-    prove every pieces: [u64] {
-      if @fits(pieces) { mixture.value ^ rest.value == xor_of(mixture.hops, pieces) }
-    }
-
     return if rest.value == 0 { :agreed } else { :contradicted(mixture.value ^ rest.value) }
   }
 

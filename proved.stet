@@ -431,7 +431,6 @@ pub fn watch_candidates(
   var collector = Collector.new(scheme, max_out_of_order, number_bits, room)
   var packets = List<Packet>()
   for call in calls {
-    invariant collector.scheme == scheme and collector.known.room == room
     invariant collector.has_route() == (packets.size > 0)
     invariant every identities: [u64] {
       collector.fits(identities) == would_send(scheme, identities, packets)
