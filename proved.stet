@@ -565,9 +565,12 @@ pub fn watch_twins(
     invariant collector.survey == twin.survey
 
     if call is :observe(packet) {
-      if unlabeled_outcome(edit collector, packet) != unlabeled_outcome(edit twin, packet) {
-        fail Misjudged {}
-      }
+      outcome = unlabeled_outcome(edit collector, packet)
+      twin_outcome = unlabeled_outcome(edit twin, packet)
+
+      // Neither the numbering nor the survey ever reads the known routes.
+      prove collector.numbering == twin.numbering and collector.survey == twin.survey
+      if outcome != twin_outcome { fail Misjudged {} }
     } else {
       run_errand(edit collector, call)
     }
