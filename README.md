@@ -28,7 +28,7 @@ fn main() {
 }
 ```
 
-demo/main.stet follows a lossy line of 30 pylons through two changes of route. Build it with `stet build demo/main.stet -o tmp/demo`, and run tmp/demo.
+demo/main.stet follows a lossy line of 30 pylons through three changes of route: to a planned backup, to something new, and back to a remembered route. Build it with `stet build demo/main.stet -o tmp/demo`, and run tmp/demo.
 
 ## Using it
 A field and an identity may each have 1 to 64 bits. The packet's header must also have a number that counts up, and a hop count, which allows up to 255 relays. You put the three on the wire yourself. Give the number a range well above the packets that a route takes to learn and confirm, since a repeated number does neither. Eight bits are too few to confirm 48 relays with 16-bit identities, at a byte a packet, if a fifth are lost.
@@ -43,7 +43,7 @@ A long run of differing old numbers is taken for a restart even if it was really
 |-|-|
 | `Relay.new(scheme, identity)` | Fails if the identity doesn't fit the scheme. |
 | `relay.forward(packet)` | Returns the packet to send on. Fails if its field is too wide, or it has passed 255 relays. |
-| `Collector.new(scheme, max_out_of_order: 64, number_bits: none)` | Follows one sensor. If more than `max_out_of_order` packets in a row are behind the newest, it takes the sensor's numbers to have started over. A copy, which is a packet with the same number as the last one that wasn't refused, neither adds to that run nor ends it. `number_bits` is the width of the packet number, from 1 to 64. |
+| `Collector.new(scheme, max_out_of_order: 64, number_bits: none, max_known_routes: 0)` | Follows one sensor. If more than `max_out_of_order` packets in a row are behind the newest, it takes the sensor's numbers to have started over. A copy, which is a packet with the same number as the last one that wasn't refused, neither adds to that run nor ends it. `number_bits` is the width of the packet number, from 1 to 64. `max_known_routes` is the room for known routes, from 0 to 64. |
 | `collector.observe(packet)` | Returns an outcome, as below. Fails, and changes nothing, if no route could have produced the packet, or its number doesn't fit in `number_bits`. |
 | `collector.route()` | Returns the current route, or none before the first packet. `collector.status()` is just its status. |
 | `route.hops` | Each hop's identity, or none while it's unknown. Hop 0 is nearest to the sensor. |
@@ -53,14 +53,45 @@ A long run of differing old numbers is taken for a restart even if it was really
 |-|-|
 | `:learned` | said something new about the route. |
 | `:agreed` | said what was already known. |
-| `:changed(change)` | contradicted the route, and started a new one. `change` has the `previous` route, the `packet` and the `evidence`: either `:different_length`, or `:different_field` with the `expected` field and the `suspects`, of which at least one hop has changed. Those are the hops in the packet's field if the previous route was confirmed, and otherwise all of them. |
+| `:changed(change)` | contradicted the route, and started a new one. `change` has the `previous` route, the `packet` and the `evidence`: either `:different_length`, or `:different_field` with the `expected` field and the `suspects`, of which at least one hop has changed. Those are the hops in the packet's field if the previous route was confirmed, and otherwise all of them. `change.recognized` is the label of the known route that was recognized just before, if any. |
 | `:late` | is at or before the one that showed the last change, so it may have taken the old route, and was set aside. |
 
 A route's status goes from `:learning` to `:complete` to `:confirmed`. **If the route may have changed while it was being learned, wait for `:confirmed`.** Until then, packets from two routes of one length can blend into a route that never existed. Confirming takes 56 more agreeing packets for each piece of an identity, not counting repeats. If the hash behaves as if random, a wrong route survives that less than once in a million times.
 
-The collector's memory stays fixed, even where that leaves a route unconfirmed. After a restart, or a whole lap of the counter, it may take new numbers for repeats. So a route can stay `:complete` for good if the sensor restarts twice before it's confirmed, or if one lap isn't enough to confirm it.
+The collector's memory doesn't grow with the packets, even where that leaves a route unconfirmed. After a restart, or a whole lap of the counter, it may take new numbers for repeats. So a route can stay `:complete` for good if the sensor restarts twice before it's confirmed, or if one lap isn't enough to confirm it.
 
 It follows one route at a time, so traffic that keeps alternating between paths gives a stream of changes. It authenticates nothing, and a damaged field can look like a change, so your link has to drop damaged packets, as by a CRC.
+
+## Known routes
+Traffic mostly moves among a few routes. Give the collector room for them, and it can usually tell within a few packets whether a change is to one of those, or to something new.
+
+```stet
+var collector = Collector.new(scheme, max_known_routes: 4)
+backup = collector.add_route([301, 950, 303])
+
+// Then, after any packet:
+if collector.recognized() == backup {
+  Console.print("It's the backup.")
+} else if collector.candidates().has(backup) {
+  Console.print("It may be the backup.")
+}
+```
+
+A route that you add is *planned*. The packet that confirms the current route makes it *remembered*, unless it's already known. Each has a label. Labels count up from 1, and are never reused. When there's no room, the remembered route that was last recognized longest ago gives way. A planned route never does. If none can, your route is refused, and a confirmed one isn't remembered. Known routes are kept beside the current route, and never fill in its hops.
+
+| Call | What it does |
+|-|-|
+| `collector.add_route(identities)` | Returns the route's label. A route that's already known keeps its label, and becomes planned. Fails if it has over 255 hops, an identity is too wide, or there's no room. |
+| `collector.forget_route(label)` | Forgets a route of either kind. Fails if the label isn't known. |
+| `collector.known_routes()` | Returns each route's `label`, `identities` and `is_planned`, in order of label, for you to save. Adding one to a new collector makes it planned, under a new label. |
+| `collector.candidates()` | Returns, in order, the labels of the routes that would have sent all of the current route's packets, even those from before they were added. Late and refused packets have no say. There are none before the first packet, and after a change every route is judged afresh. |
+| `collector.recognized()` | Returns the only candidate's label if the current route is confirmed, or if 56 packets for each piece of an identity have counted for it, since it became known and since the last change. Otherwise it's none. Packets count as they do toward confirming, but the route needn't be complete. So repeats, overtaken packets and the one that starts a route don't. |
+
+A refusal is a `KnownRouteError` that says why. It changes nothing, and uses no label.
+
+**A sole candidate isn't yet proof.** The packets may be taking an unknown route that has looked the same so far, so wait for `recognized()` before you rely on it. If the hash behaves as if random, and losses don't depend on the field, each wrong route gets that far less than once in a million times. Those odds add up over the known routes: a wrong one is recognized less than once in 250,000 times among 4, and less than once in 15,000 among 64. And like a confirmed route, a recognized one stands after a real change until a packet shows the difference.
+
+**If the route changes unnoticed while it's being learned, there may be no candidate until the change is reported.** The current route is then a blend, which no known route would have sent, and losing a candidate isn't itself a change. On 255 relays, that can take hundreds of packets.
 
 ## What's proved
 These hold for every scheme and route. The claims about a whole run of packets are in proved.stet.
@@ -77,12 +108,17 @@ These hold for every scheme and route. The claims about a whole run of packets a
 - **A packet is late** just when it was sent no later than the one that showed the last change, and no run of packets has been taken for a restart since. With a width, that holds however often the counter wraps, so long as it isn't reset and each packet arrives less than half the range from the newest. Without one, a higher number is taken to have been sent later. A late packet leaves the route as it was.
 - **A route is `:learning` just while a hop is unknown,** and `unknown_hops` and `identities` agree with its `hops`.
 - **Repeats never confirm a route,** on any lap of the counter. That takes 56 agreeing packets for each piece after the route is complete, each ahead of the newest, and with a number that the route hadn't been given. Without a width, that many always do confirm it if each has a higher number than any before it. With one, they do if each is ahead of the newest and less than a lap from the route's earliest packet, wherever a wrap falls. That's proved for runs with no restart, in which each packet arrives less than half the range from the newest.
+- **Known routes alter nothing else.** Whatever the room, and whatever is added or forgotten, the hops, the status, the outcomes and which packets are refused are those of a collector with no room, apart from `change.recognized`. So all of the above holds with known routes too.
+- **A known route is a candidate just when it would have sent all of the current route's packets,** once one has arrived, and whenever the route was added.
+- **Only a sole candidate is recognized, and repeats never count toward it.** Unless the current route is confirmed, that takes 56 packets for each piece, since the route became known and since the last change, each with a number that the current route hadn't been given. A sole candidate is always recognized if the current route is confirmed. Without a width, it also is after that many packets that each have a higher number than any before. A change has the label that was recognized just before it.
+- **A route only gives way if it's remembered and the room is full.** There are never more known routes than the room, no two are the same, and no label is reused. Adding and forgetting are refused just for the reasons above, or once all 2^63 - 1 labels are used, and then change nothing. With those same limits, the packet that confirms a route makes it known, and no other packet does.
 
 ## What's only tested
 - That the `suspects` include a relay that changed when the old route was a blend, and that a packet is only `:learned` if it says something new. model.tests checks the outcomes, evidence, hops and status against a search of every possible small route.
 - That a route is still confirmed after the sensor's numbers start over once.
+- Which of the remembered routes gives way, that a confirmed route is listed as remembered and not planned, and that enough packets recognize a route when there's a width. model.tests checks these too.
 - The printed texts.
-- That the hash mixes well enough to learn a route in the packets that are listed below. The one in a million is worked out for an ideal hash, and is neither proved nor tested.
+- That the hash mixes well enough to learn a route in the packets that are listed below. The odds of a wrong route are worked out for an ideal hash, and are neither proved nor tested.
 
 ## Cost
 bench/main.stet measured these on one x86-64 core, with a fifth of the packets lost. Median and 99% count the packets received until the route is complete. Forward is one relay's time for a packet, and Learn and Check are the collector's, before and after the route is complete.
@@ -97,6 +133,16 @@ bench/main.stet measured these on one x86-64 core, with a fifth of the packets l
 | 255 | 64 | 1 | 20061 | 21848 | 8 ns | 285 ns | 153 ns |
 
 A collector holds about 40 bytes for each piece of each hop, however many packets it sees. That's 4 KB for the third row, and 650 KB for the last.
+
+With no room, known routes add nothing to a packet's time. Otherwise every packet takes time in proportion to the known routes, and one that's learned or starts a route also replays the hops of each candidate. Add is one call of `add_route` on a complete route, which replays all that's been learned. Here the room is full of routes that are one bit from the real one, which are the slowest to rule out. The machine was a little slower than for the first table: with no room, Learn and Check took about 110 and 65 ns for 48 hops, and 385 and 180 ns for 255.
+
+| Hops | Identity bits | Field bits | Known routes | Learn | Check | Add |
+|-:|-:|-:|-:|-:|-:|-:|
+| 48 | 16 | 8 | 4 | 143 ns | 75 ns | 2 µs |
+| 48 | 16 | 8 | 64 | 321 ns | 133 ns | 2 µs |
+| 255 | 64 | 1 | 64 | 640 ns | 244 ns | 1771 µs |
+
+A known route takes 8 bytes for each hop, and about 80 more. So 64 routes take 30 KB with 48 hops, and 135 KB with 255.
 
 ## The wire format
 This is all that a relay in another language needs. `hash(seed, i)` is output i of SplitMix64, counting from 0, and `scale(x, n)` is the high 64 bits of x × n. `key` is the scheme's, which is 0 unless you set it. A sensor sends a field and a hop count of 0.
