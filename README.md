@@ -89,7 +89,7 @@ A route that you add is *planned*. The packet that confirms the current route ma
 
 A refusal is a `KnownRouteError` that says why. It changes nothing, and uses no label.
 
-**A sole candidate isn't yet proof.** The packets may be taking an unknown route that has looked the same so far, so wait for `recognized()` before you rely on it. If the hash behaves as if random, and losses don't depend on the field, each wrong route gets that far less than once in a million times. Those odds add up over the known routes: a wrong one is recognized less than once in 250,000 times among 4, and less than once in 15,000 among 64. And like a confirmed route, a recognized one stands after a real change until a packet shows the difference.
+**A sole candidate isn't yet proof.** The packets may be taking an unknown route that has looked the same so far, so wait for `recognized()` before you rely on it. If the hash behaves as if random, and losses don't depend on the field, each wrong route gets that far less than once in a million times. Those odds add up over the known routes: from one change to the next, a wrong one is recognized less than once in 250,000 times among 4, and less than once in 15,000 among 64. And like a confirmed route, a recognized one stands after a real change until a packet shows the difference.
 
 **If the route changes unnoticed while it's being learned, there may be no candidate until the change is reported.** The current route is then a blend, which no known route would have sent, and losing a candidate isn't itself a change. On 255 relays, that can take hundreds of packets.
 
@@ -134,7 +134,7 @@ bench/main.stet measured these on one x86-64 core, with a fifth of the packets l
 
 A collector holds about 40 bytes for each piece of each hop, however many packets it sees. That's 4 KB for the third row, and 650 KB for the last.
 
-With no room, known routes add nothing to a packet's time. Otherwise every packet takes time in proportion to the known routes, and one that's learned or starts a route also replays the hops of each candidate. Add is one call of `add_route` on a complete route, which replays all that's been learned. Here the room is full of routes that are one bit from the real one, which are the slowest to rule out. The machine was a little slower than for the first table: with no room, Learn and Check took about 110 and 65 ns for 48 hops, and 385 and 180 ns for 255.
+With no room, known routes add nothing to a packet's time. Otherwise every packet takes time in proportion to the known routes, and one that's learned also replays the hops of each candidate. One that starts a route does that for every known route of its length. Add is one call of `add_route` on a complete route, which replays all that's been learned. Here the room is full of routes that are one bit from the real one, which are the slowest to rule out. The machine was a little slower than for the first table: with no room, Learn and Check took about 110 and 65 ns for 48 hops, and 385 and 180 ns for 255.
 
 | Hops | Identity bits | Field bits | Known routes | Learn | Check | Add |
 |-:|-:|-:|-:|-:|-:|-:|
