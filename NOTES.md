@@ -1,7 +1,9 @@
 # Notes
 
 ## Open questions
-None.
+1. **What should happen when replacing an identity would make two known routes the same?** The ticket doesn't say, and rule 17 forbids it. For now:
+   - If one is a remembered route that the call doesn't alter, it gives way to the altered one. That's the usual case, in which the spare's packets were confirmed and remembered before the operator made the call.
+   - Otherwise the call is refused, since it would have to drop a planned route or an altered one, and those keep their labels. The caller can forget one of the two, and call again.
 
 ## Rules that must always hold
 1. The field never grows, however many relays a packet passes.
@@ -21,6 +23,8 @@ None.
 15. Repeats never count toward recognizing a route.
 16. Known routes never alter a hop or a status, or whether a packet is learned, agreed, late, refused or a change.
 17. A planned route never gives way, no label is used twice, and no two known routes are the same.
+18. Once an identity has been replaced by a different one, no known route has it, until such a route is added or remembered, or the identity is itself the spare in a later replacement.
+19. A replacement never uses up a label.
 
 ## Other rules
 - A long run of differing old numbers is a restart, even if it was really a replay. A restart forgets the last change.
@@ -34,6 +38,7 @@ None.
 - Apart from its known routes, the collector keeps no history. An old route is handed to the caller once, in the change that ends it.
 - A packet counts toward recognizing a route as it does toward confirming, except that the current route needn't be complete. It counts for every candidate, even while there are several. A restart of the numbers keeps the counts, and so does adding a route that's already known.
 - Only the packet that confirms a route remembers it. If it found no room, or was then forgotten or gave way, it isn't remembered until it's confirmed again after a change.
-- A route that's recognized because the caller added or forgot another has been recognized as much as by a packet, when it comes to which gives way.
+- A route that's recognized because the caller added or forgot another, or replaced an identity, has been recognized as much as by a packet, when it comes to which gives way. So an altered route keeps its place in that order unless it's then recognized.
 - A route with several faults is refused for the first of these: too many hops, an identity that's too wide, no room.
+- A replacement with an identity that's too wide is refused for that, even if the two are equal or no route has the old one.
 - Labels end at 2^63 - 1, since none is reused. After that a new route is refused, or isn't remembered.
