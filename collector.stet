@@ -187,6 +187,17 @@ pub fn Collector.forget_route(edit self, label: Label) fails KnownRouteError {
   @known.note_recognized(@status())
 }
 
+// Lets a spare take over from a failed relay in every known route, and returns the labels of those
+// that it altered, in order. The current route stays as its packets said.
+pub fn Collector.replace_identity(edit self, failed: u64, spare: u64) -> List<Label>
+    fails KnownRouteError {
+  if max(failed, spare) > @scheme.max_identity() { fail :identity_too_wide }
+
+  altered = @known.replace(failed, spare, @survey)
+  @known.note_recognized(@status())
+  altered
+}
+
 pub fn Collector.observe(edit self, packet: Packet) -> Outcome fails ImpossiblePacket {
   claim terminates
   claim succeeds == (@accepts(packet.number) and Clue.new(@scheme, packet).is_possible(@scheme))

@@ -18,6 +18,7 @@ pub type KnownRouteError =
   | no_room
   | no_labels_left
   | unknown_label
+  | duplicate_route
 
 pub KnownRouteError is Shown {
   fn text(self) -> Text {
@@ -27,6 +28,7 @@ pub KnownRouteError is Shown {
       :no_room => "max_known_routes leaves no room for the route, and none can give way"
       :no_labels_left => "every label has been used"
       :unknown_label => "no known route has that label"
+      :duplicate_route => "the replacement would make two known routes the same"
     }
   }
 }
@@ -253,6 +255,40 @@ internal fn KnownRoutes.forget(edit self, label: Label) fails KnownRouteError {
   @remembered.retain(other => other != label)
 }
 
+// Puts the spare wherever the failed relay is, and returns the labels of the routes that it
+// altered. `survey` is the current route's.
+internal fn KnownRoutes.replace(edit self, failed: u64, spare: u64, survey: Survey?) -> List<Label>
+    fails KnownRouteError {
+  if failed == spare { return [] }
+
+  entries = @entries.map(entry => entry.with_spare(failed, spare, survey))
+  if has_duplicates(entries) { fail :duplicate_route }
+
+  altered =
+    @entries.filter_map(entry => if entry.identities.has(failed) { entry.label } else { none })
+  @entries = entries
+  altered
+}
+
+// A route that's altered is judged and counted as if it had just become known.
+fn Entry.with_spare(self, failed: u64, spare: u64, survey: Survey?) -> Entry {
+  if not @identities.has(failed) { return self }
+
+  identities = replaced(@identities, failed, spare)
+  is_candidate = survey is some(current) and current.admits(identities)
+  Entry { label: @label, identities, is_candidate }
+}
+
+fn replaced(identities: [u64], failed: u64, spare: u64) -> List<u64> {
+  identities.map(identity => if identity == failed { spare } else { identity })
+}
+
+fn has_duplicates(entries: [Entry]) -> Bool {
+  entries.any(one => {
+    entries.any(other => one.label < other.label and one.identities == other.identities)
+  })
+}
+
 // Judges every known route afresh, by the packet that starts the current route.
 internal fn KnownRoutes.start_route(edit self, first: Clue, hop_count: u8) {
   proved require first.piece < @scheme.piece_count()
@@ -298,7 +334,7 @@ internal fn KnownRoutes.note_packet(edit self, counts: Bool, status: Status) {
 }
 
 // Makes the recognized route the last to give way. This has to follow whatever may make a route
-// recognized, which includes the caller's adding or forgetting another.
+// recognized, which includes the caller's adding, forgetting or altering a route.
 internal fn KnownRoutes.note_recognized(edit self, status: Status) {
   claim every label: Label { @remembered.has(label) == (old @remembered).has(label) }
 

@@ -12,6 +12,7 @@ const route_b: List<u64> = [10, 15, 20]
 const route_c: List<u64> = [10, 30]
 const route_p = line_of(48)
 const route_q = with_spare(route_p, 20)
+const route_s = line_of(9) + [777] + route_p[10..]  // P, with 777 in place of 310.
 const route_l = line_of(255)
 const route_m = with_spare(route_l, 200)
 
@@ -117,6 +118,7 @@ expect KnownRouteError.all.map(error => "{error}") == [
   "max_known_routes leaves no room for the route, and none can give way",
   "every label has been used",
   "no known route has that label",
+  "the replacement would make two known routes the same",
 ]
 
 test "a switch to the backup is named by its first packet" {
@@ -339,4 +341,131 @@ test "a route that's recognized only because its rival went is the last to give 
   expect watch.collector.add_route(route_c) == 5
   expect watch.collector.known_routes()
     == [remembered(2, route_p), planned(4, route_b), planned(5, route_c)]
+}
+
+test "a spare takes over wherever a known route passes the failed relay" {
+  var collector = Watch.new(4, [route_a, route_b, [40], [10, 30, 10]]).collector
+  expect collector.replace_identity(10, 11) == [1, 2, 4]
+  expect collector.replace_identity(30, 11) == [4]
+  collector.forget_route(3)
+  expect collector.add_route(route_a) == 5
+  expect collector.known_routes() == [
+    planned(1, [11, 20]),
+    planned(2, [11, 15, 20]),
+    planned(4, [11, 11, 11]),
+    planned(5, route_a),
+  ]
+}
+
+test "an altered route is judged by the packets that the spare has already sent" {
+  var watch = Watch.new(4, [route_p, route_q])
+  watch.feed(route_p, 0, 299)
+  watch.feed(route_s, 300, 339)
+  expect watch.changes == [(301, 1)] and watch.candidates.last() == (302, [])
+  expect watch.collector.replace_identity(310, 777) == [1, 2]
+  expect watch.collector.candidates() == [1]
+  watch.feed(route_s, 340, 599)
+  expect watch.recognized == [(112, 1), (301, none), (451, 1)] and watch.confirmed == [217, 523]
+  expect watch.collector.known_routes()
+    == [planned(1, route_s), planned(2, with_spare(route_s, 20))]
+}
+
+test "a replacement leaves the current route as its packets said" {
+  var watch = Watch.new(4, [route_p, route_q])
+  watch.feed(route_p, 0, 299)
+  expect watch.collector.replace_identity(310, 777) == [1, 2]
+  expect watch.collector.route()?.identities() == route_p and watch.collector.status() is :confirmed
+  expect watch.collector.candidates() == [] and watch.collector.recognized() is none
+  watch.feed(route_s, 300, 599)
+  expect watch.changes == [(301, none)] and watch.candidates == [(0, [1]), (301, [1])]
+  expect watch.recognized == [(112, 1), (413, 1)]
+}
+
+test "an altered route is recognized at once if it's the confirmed one" {
+  var watch = Watch.new(2, [route_p, route_q])
+  watch.feed(route_s, 0, 299)
+  expect watch.confirmed == [217]
+  expect watch.collector.known_routes() == [planned(1, route_p), planned(2, route_q)]
+  expect watch.collector.replace_identity(310, 777) == [1, 2] and watch.collector.recognized() == 1
+}
+
+test "the count of a route that isn't altered goes on" {
+  var watch = Watch.new(2, [route_p, route_q])
+  watch.feed(route_p, 0, 49)
+  expect watch.collector.replace_identity(950, 951) == [2]
+
+  before = watch.collector
+  expect watch.collector.replace_identity(310, 310) == []
+  expect watch.collector.replace_identity(999, 310) == []
+  expect watch.collector == before
+  watch.feed(route_p, 50, 199)
+  expect watch.recognized == [(112, 1)]
+}
+
+test "an altered route stays remembered, and keeps its place in the order of giving way" {
+  var watch = Watch.new(2)
+  watch.feed(route_b, 0, 199)
+  watch.feed(route_a, 200, 399)
+  expect watch.collector.replace_identity(15, 16) == [1] and watch.collector.recognized() == 2
+  watch.feed(route_c, 400, 518)
+  expect watch.collector.known_routes() == [remembered(1, [10, 16, 20]), remembered(2, route_a)]
+  watch.feed(route_c, 519, 519)
+  expect watch.collector.known_routes() == [remembered(2, route_a), remembered(3, route_c)]
+  watch.feed(route_c, 520, 599)
+  expect watch.collector.known_routes() == [remembered(2, route_a), remembered(3, route_c)]
+}
+
+test "an altered route's count starts again, even if it's put back as it was" {
+  var watch = Watch.new(1, [route_l])
+  watch.feed(route_l, 0, 149)
+  expect watch.collector.replace_identity(310, 777) == [1] and watch.collector.candidates() == []
+  expect watch.collector.replace_identity(777, 310) == [1] and watch.collector.candidates() == [1]
+  expect watch.collector.recognized() is none
+  watch.feed(route_l, 150, 299)
+  expect watch.recognized == [(112, 1), (261, 1)]
+}
+
+test "a replacement is refused if either identity is too wide" {
+  var collector = Watch.new(1, [route_a]).collector
+  before = collector
+  expect collector.replace_identity(10, 65_536) fails :identity_too_wide
+  expect collector.replace_identity(65_536, each(10, 65_536)) fails :identity_too_wide
+  expect collector == before
+  expect collector.replace_identity(10, 65_535) == [1] and collector.replace_identity(20, 0) == [1]
+  expect collector.known_routes() == [planned(1, [65_535, 0])]
+}
+
+test "with the default room, a replacement alters nothing and isn't refused" {
+  var collector = Collector.new(byte_scheme)
+  expect collector.replace_identity(10, 11) == [] and collector == Collector.new(byte_scheme)
+}
+
+test "a route that's remembered after a replacement may have the old identity" {
+  var watch = Watch.new(2, [route_a])
+  watch.feed(route_a, 0, 49)
+  expect watch.collector.replace_identity(10, 11) == [1]
+  watch.feed(route_a, 50, 199)
+  expect watch.collector.known_routes() == [planned(1, [11, 20]), remembered(2, route_a)]
+}
+
+test "a route that's recognized because of a replacement is the last to give way" {
+  var watch = Watch.new(3)
+  watch.feed(route_a, 0, 199)
+  watch.feed(route_b, 200, 399)
+  watch.feed([11, 20], 400, 599)
+  watch.collector.forget_route(3)
+  expect watch.collector.replace_identity(10, 11) == [1, 2] and watch.collector.recognized() == 1
+  expect watch.collector.add_route([40]) == 4 and watch.collector.add_route([50]) == 5
+  expect watch.collector.known_routes()
+    == [remembered(1, [11, 20]), planned(4, [40]), planned(5, [50])]
+}
+
+test "a replacement is refused if it would make two planned routes the same" {
+  twin: List<u64> = each([20, 20], [20, 10])  // The second would be altered too.
+  var collector = Watch.new(3, [route_b, route_a, twin]).collector
+  before = collector
+  expect collector.replace_identity(10, 20) fails :duplicate_route
+  expect collector == before
+  collector.forget_route(3)
+  expect collector.replace_identity(10, 20) == [1, 2]
 }
