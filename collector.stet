@@ -189,6 +189,9 @@ pub fn Collector.forget_route(edit self, label: Label) fails KnownRouteError {
 
 // Lets a spare take over from a failed relay in every known route, and returns the labels of those
 // that it altered, in order. The current route stays as its packets said.
+//
+// No two known routes may be the same. So a remembered route gives way if an altered one becomes
+// just what it already is, and the call is refused if any other two would be the same.
 pub fn Collector.replace_identity(edit self, failed: u64, spare: u64) -> List<Label>
     fails KnownRouteError {
   if max(failed, spare) > @scheme.max_identity() { fail :identity_too_wide }

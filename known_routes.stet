@@ -261,13 +261,23 @@ internal fn KnownRoutes.replace(edit self, failed: u64, spare: u64, survey: Surv
     fails KnownRouteError {
   if failed == spare { return [] }
 
-  entries = @entries.map(entry => entry.with_spare(failed, spare, survey))
+  kept = @entries.filter(entry => not @is_displaced(entry, failed, spare))
+  entries = kept.map(entry => entry.with_spare(failed, spare, survey))
   if has_duplicates(entries) { fail :duplicate_route }
 
   altered =
     @entries.filter_map(entry => if entry.identities.has(failed) { entry.label } else { none })
+  @remembered.retain(label => entries.any(entry => entry.label == label))
   @entries = entries
   altered
+}
+
+// The spare's packets may have been remembered as a new route before the caller told of the spare.
+// That route gives way to the one that becomes the same, whose label the caller's records have.
+fn KnownRoutes.is_displaced(self, entry: Entry, failed: u64, spare: u64) -> Bool {
+  @remembered.has(entry.label) and @entries.any(other => {
+    other.label != entry.label and replaced(other.identities, failed, spare) == entry.identities
+  })
 }
 
 // A route that's altered is judged and counted as if it had just become known.

@@ -469,3 +469,40 @@ test "a replacement is refused if it would make two planned routes the same" {
   collector.forget_route(3)
   expect collector.replace_identity(10, 20) == [1, 2]
 }
+
+test "a route that was remembered with the spare gives way to the one that's altered to match" {
+  is_planned = each(true, false)
+  var watch = Watch.new(4, if is_planned { [route_p] } else { [] })
+  watch.feed(route_p, 0, 299)
+  watch.feed(route_s, 300, 599)
+  expect watch.collector.recognized() == 2
+
+  expect watch.collector.replace_identity(310, 777) == [1] and watch.collector.recognized() == 1
+  watch.feed(route_s, 600, 799)
+  expect watch.collector.known_routes()
+    == [KnownRoute { label: 1, identities: route_s, is_planned }]
+  expect watch.collector.add_route(route_a) == 3
+}
+
+test "an altered route doesn't give way to a planned one, or to another that's altered" {
+  var watch = Watch.new(2)
+  watch.feed(route_a, 0, 199)
+  if each(true, false) {
+    _ = watch.collector.add_route([20, 20])
+  } else {
+    watch.feed([20, 10], 200, 399)
+  }
+
+  before = watch.collector
+  expect watch.collector.replace_identity(10, 20) fails :duplicate_route
+  expect watch.collector == before
+}
+
+test "no route gives way to a replacement that's refused" {
+  var watch = Watch.new(3, [route_a, [20, 10]])
+  watch.feed([20, 20], 0, 199)
+  before = watch.collector
+  expect before.known_routes().last() == remembered(3, [20, 20])
+  expect watch.collector.replace_identity(10, 20) fails :duplicate_route
+  expect watch.collector == before
+}
