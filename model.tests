@@ -142,6 +142,43 @@ fn Model.check_forget(edit self, edit collector: Collector, label: Label) {
   @check_known(collector)
 }
 
+fn Model.check_replace(edit self, edit collector: Collector, failed: u64, spare: u64) {
+  var after = copy @known, altered = List<Label>()
+  for edit known in after {
+    for edit identity in known.route.identities {
+      if identity != failed or identity == spare { continue }
+
+      identity = spare
+      known.may_count = 0
+      known.must_count = 0
+      altered.push_unique(known.route.label)
+    }
+  }
+
+  // Of the routes that end up the same, only one that's remembered and wasn't altered may go.
+  routes = after.map(known => known.route.identities)
+  after.retain(known => {
+    known.route.is_planned
+      or altered.has(known.route.label)
+      or routes.count(route => route == known.route.identities) == 1
+  })
+
+  before = collector
+  if max(failed, spare).bit_width() > @scheme.identity_bits {
+    expect collector.replace_identity(failed, spare) fails :identity_too_wide
+    expect collector == before
+  } else if Set.of(routes).size < after.size {
+    expect collector.replace_identity(failed, spare) fails :duplicate_route
+    expect collector == before
+  } else {
+    expect collector.replace_identity(failed, spare) == altered
+    @known = after
+  }
+
+  expect collector.route() == before.route()
+  @check_known(collector)
+}
+
 // A hop is in a packet's field if some change to that relay alone would alter the field.
 fn hops_in_field(scheme: Scheme, packet: Packet) -> List<Int> {
   List.filled_by(packet.hop_count, hop => Int(hop)).filter(hop => {
@@ -254,6 +291,9 @@ type Step =
   | go_back(Few)
   | add_route(Few)
   | forget_route(Few)
+  | replace_identity(Few, Few)
+  | fit_spare
+  | report_spare
 
 type Steps = List<Step> where it.size <= 16
 
@@ -280,6 +320,7 @@ fn compare(
   mask = u64.max_value() >> (64 - (number_bits else 64))
   var next: u64 = if number_bits is none { 100 } else { mask -% u64(rng.below(100)) }
   var sent = List<Packet>(), taken = List<List<u64>>()
+  var failed: u64 = 0, spare: u64 = 0
   for step in steps {
     if taken.last() != route { taken.push(route) }
     match step {
@@ -318,6 +359,14 @@ fn compare(
       }
       :add_route(back) => model.check_add(edit collector, taken.last_items(back + 1)[0])
       :forget_route(back) => model.check_forget(edit collector, model.labels_used - back)
+      :replace_identity(one, other) => model.check_replace(edit collector, one, other)
+      :fit_spare => if not route.is_empty() {
+        failed = route[rng.below(route.size)]
+        spare = failed ^ (1 << rng.below(scheme.identity_bits))
+        old_route = route
+        route = route.map(identity => if identity == failed { spare } else { identity })
+      }
+      :report_spare => model.check_replace(edit collector, failed, spare)
     }
   }
 }
@@ -375,6 +424,27 @@ test "it agrees while traffic moves among a few routes, which come and go" {
     steps.push(:advance(u8(1 + rng.below(80))))
     steps.push(errands[rng.below(errands.size)])
     steps.push(:advance(80))
+  }
+
+  number_bits: Bits? = if seed < 8 { none } else { 8 }
+  compare(World.all[seed % World.all.size], 3, number_bits, steps, seed, room: 2 + seed % 3)
+}
+
+test "it agrees when spares are fitted, and reported early or late" {
+  seed = each(0..12)
+  var rng = random.new(seed), steps = List<Step>()
+  for _ in 0..10 {
+    back = u8(rng.below(5))
+    errands: List<Step> = [
+      :reroute,
+      :go_back(back),
+      :add_route(back),
+      :forget_route(back),
+      :replace_identity(back, u8(rng.below(5))),
+    ]
+    steps += [errands[rng.below(errands.size)], :advance(80), :advance(80), :fit_spare]
+    for _ in 0..rng.below(4) { steps.push(:advance(u8(1 + rng.below(80)))) }
+    steps.push(:report_spare)
   }
 
   number_bits: Bits? = if seed < 8 { none } else { 8 }
