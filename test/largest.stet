@@ -1,6 +1,7 @@
 // Sends the longest route and the widest identities through the narrowest field, and then changes
 // a single bit of one identity. It does that again with 64-bit numbers, which wrap partway through.
 // Each time it runs with no known routes, and then with the most, all one bit from the first.
+// At the end, a spare takes over from a relay that's on all of those.
 
 import random
 import routemix { Bits, Collector, Packet, Relay, Room, Scheme }
@@ -45,6 +46,17 @@ fn follow(number_bits: Bits?, first: u64, room: Room) {
   if room > 0
       and (collector.add_route(identities) != room + 1 or collector.recognized() != room + 1) {
     panic("the second route wasn't remembered")
+  }
+
+  failed = identities[0]
+  labels = collector.known_routes().map(known => known.label)
+  if collector.replace_identity(failed, ~failed) != labels or collector.candidates() != [] {
+    panic("every route should be altered")
+  }
+
+  if collector.replace_identity(~failed, failed) != labels
+      or (room > 0 and collector.recognized() != room + 1) {
+    panic("the second route should be recognized again")
   }
 }
 
