@@ -194,6 +194,25 @@ pub fn Collector.forget_route(edit self, label: Label) fails KnownRouteError {
 // just what it already is, and the call is refused if any other two would be the same.
 pub fn Collector.replace_identity(edit self, failed: u64, spare: u64) -> List<Label>
     fails KnownRouteError {
+  claim @survey == old @survey and @numbering == old @numbering
+  claim succeeds == (@scheme.allows([failed, spare]) and not (old @known).has_clash(failed, spare))
+  claim if fails { self == old self } else { @known.has_replaced(old @known, failed, spare) }
+  claim if succeeds {
+    result
+      == (old @known.entries).filter(was => was.is_altered(failed, spare)).map(was => was.label)
+  }
+
+  // No route is left with the failed relay, no label is used up, and no planned route is lost.
+  claim if succeeds and failed != spare {
+    every entry in @known.entries { not entry.identities.has(failed) }
+  }
+
+  claim @known.last_label == old @known.last_label
+  claim every was in old @known.entries {
+    (old @known.remembered).has(was.label)
+      or (@known.has(was.label) and not @known.remembered.has(was.label))
+  }
+
   if max(failed, spare) > @scheme.max_identity() { fail :identity_too_wide }
 
   altered = @known.replace(failed, spare, @survey)

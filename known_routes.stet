@@ -128,6 +128,67 @@ internal spec fn KnownRoutes.agrees_with(self, survey: Survey?) -> Bool {
   }
 }
 
+// Whether `after` is `before`, with the spare wherever the failed relay was.
+internal spec fn has_spare(after: [u64], before: [u64], failed: u64, spare: u64) -> Bool {
+  after.size == before.size and every hop, identity in before {
+    after[hop] == if identity == failed { spare } else { identity }
+  }
+}
+
+internal spec fn Entry.is_altered(self, failed: u64, spare: u64) -> Bool {
+  failed != spare and @identities.has(failed)
+}
+
+// Whether these are two routes that a replacement would leave the same.
+internal spec fn Entry.collides(self, other: Entry, failed: u64, spare: u64) -> Bool {
+  @label != other.label
+    and @identities.size == other.identities.size
+    and every hop, one in @identities {
+      two = other.identities[hop]
+      one == two or (one == failed and two == spare) or (one == spare and two == failed)
+    }
+}
+
+// Whether a replacement has to keep this route.
+internal spec fn KnownRoutes.must_keep(self, entry: Entry, failed: u64, spare: u64) -> Bool {
+  entry.is_altered(failed, spare)
+    or not @remembered.has(entry.label)
+    or every other in @entries { not entry.collides(other, failed, spare) }
+}
+
+// Whether a replacement would leave two routes the same, and has to keep both.
+internal spec fn KnownRoutes.has_clash(self, failed: u64, spare: u64) -> Bool {
+  any one in @entries {
+    any other in @entries {
+      one.collides(other, failed, spare)
+        and @must_keep(one, failed, spare)
+        and @must_keep(other, failed, spare)
+    }
+  }
+}
+
+// Whether these are the routes of `before` that a replacement has to keep, each with its label and
+// its kind. Those that it alters have the spare and no count, and the rest are just as they were.
+internal spec fn KnownRoutes.has_replaced(
+  self,
+  before: KnownRoutes,
+  failed: u64,
+  spare: u64,
+) -> Bool {
+  (every was in before.entries { @has(was.label) == before.must_keep(was, failed, spare) })
+    and every entry in @entries {
+      @remembered.has(entry.label) == before.remembered.has(entry.label)
+        and any was in before.entries {
+          was.label == entry.label
+            and if was.is_altered(failed, spare) {
+              has_spare(entry.identities, was.identities, failed, spare) and entry.counted == 0
+            } else {
+              entry == was
+            }
+        }
+    }
+}
+
 internal fn KnownRoutes.new(scheme: Scheme, room: Room) -> KnownRoutes {
   KnownRoutes { scheme, room }
 }
@@ -259,14 +320,50 @@ internal fn KnownRoutes.forget(edit self, label: Label) fails KnownRouteError {
 // altered. `survey` is the current route's.
 internal fn KnownRoutes.replace(edit self, failed: u64, spare: u64, survey: Survey?) -> List<Label>
     fails KnownRouteError {
+  proved require @scheme.allows([spare]) and @agrees_with(survey)
+  proved require if survey is some(current) { current.scheme == @scheme }
+  claim fails == (old self).has_clash(failed, spare)
+  claim if fails { self == old self } else { @has_replaced(old self, failed, spare) }
+  claim @agrees_with(survey) and @last_label == old @last_label
+  claim if succeeds {
+    result == (old @entries).filter(was => was.is_altered(failed, spare)).map(was => was.label)
+  }
+
   if failed == spare { return [] }
 
-  kept = @entries.filter(entry => not @is_displaced(entry, failed, spare))
+  var kept = copy @entries
+  kept.retain(entry => not @is_displaced(entry, failed, spare))
   entries = kept.map(entry => entry.with_spare(failed, spare, survey))
+  prove every at, one in kept {
+    every later, other in kept {
+      if at < later { one.label < other.label }
+    }
+  }
+
+  prove every was in @entries { kept.has(was) == @must_keep(was, failed, spare) }
+  prove every at, was in kept {
+    entries[at].label == was.label
+      and entries[at].identities == replaced(was.identities, failed, spare)
+  }
+
+  prove every at, one in kept {
+    every later, other in kept {
+      one.collides(other, failed, spare)
+        == (one.label != other.label and entries[at].identities == entries[later].identities)
+    }
+  } by {
+    ends_up_the_same(one, other, failed, spare)
+  }
+
+  prove every was in kept { @entries.has(was) and @must_keep(was, failed, spare) }
+  prove has_duplicates(entries) == any one in kept {
+    any other in kept { one.collides(other, failed, spare) }
+  }
+
+  prove has_duplicates(entries) == @has_clash(failed, spare)
   if has_duplicates(entries) { fail :duplicate_route }
 
-  altered =
-    @entries.filter_map(entry => if entry.identities.has(failed) { entry.label } else { none })
+  altered = @entries.filter(entry => entry.identities.has(failed)).map(entry => entry.label)
   @remembered.retain(label => entries.any(entry => entry.label == label))
   @entries = entries
   altered
@@ -275,6 +372,16 @@ internal fn KnownRoutes.replace(edit self, failed: u64, spare: u64, survey: Surv
 // The spare's packets may have been remembered as a new route before the caller told of the spare.
 // That route gives way to the one that becomes the same, whose label the caller's records have.
 fn KnownRoutes.is_displaced(self, entry: Entry, failed: u64, spare: u64) -> Bool {
+  proved require failed != spare
+  claim result == not @must_keep(entry, failed, spare)
+
+  prove every other in @entries {
+    (other.label != entry.label and replaced(other.identities, failed, spare) == entry.identities)
+      == (entry.collides(other, failed, spare) and not entry.identities.has(failed))
+  } by {
+    ends_up_the_same(entry, other, failed, spare)
+  }
+
   @remembered.has(entry.label) and @entries.any(other => {
     other.label != entry.label and replaced(other.identities, failed, spare) == entry.identities
   })
@@ -282,6 +389,10 @@ fn KnownRoutes.is_displaced(self, entry: Entry, failed: u64, spare: u64) -> Bool
 
 // A route that's altered is judged and counted as if it had just become known.
 fn Entry.with_spare(self, failed: u64, spare: u64, survey: Survey?) -> Entry {
+  proved require if survey is some(current) {
+    current.scheme.allows(@identities) and current.scheme.allows([spare])
+  }
+
   if not @identities.has(failed) { return self }
 
   identities = replaced(@identities, failed, spare)
@@ -293,7 +404,23 @@ fn replaced(identities: [u64], failed: u64, spare: u64) -> List<u64> {
   identities.map(identity => if identity == failed { spare } else { identity })
 }
 
+proof fn ends_up_the_same(one: Entry, other: Entry, failed: u64, spare: u64) {
+  require failed != spare
+  claim one.collides(other, failed, spare)
+    == (one.label != other.label
+      and replaced(one.identities, failed, spare) == replaced(other.identities, failed, spare))
+  claim (replaced(one.identities, failed, spare) == one.identities)
+    == not one.identities.has(failed)
+  claim not replaced(other.identities, failed, spare).has(failed)
+}
+
 fn has_duplicates(entries: [Entry]) -> Bool {
+  claim result == any one in entries {
+    any other in entries {
+      one.label != other.label and one.identities == other.identities
+    }
+  }
+
   entries.any(one => {
     entries.any(other => one.label < other.label and one.identities == other.identities)
   })

@@ -394,22 +394,29 @@ pub fn watch_first_lap(
 pub data Progress { status: Status, rising: Int }
 
 // What a caller can do to a collector.
-pub type Call = observe(Packet) | add_route(List<u64>) | forget_route(Label)
+pub type Call =
+  | observe(Packet)
+  | add_route(List<u64>)
+  | forget_route(Label)
+  | replace_identity(u64, u64)
 
-// Adds or forgets a route, which may be refused.
+// Adds, forgets or alters routes, which may be refused.
 fn run_errand(edit collector: Collector, call: Call) {
   match call {
     :observe(_) => {}
     :add_route(identities) => _ = collector.add_route(identities) catch _ { return }
     :forget_route(label) => collector.forget_route(label) catch _ { return }
+    :replace_identity(failed, spare) => {
+      _ = collector.replace_identity(failed, spare) catch _ { return }
+    }
   }
 }
 
 // `packets` are the current route's, as in a Report.
 pub data Shortlist { known: List<KnownRoute>, candidates: List<Label>, packets: List<Packet> }
 
-// Whatever arrives, and whenever routes are added or forgotten, the candidates are just the known
-// routes that would have sent all of the current route's packets.
+// Whatever arrives, and whenever routes are added, forgotten or altered, the candidates are just
+// the known routes that would have sent all of the current route's packets.
 pub fn watch_candidates(
   scheme: Scheme,
   calls: [Call],
@@ -452,7 +459,7 @@ pub fn watch_candidates(
 }
 
 // What became of one label. The counts are of the current route's packets since the label was given
-// out, without the packet that started that route.
+// out and since its route was last altered, without the packet that started that route.
 pub data Sighting {
   status: Status,
   candidates: List<Label>,
@@ -509,6 +516,16 @@ pub fn watch_label(
         and every entry in collector.known.entries { entry.counted == 0 }
     }
 
+    if call is :replace_identity(failed, spare) {
+      altered = collector.replace_identity(failed, spare) catch _ { continue }
+      if altered.has(label) {
+        unrepeated = 0
+        rising = 0
+      }
+
+      continue
+    }
+
     :observe(packet) = call else {
       run_errand(edit collector, call)
       continue
@@ -547,8 +564,43 @@ pub fn watch_label(
   }
 }
 
-// Known routes alter nothing else. A collector with any room, whose caller adds and forgets any
-// routes, says just what one with none does, apart from the label in a change.
+// Once an identity has been replaced by another, only a route that has become known since can have
+// it, which is one with a later label. This stops if it's named as the spare in a replacement.
+pub fn watch_failed_relay(
+  take collector: Collector,
+  failed: u64,
+  spare: u64,
+  calls: [Call],
+) -> List<KnownRoute> {
+  proved require failed != spare
+  claim if succeeds {
+    every route in result {
+      route.label > old collector.known.last_label or not route.identities.has(failed)
+    }
+  }
+
+  spec last_label = collector.known.last_label
+  _ = collector.replace_identity(failed, spare)
+  for call in calls {
+    invariant collector.known.last_label >= last_label
+    invariant every entry in collector.known.entries {
+      entry.label > last_label or not entry.identities.has(failed)
+    }
+
+    if call is :replace_identity(_, later_spare) and later_spare == failed { break }
+
+    if call is :observe(packet) {
+      _ = collector.observe(packet) catch _ { continue }
+    } else {
+      run_errand(edit collector, call)
+    }
+  }
+
+  collector.known_routes()
+}
+
+// Known routes alter nothing else. A collector with any room, whose caller adds, forgets and
+// alters any routes, says just what one with none does, apart from the label in a change.
 pub fn watch_twins(
   scheme: Scheme,
   calls: [Call],

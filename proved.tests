@@ -110,3 +110,11 @@ test "a collector with known routes keeps in step with one that has none" {
     + calls_to_observe([10, 30], 200, 400)
   expect watch_twins(byte_scheme, calls, 64, none, 2)?.identities() == [10, 30]
 }
+
+test "only a route that became known after a replacement has the failed relay" {
+  var collector = Collector.new(byte_scheme, max_known_routes: 2)
+  _ = collector.add_route([10, 20])
+  calls = calls_to_observe([10, 20], 0, 200) + [Call.replace_identity(20, 21)]
+  known = watch_failed_relay(collector, 10, 11, calls)
+  expect known.map(route => (route.label, route.identities)) == [(1, [11, 21]), (2, [10, 21])]
+}
