@@ -4,6 +4,8 @@ import ./route { Status }
 import ./scheme { Scheme }
 import ./survey { Clue, Survey, packets_to_confirm, whole_route_fits }
 
+part proofs/known_routes
+
 pub type Room = Int where 0 <= it <= 64
 
 // Labels count up from 1, and are never reused.
@@ -340,27 +342,7 @@ internal fn KnownRoutes.replace(edit self, failed: u64, spare: u64, survey: Surv
     }
   }
 
-  prove every was in @entries { kept.has(was) == @must_keep(was, failed, spare) }
-  prove every at, was in kept {
-    entries[at].label == was.label
-      and entries[at].identities == replaced(was.identities, failed, spare)
-  }
-
-  prove every at, one in kept {
-    every later, other in kept {
-      one.collides(other, failed, spare)
-        == (one.label != other.label and entries[at].identities == entries[later].identities)
-    }
-  } by {
-    ends_up_the_same(one, other, failed, spare)
-  }
-
-  prove every was in kept { @entries.has(was) and @must_keep(was, failed, spare) }
-  prove has_duplicates(entries) == any one in kept {
-    any other in kept { one.collides(other, failed, spare) }
-  }
-
-  prove has_duplicates(entries) == @has_clash(failed, spare)
+  proof duplicates_are_clashes(self, kept, entries, failed, spare)
   if has_duplicates(entries) { fail :duplicate_route }
 
   altered = @entries.filter(entry => entry.identities.has(failed)).map(entry => entry.label)
@@ -374,13 +356,6 @@ internal fn KnownRoutes.replace(edit self, failed: u64, spare: u64, survey: Surv
 fn KnownRoutes.is_displaced(self, entry: Entry, failed: u64, spare: u64) -> Bool {
   proved require failed != spare
   claim result == not @must_keep(entry, failed, spare)
-
-  prove every other in @entries {
-    (other.label != entry.label and replaced(other.identities, failed, spare) == entry.identities)
-      == (entry.collides(other, failed, spare) and not entry.identities.has(failed))
-  } by {
-    ends_up_the_same(entry, other, failed, spare)
-  }
 
   @remembered.has(entry.label) and @entries.any(other => {
     other.label != entry.label and replaced(other.identities, failed, spare) == entry.identities
@@ -402,16 +377,6 @@ fn Entry.with_spare(self, failed: u64, spare: u64, survey: Survey?) -> Entry {
 
 fn replaced(identities: [u64], failed: u64, spare: u64) -> List<u64> {
   identities.map(identity => if identity == failed { spare } else { identity })
-}
-
-proof fn ends_up_the_same(one: Entry, other: Entry, failed: u64, spare: u64) {
-  require failed != spare
-  claim one.collides(other, failed, spare)
-    == (one.label != other.label
-      and replaced(one.identities, failed, spare) == replaced(other.identities, failed, spare))
-  claim (replaced(one.identities, failed, spare) == one.identities)
-    == not one.identities.has(failed)
-  claim not replaced(other.identities, failed, spare).has(failed)
 }
 
 fn has_duplicates(entries: [Entry]) -> Bool {
