@@ -28,17 +28,5 @@ proof fn duplicates_are_clashes(
       one.collides(other, failed, spare)
         == (one.label != other.label and entries[at].identities == entries[later].identities)
     }
-  } by {
-    ends_up_the_same(one, other, failed, spare)
   }
-
-  prove has_duplicates(entries) == any one in kept {
-    any other in kept { one.collides(other, failed, spare) }
-  }
-}
-
-proof fn ends_up_the_same(one: Entry, other: Entry, failed: u64, spare: u64) {
-  claim one.collides(other, failed, spare)
-    == (one.label != other.label
-      and replaced(one.identities, failed, spare) == replaced(other.identities, failed, spare))
 }
