@@ -83,15 +83,29 @@ A route that you add is *planned*. The packet that confirms the current route ma
 |-|-|
 | `collector.add_route(identities)` | Returns the route's label. A route that's already known keeps its label, and becomes planned. Fails if it has over 255 hops, an identity is too wide, or there's no room. |
 | `collector.forget_route(label)` | Forgets a route of either kind. Fails if the label isn't known. |
+| `collector.replace_identity(failed, spare)` | Puts the spare's identity wherever a known route has the failed relay's, and returns the labels of the routes that it altered, in order. Fails if either identity is too wide, or if two routes would become the same, as below. |
 | `collector.known_routes()` | Returns each route's `label`, `identities` and `is_planned`, in order of label, for you to save. Adding one to a new collector makes it planned, under a new label. |
 | `collector.candidates()` | Returns, in order, the labels of the routes that would have sent all of the current route's packets, even those from before they were added. Late and refused packets have no say. There are none before the first packet, and after a change every route is judged afresh. |
-| `collector.recognized()` | Returns the only candidate's label if the current route is confirmed, or if 56 packets for each piece of an identity have counted for it, since it became known and since the last change. Otherwise it's none. Packets count as they do toward confirming, but the route needn't be complete. So repeats, overtaken packets and the one that starts a route don't. |
+| `collector.recognized()` | Returns the only candidate's label if the current route is confirmed, or if 56 packets for each piece of an identity have counted for it, since it became known or was last altered, and since the last change. Otherwise it's none. Packets count as they do toward confirming, but the route needn't be complete. So repeats, overtaken packets and the one that starts a route don't. |
 
 A refusal is a `KnownRouteError` that says why. It changes nothing, and uses no label.
 
-**A sole candidate isn't yet proof.** The packets may be taking an unknown route that has looked the same so far, so wait for `recognized()` before you rely on it. If the hash behaves as if random, and losses don't depend on the field, each wrong route gets that far less than once in a million times. Those odds add up over the known routes: from one change to the next, a wrong one is recognized less than once in 250,000 times among 4, and less than once in 15,000 among 64. And like a confirmed route, a recognized one stands after a real change until a packet shows the difference.
+**A sole candidate isn't yet proof.** The packets may be taking an unknown route that has looked the same so far, so wait for `recognized()` before you rely on it. If the hash behaves as if random, and losses don't depend on the field, each wrong route gets that far less than once in a million times. Those odds add up over the known routes: from one change to the next, a wrong one is recognized less than once in 250,000 times among 4, and less than once in 15,000 among 64. Each time that a route is altered, it counts as one more. And like a confirmed route, a recognized one stands after a real change until a packet shows the difference.
 
 **If the route changes unnoticed while it's being learned, there may be no candidate until the change is reported.** The current route is then a blend, which no known route would have sent, and losing a candidate isn't itself a change. On 255 relays, that can take hundreds of packets.
+
+### When a spare takes over
+A spare has another identity, so every known route through its pylon is out of date. One call mends them all, before or after the spare's packets arrive:
+
+```stet
+altered = collector.replace_identity(310, 777)  // The labels of the routes that passed 310.
+```
+
+An altered route keeps its label, stays planned or remembered, and keeps its place in the order of giving way until it's next recognized. It's judged at once by the current route's packets, and its count toward recognizing starts again from 0, while the other routes' counts go on. If no known route has the failed identity, or the two are equal, nothing changes and the list is empty, even with no room.
+
+The current route is left as it is, so the spare's packets still show a change. And the replacement is done once: a route that's added or remembered later may have the failed identity.
+
+**No two known routes may become the same.** If the spare's packets were confirmed before your call, their route may already be remembered under a new label. It then gives way to the altered route that matches it, and its label is no longer known. If any other two would be the same, because each is planned or would be altered, the call is refused with `:duplicate_route`. Forget one of the two, and call again.
 
 ## What's proved
 These hold for every scheme and route. The claims about a whole run of packets are in proved.stet.
@@ -108,15 +122,17 @@ These hold for every scheme and route. The claims about a whole run of packets a
 - **A packet is late** just when it was sent no later than the one that showed the last change, and no run of packets has been taken for a restart since. With a width, that holds however often the counter wraps, so long as it isn't reset and each packet arrives less than half the range from the newest. Without one, a higher number is taken to have been sent later. A late packet leaves the route as it was.
 - **A route is `:learning` just while a hop is unknown,** and `unknown_hops` and `identities` agree with its `hops`.
 - **Repeats never confirm a route,** on any lap of the counter. That takes 56 agreeing packets for each piece after the route is complete, each ahead of the newest, and with a number that the route hadn't been given. Without a width, that many always do confirm it if each has a higher number than any before it. With one, they do if each is ahead of the newest and less than a lap from the route's earliest packet, wherever a wrap falls. That's proved for runs with no restart, in which each packet arrives less than half the range from the newest.
-- **Known routes alter nothing else.** Whatever the room, and whatever is added or forgotten, the hops, the status, the outcomes and which packets are refused are those of a collector with no room, apart from `change.recognized`. So all of the above holds with known routes too.
-- **A known route is a candidate just when it would have sent all of the current route's packets,** once one has arrived, and whenever the route was added.
-- **Only a sole candidate is recognized, and repeats never count toward it.** Unless the current route is confirmed, that takes 56 packets for each piece, since the route became known and since the last change, each with a number that the current route hadn't been given. A sole candidate is always recognized if the current route is confirmed. Without a width, it also is after that many packets that each have a higher number than any before. A change has the label that was recognized just before it.
-- **A route only gives way if it's remembered and the room is full.** There are never more known routes than the room, no two are the same, and no label is reused. Adding and forgetting are refused just for the reasons above, or once all 2^63 - 1 labels are used, and then change nothing. With those same limits, the packet that confirms a route makes it known, and no other packet does.
+- **Known routes alter nothing else.** Whatever the room, and whatever is added, forgotten or replaced, the hops, the status, the outcomes and which packets are refused are those of a collector with no room, apart from `change.recognized`. So all of the above holds with known routes too.
+- **A known route is a candidate just when it would have sent all of the current route's packets,** once one has arrived, and whenever the route was added or altered.
+- **Only a sole candidate is recognized, and repeats never count toward it.** Unless the current route is confirmed, that takes 56 packets for each piece, since the route became known or was last altered, and since the last change, each with a number that the current route hadn't been given. A sole candidate is always recognized if the current route is confirmed. Without a width, it also is after that many packets that each have a higher number than any before. A change has the label that was recognized just before it.
+- **A route only gives way if it's remembered,** and either the room is full or a replacement has made another route the same. There are never more known routes than the room, no two are the same, and no label is reused. Adding and forgetting are refused just for the reasons above, or once all 2^63 - 1 labels are used, and then change nothing. With those same limits, the packet that confirms a route makes it known, and no other packet does.
+- **A replacement puts the spare just where the failed relay was,** and returns just the altered routes' labels, in order. Those keep their labels, stay planned or remembered, and count from 0. The other routes and their counts are as they were, apart from a remembered one that gives way as above. It never uses up a label. It's refused just for the two reasons above, and then changes nothing.
+- **Once an identity has been replaced by a different one, no known route has it,** except one that's added or remembered later. That holds until you name it as the spare in another replacement.
 
 ## What's only tested
 - That the `suspects` include a relay that changed when the old route was a blend, and that a packet is only `:learned` if it says something new. model.tests checks the outcomes, evidence, hops and status against a search of every possible small route.
 - That a route is still confirmed after the sensor's numbers start over once.
-- Which of the remembered routes gives way, that a confirmed route is listed as remembered and not planned, and that enough packets recognize a route when there's a width. model.tests checks these too.
+- Which of the remembered routes gives way when the room is full, that a replacement keeps that order, that a confirmed route is listed as remembered and not planned, and that enough packets recognize a route when there's a width. model.tests checks these too.
 - The printed texts.
 - That the hash mixes well enough to learn a route in the packets that are listed below. The odds of a wrong route are worked out for an ideal hash, and are neither proved nor tested.
 
@@ -141,6 +157,8 @@ With no room, known routes add nothing to a packet's time. Otherwise every packe
 | 48 | 16 | 8 | 4 | 143 ns | 75 ns | 2 µs |
 | 48 | 16 | 8 | 64 | 321 ns | 133 ns | 2 µs |
 | 255 | 64 | 1 | 64 | 640 ns | 244 ns | 1771 µs |
+
+A replacement replays all that's been learned for each route that it alters, as Add does. The slowest case that was tried, with 64 altered routes on the last row's scheme, took about 150 ms.
 
 A known route takes 8 bytes for each hop, and about 80 more. So 64 routes take 30 KB with 48 hops, and 135 KB with 255.
 
