@@ -108,32 +108,52 @@ The current route is left as it is, so the spare's packets still show a change. 
 **No two known routes may become the same.** If the spare's packets were confirmed before your call, their route may already be remembered under a new label. It then gives way to the altered route that matches it, and its label is no longer known. If any other two would be the same, because each is planned or would be altered, the call is refused with `:duplicate_route`. Forget one of the two, and call again.
 
 ## What's proved
-These hold for every scheme and route. The claims about a whole run of packets are in proved.stet.
-- **No packet can stop a relay or a collector.** No call in the package panics, and `forward`, `observe` and `route` always finish. Running out of memory isn't covered.
+These hold for every scheme and route. The claims about a whole run of packets are in proved.stet. A route's *own packets* are the one that started it and all those since, apart from any that were late or refused.
+
+### Relays, and staying up
+- **No packet can stop a relay or a collector.** No call in the package panics, and `forward`, `observe` and `route` always finish. Running out of memory isn't covered. Nor is a setting that's out of range, such as a room of 65, which panics in your own code.
 - **A forwarded field always fits** in `field_bits`. A relay refuses only the identities and packets named above, and never allocates. It keeps no state, since `forward` can't edit it.
 - **Relays follow the wire format** below, at every hop. wire_format.stet has those formulas, written apart from the code.
-- **On an unchanged route,** no packet is refused if its number fits, none is late, no change is reported, and every hop that's reported as known is correct, whichever packets are lost, repeated or reordered.
-- **After a change, the same goes for the new route,** whatever the collector had seen before, except that packets may be late. While packets keep to the new route, at most one change is reported, and from then on every known hop is correct. Once a packet of the new route has shown the change, stragglers from the old one do no harm either, if they were sent before the new route's packets. That last part stops at a run of more than `max_out_of_order` packets behind the newest, all after the change and not counting copies, which is taken for a restart. With a width, it also stops at a packet that's half the range or more from the newest.
-- **Copies of the packet that just arrived never make the collector forget a change,** or report one, however many there are. They don't bring a restart nearer, or put one off.
-- **The route is just what its own packets settle,** whatever arrives. Some real route would have sent all of them, so a contradictory packet is never merged. A hop is known if all such routes have the same relay there, and unknown only if two of them differ.
-- **A change is only reported for a contradiction.** It has the old route as it stood and the packet as it arrived, and its evidence is `:different_length` just when their lengths differ. The new route is built from that packet alone.
-- **The evidence of a different field is true.** `expected` is the field that the old route would have given. The `suspects` are just the hops in the packet's field if that route was confirmed, and otherwise all of them. If the old route's packets could all have come through one line of relays, and this packet came through another, the two differ at one of the suspects.
-- **A packet that's `:agreed` rules no route out.**
-- **A packet is late** just when it was sent no later than the one that showed the last change, and no run of packets has been taken for a restart since. With a width, that holds however often the counter wraps, so long as it isn't reset and each packet arrives less than half the range from the newest. Without one, a higher number is taken to have been sent later. A late packet leaves the route as it was.
+
+### The current route
+- **On an unchanged route, every hop that's reported as known is correct,** whichever packets are lost, repeated or reordered. No change is reported, no packet is late, and none is refused if its number fits.
+- **Once a change to a new route has been reported, every known hop is correct again,** and no other change is reported while packets keep to that route. That holds whatever came before. But between a real change and its report, known hops may be wrong.
+- **The route is just what its own packets settle,** whatever arrives. Some line of relays could have sent all of them, so a contradictory packet is never merged. A hop is known if all such lines have the same relay there, and unknown only if two of them differ.
 - **A route is `:learning` just while a hop is unknown,** and `unknown_hops` and `identities` agree with its `hops`.
-- **Repeats never confirm a route,** on any lap of the counter. That takes 56 agreeing packets for each piece after the route is complete, each ahead of the newest, and with a number that the route hadn't been given. Without a width, that many always do confirm it if each has a higher number than any before it. With one, they do if each is ahead of the newest and less than a lap from the route's earliest packet, wherever a wrap falls. That's proved for runs with no restart, in which each packet arrives less than half the range from the newest.
-- **Known routes alter nothing else.** Whatever the room, and whatever is added, forgotten or replaced, the hops, the status, the outcomes and which packets are refused are those of a collector with no room, apart from `change.recognized`. So all of the above holds with known routes too.
-- **A known route is a candidate just when it would have sent all of the current route's packets,** once one has arrived, and whenever the route was added or altered.
-- **Only a sole candidate is recognized, and repeats never count toward it.** Unless the current route is confirmed, that takes 56 packets for each piece, since the route became known or was last altered, and since the last change, each with a number that the current route hadn't been given. A sole candidate is always recognized if the current route is confirmed. Without a width, it also is after that many packets that each have a higher number than any before. A change has the label that was recognized just before it.
-- **A route only gives way if it's remembered,** and either the room is full or a replacement has made another route the same. There are never more known routes than the room, no two are the same, and no label is reused. Adding and forgetting are refused just for the reasons above, or once all 2^63 - 1 labels are used, and then change nothing. With those same limits, the packet that confirms a route makes it known, and no other packet does.
-- **A replacement puts the spare just where the failed relay was,** and returns just the altered routes' labels, in order. Those keep their labels, stay planned or remembered, and count from 0. The other routes and their counts are as they were, apart from a remembered one that gives way as above. It never uses up a label. It's refused just for the two reasons above, and then changes nothing.
-- **Once an identity has been replaced by a different one, no known route has it,** except one that's added or remembered later. That holds until you name it as the spare in another replacement.
+- **A packet that's `:agreed` rules no route out.**
+- **A change is only reported for a contradiction.** It has the old route as it stood and the packet as it arrived, and its evidence is `:different_length` just when their lengths differ. The new route is built from that packet alone.
+- **The evidence of a different field is true.** `expected` is the field that the old route would have given. The `suspects` are just the hops in the packet's field if that route was confirmed, and otherwise all of them. If the old route's own packets all came through the same relays, one of the suspects has changed.
+
+### Late packets, repeats and confirming
+- **A packet is late just when it was sent no later than the one that showed the last change.**\* Without a width, a higher number is taken to have been sent later. A late packet leaves the route as it was.
+- **Stragglers from the old route do no harm once the change has been reported,**\* if they were sent before the new route's packets.
+- **Copies of the packet that just arrived never make the collector forget a change,** or report one, however many there are. They don't bring a restart nearer, or put one off.
+- **Repeats never confirm a route,** on any lap of the counter. Once the route is complete, confirming takes 56 agreeing packets for each piece of an identity. Each must be ahead of the newest, with a number that the route hasn't had.
+- **That many new packets do confirm it.** Without a width, that's proved if each has a higher number than any before it. With a width,\* it's proved if each is ahead of the newest, and less than a lap from the route's earliest packet.
+
+\* These hold until the collector takes the numbers to have started over, which is after more than `max_out_of_order` packets in a row behind the newest. With a width, they hold however often the counter wraps, so long as it isn't reset and each packet arrives less than half the range from the newest.
+
+### Known routes
+- **Known routes alter nothing else,** so all of the above holds with them too. Whatever is added, forgotten or replaced, the hops, the status, the outcomes and which packets are refused are those of a collector with no room, apart from `change.recognized`.
+- **A known route is a candidate just when it would have sent all of the current route's own packets,** once one has arrived. It doesn't matter when the route was added or altered.
+- **Only a sole candidate is recognized, and repeats never count toward it.** If the current route is confirmed, a sole candidate is always recognized. Otherwise it takes 56 packets for each piece, each with a number that the current route hasn't had. The count starts from 0 when the route becomes known or is altered, and at each change. Without a width, that many are always enough if each has a higher number than any before it.
+- **A change has the label that was recognized just before it.**
+- **There are never more known routes than the room,** no two are the same, and no label is reused.
+- **A planned route never gives way.** A remembered one only does when a route is added or remembered in a full room, or a replacement makes another route the same.
+- **The packet that confirms a route makes it known,** if there's room or a route can give way, and a label is left. No other packet makes a route known.
+- **Adding, forgetting and replacing are refused just when the table of calls says,** and a refusal changes nothing. A new route is also refused once all 2^63 - 1 labels are used.
+- **A replacement puts the spare just where the failed relay was,** and returns just the altered routes' labels, in order. Those routes keep their labels, and stay planned or remembered. The other routes and their counts are as they were, unless they give way. It never uses up a label.
+- **Once an identity has been replaced by a different one, no known route has it,** until you name it as the spare in another replacement. The exception is a route that's added or remembered later, which includes the current route if it's only confirmed after your call.
 
 ## What's only tested
-- That the `suspects` include a relay that changed when the old route was a blend, and that a packet is only `:learned` if it says something new. model.tests checks the outcomes, evidence, hops and status against a search of every possible small route.
-- That a route is still confirmed after the sensor's numbers start over once.
-- Which of the remembered routes gives way when the room is full, that a replacement keeps that order, that a confirmed route is listed as remembered and not planned, and that enough packets recognize a route when there's a width. model.tests checks these too.
-- The printed texts.
+model.tests checks the outcomes, evidence, hops, status and known routes against a search of every possible small route.
+- That the `suspects` include a relay that changed when the old route was a blend.
+- That a packet is only `:learned` if it says something new.
+- That a route is still confirmed after the sensor's numbers start over once. If they had also wrapped or jumped far ahead while it was being learned, even one restart can hold that up for a very long time.
+- That enough packets recognize a route when there's a width.
+- That just one remembered route gives way when the room is full, which one it is, and that a replacement keeps that order.
+- That a remembered route is listed as remembered, and only becomes planned if you add it.
+- That a refusal gives the right reason, and the printed texts.
 - That the hash mixes well enough to learn a route in the packets that are listed below. The odds of a wrong route are worked out for an ideal hash, and are neither proved nor tested.
 
 ## Cost
