@@ -31,6 +31,7 @@ internal spec fn HopSet.is_below(self, hop_count: Int) -> Bool {
 // Adds each of the other set's hops that's absent, and removes each that's present.
 internal fn HopSet.toggle(edit self, other: HopSet) {
   claim every hop: u8 { @has(hop) == ((old self).has(hop) != other.has(hop)) }
+  claim if other == HopSet {} { self == old self }
 
   for at in 0..4 { @words[at] ^= other.words[at] }
 }

@@ -335,7 +335,8 @@ internal fn KnownRoutes.replace(edit self, failed: u64, spare: u64, survey: Surv
 
   var kept = copy @entries
   kept.retain(entry => not @is_displaced(entry, failed, spare))
-  entries = kept.map(entry => entry.with_spare(failed, spare, survey))
+  var entries = copy kept
+  for edit entry in entries { entry = entry.with_spare(failed, spare, survey) }
   prove every at, one in kept {
     every later, other in kept {
       if at < later { one.label < other.label }
@@ -354,8 +355,7 @@ internal fn KnownRoutes.replace(edit self, failed: u64, spare: u64, survey: Surv
 // The spare's packets may have been remembered as a new route before the caller told of the spare.
 // That route gives way to the one that becomes the same, whose label the caller's records have.
 fn KnownRoutes.is_displaced(self, entry: Entry, failed: u64, spare: u64) -> Bool {
-  proved require failed != spare
-  claim result == not @must_keep(entry, failed, spare)
+  claim if failed != spare { result == not @must_keep(entry, failed, spare) }
 
   @remembered.has(entry.label) and @entries.any(other => {
     other.label != entry.label and replaced(other.identities, failed, spare) == entry.identities
@@ -379,12 +379,16 @@ fn replaced(identities: [u64], failed: u64, spare: u64) -> List<u64> {
   identities.map(identity => if identity == failed { spare } else { identity })
 }
 
-fn has_duplicates(entries: [Entry]) -> Bool {
-  claim result == any one in entries {
+spec fn any_are_same(entries: [Entry]) -> Bool {
+  any one in entries {
     any other in entries {
       one.label != other.label and one.identities == other.identities
     }
   }
+}
+
+fn has_duplicates(entries: [Entry]) -> Bool {
+  claim result == any_are_same(entries)
 
   entries.any(one => {
     entries.any(other => one.label < other.label and one.identities == other.identities)

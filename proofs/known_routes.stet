@@ -21,7 +21,7 @@ proof fn duplicates_are_clashes(
       and entries[at].identities == replaced(was.identities, failed, spare)
   }
 
-  claim has_duplicates(entries) == known.has_clash(failed, spare)
+  claim any_are_same(entries) == known.has_clash(failed, spare)
 
   prove every at, one in kept {
     every later, other in kept {
