@@ -51,9 +51,9 @@ pub type Collector {
   internal readonly numbering: Numbering,
   internal readonly survey: Survey? = none,
   internal readonly known: KnownRoutes,
-}
-  claim if @survey is some(survey) { survey.scheme == @scheme } else { @numbering.newest is none }
-  claim @known.scheme == @scheme and @known.agrees_with(@survey)
+} where known.scheme == scheme and (survey is not some(current) or current.scheme == scheme)
+  claim @survey is not none or @numbering.newest is none
+  claim @known.agrees_with(@survey)
 
 // Whether the current route could be the one through these relays.
 internal spec fn Collector.fits(self, identities: [u64]) -> Bool {
@@ -400,7 +400,7 @@ fn survey_from(scheme: Scheme, first: Packet) -> Survey {
         and clue.fits(scheme, identities))
   }
 
-  claim result.confirmations == 0
+  claim result.scheme == scheme and result.confirmations == 0
   claim result.seen.may_have(first.number) and result.seen.highest == first.number
 
   var survey = Survey.new(scheme, first.hop_count)

@@ -263,7 +263,7 @@ internal fn KnownRoutes.remember(edit self, survey: Survey) {
   claim @keeps(old self)
   claim @has_counted(old self, false)
 
-  identities = survey.route().identities() else panic("a confirmed route has every hop")
+  identities = survey.route().identities() else return  // A confirmed route has every hop.
   proof whole_route_fits(survey, identities)
   if @label_of(identities) is not none { return }
 
@@ -397,7 +397,7 @@ fn has_duplicates(entries: [Entry]) -> Bool {
 
 // Judges every known route afresh, by the packet that starts the current route.
 internal fn KnownRoutes.start_route(edit self, first: Clue, hop_count: u8) {
-  proved require first.piece < @scheme.piece_count()
+  require first.piece < @scheme.piece_count()
   claim @keeps(old self)
   claim every entry in @entries { entry.counted == 0 }
   claim every entry in @entries {
@@ -414,7 +414,7 @@ internal fn KnownRoutes.start_route(edit self, first: Clue, hop_count: u8) {
 
 // Drops the candidates that wouldn't have sent this packet.
 internal fn KnownRoutes.rule_out(edit self, clue: Clue) {
-  proved require clue.piece < @scheme.piece_count()
+  require clue.piece < @scheme.piece_count()
   claim @keeps(old self) and @entries.size == old @entries.size
   claim every at, was in old @entries {
     @entries[at]

@@ -22,14 +22,13 @@ internal spec fn xor_of(hops: HopSet, pieces: [u64]) -> u64 {
 
 // What `xor_of` gives, for code to call.
 internal fn mix(hops: HopSet, values: [u64]) -> u64 {
-  proved require values.size <= 255
   claim result == xor_of(hops, values)
 
   var mixed: u64 = 0
   for hop, value in values {
     invariant mixed == xor_of(hops, values[..hop])
 
-    mixed ^= if hops.has(u8(hop)) { value } else { 0 }
+    mixed ^= if hop < 256 and hops.has(u8(hop)) { value } else { 0 }
   }
 
   mixed
@@ -150,7 +149,7 @@ internal fn Peeler.piece_at(self, hop: u8) -> u64? {
     xor_of_one(HopSet.only(hop), hop, pieces)
   }
 
-  row = @rows[hop]
+  row = try @rows.get(hop)
   if row.hops == HopSet.only(hop) { row.value } else { none }
 }
 
@@ -200,9 +199,9 @@ internal fn Peeler.add(edit self, mixture: Mixture) -> Verdict {
     }
   }
 
-  // Peeling removed every hop that has a row, so this doesn't overwrite one.
-  prove not (old self).has_row(pivot)
-  @rows[pivot] = rest
+  // The pivot is on the route. Peeling removed every hop that has a row, so this overwrites none.
+  prove pivot < @rows.size and not (old self).has_row(pivot)
+  if edit @rows.get(pivot) is some(row) { row = rest }
 
   // The pivot is the only hop that gains a row.
   prove every hop: u8 { @has_row(hop) == (hop == pivot or (old self).has_row(hop)) }
@@ -238,7 +237,7 @@ fn Peeler.peel(self, mixture: Mixture) -> Mixture {
       }
 
       lowest = masks.first_set_bit(unvisited)
-      rest.mix_in(@rows[64 * at + lowest])
+      if @rows.get(64 * at + lowest) is some(row) { rest.mix_in(row) }
       unvisited = masks.clear_first_set_bit(unvisited)
       spec from = lowest + 1
     }

@@ -7,6 +7,10 @@
 pub module
 
 // No packet from the radio, and no call, can stop a relay or a collector.
+//
+// A caller that says this too can't use our claims to show that a guard never fails, though our own
+// proof can. So `stet check -v` has to prove each guard, from types and `require` lines. Where only
+// a claim rules a case out, the code tests for it, and its claims show that nothing is skipped.
 must not panic
 
 import ./collector

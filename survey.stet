@@ -44,7 +44,7 @@ internal spec fn Clue.field_from(self, scheme: Scheme, identities: [u64]) -> u64
 
 // What `fits` says, for code to call. Mixing whole identities mixes each of their pieces.
 internal fn Clue.admits(self, scheme: Scheme, identities: [u64]) -> Bool {
-  proved require @piece < scheme.piece_count() and identities.size <= 255
+  require @piece < scheme.piece_count()
   claim result == @fits(scheme, identities) by {
     piece_of_mix(scheme, @mixture.hops, identities, @piece)
   }
@@ -69,8 +69,7 @@ internal type Survey {
   internal readonly confirmations: Int = 0,
   // The numbers of the clues that were merged.
   internal readonly seen: SeenNumbers = SeenNumbers.new(),
-}
-  claim @peelers.size == @scheme.piece_count()
+} where peelers.size == scheme.piece_count()
   claim every piece, peeler in @peelers {
     peeler.hop_count() == @hop_count and peeler.is_within(@scheme.max_piece(piece))
   }
@@ -162,11 +161,12 @@ internal fn Survey.add(edit self, clue: Clue, is_newest: Bool, is_unused: Bool =
   claim if result is :learned { (old self).status() is :learning }
   claim if (old self).is_blank() { result is not :contradicted(_) }
 
+  status = @status()
   verdict = @peelers[clue.piece].add(clue.mixture)
   proof ranks_add_up(@peelers, @hop_count)
   match verdict {
-    :learned => @learned += 1
-    :agreed => if @status() is :complete and @counts(clue.number, is_newest, is_unused) {
+    :learned => if status is :learning { @learned += 1 }
+    :agreed => if status is :complete and @counts(clue.number, is_newest, is_unused) {
       @confirmations += 1
     }
     :contradicted(_) => return verdict
@@ -255,8 +255,8 @@ fn Survey.identity_at(self, hop: u8) -> u64? {
       one_more_piece(identities[hop], piece * @scheme.field_bits, @scheme.field_bits)
     }
 
-    proof piece_fits_its_place(@scheme, piece, value)
-    identity |= value << (piece * @scheme.field_bits)
+    // No bit is lost, since the claims say that this is the whole identity.
+    identity |= value <<% (piece * @scheme.field_bits)
   }
 
   identity

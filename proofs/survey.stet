@@ -16,13 +16,6 @@ proof fn enough_bits_are_all(word: u64, bits: Bits, count: Int) {
   claim if fits_in(word, bits) and count >= bits { low_bits(word, count) == word }
 }
 
-proof fn piece_fits_its_place(scheme: Scheme, piece: Piece, value: u64) {
-  require piece < scheme.piece_count(), fits_mask(value, scheme.max_piece(piece))
-
-  spec shift = piece * scheme.field_bits
-  claim shift < scheme.identity_bits and value <= u64.max_value() >> shift
-}
-
 proof fn learning_while_open(survey: Survey) {
   claim (survey.status() is :learning) == any peeler in survey.peelers {
     any hop: u8 { peeler.is_open(hop) }

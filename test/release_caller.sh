@@ -3,7 +3,8 @@
 # that could be anything. So it has to prove the package's claims for itself.
 #
 # It does that without proofs/found/, which `stet add` leaves out. A proof that only just passes in
-# the package can fail there, and the cure is to give it smaller steps.
+# the package can fail there, and the cure is to give it smaller steps. If a call "may panic", see
+# the comment above `must not panic` in routemix.stet.
 set -eu
 
 package=$PWD
