@@ -61,3 +61,29 @@ test "the next label and the order of giving way go on as they were" {
   expect collector.add_route([50]) == 4 and collector.add_route([60]) == 5
   expect collector.known_routes().map(route => route.label) == [1, 4, 5]
 }
+
+type Few = u8 where it <= 4
+type Errand = follow(Few) | add(Few) | forget(Few) | replace(Few, Few)
+type Errands = List<Errand> where it.size <= 12
+
+// New routes are added until none can be, to see which label each gets and which route goes.
+test "after any history, a restored collector gives out labels and room as the old one would" (
+  room: Few,
+  errands: Errands,
+) {
+  var collector = Collector.new(byte_scheme, max_known_routes: room)
+  for at, errand in errands {
+    match errand {
+      :follow(relay) => feed(edit collector, [10, relay], u64(200 * at), u64(200 * at + 199))
+      :add(relay) => _ = collector.add_route([10, relay]) catch _ { continue }
+      :forget(label) => collector.forget_route(label) catch _ { continue }
+      :replace(failed, spare) => _ = collector.replace_identity(failed, spare) catch _ { continue }
+    }
+  }
+
+  var next = restored(collector, room)
+  for relay in u64(0)..=room {
+    expect next.known_routes() == collector.known_routes()
+    expect (next.add_route([relay]) catch _ { 0 }) == (collector.add_route([relay]) catch _ { 0 })
+  }
+}
