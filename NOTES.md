@@ -25,6 +25,8 @@
 17. A planned route never gives way, no label is used twice, and no two known routes are the same.
 18. Once an identity has been replaced by a different one, no known route has it, until such a route is added or remembered, or the identity is itself the spare in a later replacement.
 19. A replacement never uses up a label.
+20. A label that was used before saving is never given to another route after restoring.
+21. A program that imports the package can rely on its claims, or say `must not panic`, and still be released.
 
 ## Other rules
 - A long run of differing old numbers is a restart, even if it was really a replay. A restart forgets the last change.
@@ -42,3 +44,4 @@
 - A route with several faults is refused for the first of these: too many hops, an identity that's too wide, no room.
 - A replacement with an identity that's too wide is refused for that, even if the two are equal or no route has the old one.
 - Labels end at 2^63 - 1, since none is reused. After that a new route is refused, or isn't remembered.
+- Saved routes don't record their scheme or room, so they restore under any that they fit. They have to be in order of label, as they were saved. Data with several faults is refused for lack of room first, then for the first faulty route, and last for its order of giving way.

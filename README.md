@@ -84,7 +84,7 @@ A route that you add is *planned*. The packet that confirms the current route ma
 | `collector.add_route(identities)` | Returns the route's label. A route that's already known keeps its label, and becomes planned. Fails if it has over 255 hops, an identity is too wide, or there's no room. |
 | `collector.forget_route(label)` | Forgets a route of either kind. Fails if the label isn't known. |
 | `collector.replace_identity(failed, spare)` | Puts the spare's identity wherever a known route has the failed relay's, and returns the labels of the routes that it altered, in order. Fails if either identity is too wide, or if two routes would become the same, as below. |
-| `collector.known_routes()` | Returns each route's `label`, `identities` and `is_planned`, in order of label, for you to save. Adding one to a new collector makes it planned, under a new label. |
+| `collector.known_routes()` | Returns each route's `label`, `identities` and `is_planned`, in order of label. Adding one to a new collector makes it planned, under a new label, so restore them as below to keep their labels. |
 | `collector.candidates()` | Returns, in order, the labels of the routes that would have sent all of the current route's packets, even those from before they were added. Late and refused packets have no say. There are none before the first packet, and after a change every route is judged afresh. |
 | `collector.recognized()` | Returns the only candidate's label if the current route is confirmed, or if 56 packets for each piece of an identity have counted for it, since it became known or was last altered, and since the last change. Otherwise it's none. Packets count as they do toward confirming, but the route needn't be complete. So repeats, overtaken packets and the one that starts a route don't. |
 
@@ -106,6 +106,25 @@ An altered route keeps its label, stays planned or remembered, and keeps its pla
 The current route is left as it is, so the spare's packets still show a change. And the replacement is done once: a route that's added or remembered later may have the failed identity.
 
 **No two known routes may become the same.** If the spare's packets were confirmed before your call, their route may already be remembered under a new label. It then gives way to the altered route that matches it, and its label is no longer known. If any other two would be the same, because each is planned or would be altered, the call is refused with `:duplicate_route`. Forget one of the two, and call again.
+
+### Saving and restoring
+To keep the labels when your program restarts, save the known routes, and start the next collector from them:
+
+```stet
+text = json.encode(collector.save_routes())  // Store this wherever you like.
+
+saved = json.decode<SavedRoutes>(text)
+var next = Collector.restore(scheme, saved, max_known_routes: 4)
+```
+
+| Call | What it does |
+|-|-|
+| `collector.save_routes()` | Returns a `SavedRoutes`, which is plain data. It has the `routes` as `known_routes()` lists them, the remembered ones' labels in their order of `giving_way`, and the `last_label` that was given out. |
+| `Collector.restore(scheme, saved, …)` | Takes the same settings as `Collector.new`, which needn't be the old collector's. Fails with a `RestoreError` that says why if there are more routes than the room, an identity is too wide, or no collector could have saved the data, as when two routes or labels are the same. |
+
+Each route keeps its label, and stays planned or remembered. The order of giving way and the next label go on as they were. The current route isn't saved, so there are no candidates before the first packet, and counts start from 0.
+
+**Save a new label before your records name it.** The new collector only knows of the labels that were used before saving, so it gives any later ones out again. A label is used when you add a route, or a packet confirms one.
 
 ## What's proved
 These hold for every scheme and route. The claims about a whole run of packets are in proved.stet. A route's *own packets* are the one that started it and all those since, apart from any that were late or refused.

@@ -5,6 +5,7 @@ import ./known_routes { KnownRoute, KnownRouteError, KnownRoutes, Label, Room }
 import ./numbering { Numbering }
 import ./relay { Packet }
 import ./route { Route, Status }
+import ./saved_routes { RestoreError, SavedRoutes }
 import ./scheme { Bits, Scheme }
 import ./survey { Clue, Survey }
 
@@ -95,6 +96,35 @@ pub fn Collector.new(
   }
 }
 
+// A new collector, whose known routes and labels go on from those that `save_routes` gave. The
+// settings are as for `new`, and needn't be the old collector's, so long as the routes fit them.
+pub fn Collector.restore(
+  scheme: Scheme,
+  saved: SavedRoutes,
+  max_out_of_order: Size = 64,
+  number_bits: Bits? = none,
+  max_known_routes: Room = 0,
+) -> Collector fails RestoreError {
+  claim succeeds == saved.fits(scheme, max_known_routes)
+  claim if succeeds {
+    result.scheme == scheme
+      and result.numbering == Collector.new(scheme, max_out_of_order, number_bits).numbering
+      and not result.has_route()
+  }
+
+  claim if succeeds {
+    result.known.room == max_known_routes
+      and result.known.is_saved_as(saved)
+      and every entry in result.known.entries { entry.counted == 0 }
+  }
+
+  Collector {
+    scheme,
+    numbering: Numbering.new(Counter { bits: number_bits }, max_out_of_order),
+    known: KnownRoutes.restore(scheme, max_known_routes, saved),
+  }
+}
+
 // The current route, or none before the first packet.
 pub fn Collector.route(self) -> Route? {
   claim terminates
@@ -130,6 +160,17 @@ pub fn Collector.known_routes(self) -> List<KnownRoute> {
   }
 
   @known.list()
+}
+
+// What `restore` needs to go on with the known routes. The current route isn't part of it.
+pub fn Collector.save_routes(self) -> SavedRoutes {
+  claim @known.is_saved_as(result) and result.fits(@scheme, @known.room)
+
+  SavedRoutes {
+    routes: @known.list(),
+    giving_way: @known.remembered,
+    last_label: @known.last_label,
+  }
 }
 
 // The known routes that would have sent all of the current route's packets, in order of label.

@@ -1,6 +1,7 @@
 // The routes that a collector knows by label, which it keeps beside the current route.
 
 import ./route { Status }
+import ./saved_routes { RestoreError, SavedRoutes }
 import ./scheme { Scheme }
 import ./survey { Clue, Survey, packets_to_confirm, whole_route_fits }
 
@@ -130,6 +131,18 @@ internal spec fn KnownRoutes.agrees_with(self, survey: Survey?) -> Bool {
   }
 }
 
+// Whether `saved` has just these routes, with their labels and kinds, and says what comes next.
+internal spec fn KnownRoutes.is_saved_as(self, saved: SavedRoutes) -> Bool {
+  saved.last_label == @last_label
+    and saved.giving_way == @remembered
+    and saved.routes.size == @entries.size
+    and every at, entry in @entries {
+      saved.routes[at].label == entry.label
+        and saved.routes[at].identities == entry.identities
+        and saved.routes[at].is_planned == not @remembered.has(entry.label)
+    }
+}
+
 // Whether `after` is `before`, with the spare wherever the failed relay was.
 internal spec fn has_spare(after: [u64], before: [u64], failed: u64, spare: u64) -> Bool {
   after.size == before.size and every hop, identity in before {
@@ -193,6 +206,24 @@ internal spec fn KnownRoutes.has_replaced(
 
 internal fn KnownRoutes.new(scheme: Scheme, room: Room) -> KnownRoutes {
   KnownRoutes { scheme, room }
+}
+
+// No route is a candidate, since there's no current route yet.
+internal fn KnownRoutes.restore(scheme: Scheme, room: Room, saved: SavedRoutes) -> KnownRoutes
+    fails RestoreError {
+  claim succeeds == saved.fits(scheme, room)
+  claim if succeeds { result.scheme == scheme and result.room == room }
+  claim if succeeds { result.is_saved_as(saved) }
+  claim if succeeds {
+    every entry in result.entries { not entry.is_candidate and entry.counted == 0 }
+  }
+
+  saved.check(scheme, room)
+  entries = saved.routes.map(route => {
+    Entry { label: route.label, identities: route.identities, is_candidate: false }
+  })
+
+  KnownRoutes { scheme, room, entries, remembered: saved.giving_way, last_label: saved.last_label }
 }
 
 internal fn KnownRoutes.list(self) -> List<KnownRoute> {

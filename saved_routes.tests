@@ -1,9 +1,8 @@
 // These go through the collector, as a caller does.
 
+import json
 import ./collector { Collector }
-import ./known_routes { KnownRoute, Label, Room }
 import ./network { send }
-import ./scheme { Scheme }
 
 const byte_scheme = Scheme { field_bits: 8, identity_bits: 16 }
 
@@ -29,10 +28,10 @@ fn remembered(label: Label, identities: [u64]) -> KnownRoute {
   KnownRoute { label, identities, is_planned: false }
 }
 
+// The routes go through text on the way, as a caller's would.
 fn restored(collector: Collector, room: Room) -> Collector {
-  var next = Collector.new(byte_scheme, max_known_routes: room)
-  for route in collector.known_routes() { _ = next.add_route(route.identities) }
-  next
+  saved = json.decode<SavedRoutes>(json.encode(collector.save_routes()))
+  Collector.restore(collector.scheme, saved, max_known_routes: room)
 }
 
 test "restored routes keep their labels, and stay remembered" {
@@ -87,3 +86,92 @@ test "after any history, a restored collector gives out labels and room as the o
     expect (next.add_route([relay]) catch _ { 0 }) == (collector.add_route([relay]) catch _ { 0 })
   }
 }
+
+fn b_and_c() -> SavedRoutes { after_routes(2, [route_a, route_b, route_c]).save_routes() }
+
+fn restore(saved: SavedRoutes) -> Collector {
+  Collector.restore(byte_scheme, saved, max_known_routes: 2)
+}
+
+// Callers have files of this, so it has to stay readable.
+expect json.encode(b_and_c())
+  == `{"routes":[{"label":2,"identities":[10,15,20],"is_planned":false},`
+    + `{"label":3,"identities":[10,30],"is_planned":false}],"giving_way":[2,3],"last_label":3}`
+
+expect json.try_decode<SavedRoutes>(`{"routes":[],"giving_way":[]}`) is none
+
+test "routes that don't fit the new room or scheme are refused" {
+  expect Collector.restore(byte_scheme, b_and_c(), max_known_routes: each(0, 1)) fails :no_room
+  narrow = Scheme { field_bits: 8, identity_bits: 4 }
+  expect Collector.restore(narrow, b_and_c(), max_known_routes: 2) fails :identity_too_wide(2)
+}
+
+test "routes that fit are restored, whatever the new settings" {
+  scheme = Scheme { field_bits: 1, identity_bits: 5, key: 7 }
+  collector = Collector.restore(scheme, b_and_c(), 3, 16, 64)
+  expect collector.save_routes() == b_and_c()
+  expect collector.numbering == Collector.new(scheme, 3, 16).numbering
+  expect restored(Collector.new(scheme), 0) == Collector.new(scheme)
+}
+
+test "a route that no collector could have saved is refused" {
+  var saved = b_and_c()
+  saved.routes[1].label = 2
+  expect restore(saved) fails :duplicate_label(2)
+  saved.routes[1].label = 1
+  expect restore(saved) fails :labels_out_of_order(2, 1)
+  saved.routes[1].label = 0
+  expect restore(saved) fails :label_out_of_range(0)
+  saved.routes[1].label = 4
+  expect restore(saved) fails :label_out_of_range(4)
+
+  saved.routes[1] = remembered(3, route_b)
+  expect restore(saved) fails :duplicate_route(2, 3)
+  saved.routes[1] = remembered(3, List.filled(256, u64(1)))
+  expect restore(saved) fails :too_many_hops(3)
+
+  expect restore(SavedRoutes {
+    routes: [],
+    giving_way: [],
+    last_label: -1,
+  }) fails :label_out_of_range(-1)
+}
+
+test "the order of giving way has to have just the remembered routes" {
+  var saved = b_and_c()
+  giving_way: List<Label> = each([], [2], [2, 2], [2, 3, 2], [1, 2, 3])
+  expect restore(SavedRoutes { ..saved, giving_way }) fails :wrong_giving_way
+  saved.routes[0].is_planned = true
+  expect restore(saved) fails :wrong_giving_way
+}
+
+test "the widest identities and the last label survive, and labels still never wrap" {
+  routes = [remembered(1, []), remembered(Int.max_value(), List.filled(255, u64.max_value()))]
+  saved = SavedRoutes { routes, giving_way: [Int.max_value(), 1], last_label: Int.max_value() }
+  scheme = Scheme { field_bits: 8, identity_bits: 64 }
+  var collector = restored(Collector.restore(scheme, saved, max_known_routes: 3), 3)
+  expect collector.save_routes() == saved
+  expect collector.add_route(route_a) fails :no_labels_left
+}
+
+const errors: List<RestoreError> = [
+  :no_room,
+  :identity_too_wide(2),
+  :too_many_hops(2),
+  :label_out_of_range(0),
+  :duplicate_label(2),
+  :labels_out_of_order(3, 2),
+  :duplicate_route(2, 3),
+  :wrong_giving_way,
+]
+
+expect errors.map(error => "{error}") == [
+  "there are more saved routes than max_known_routes",
+  "an identity on saved route 2 doesn't fit in the scheme's identity_bits",
+  "saved route 2 has more than 255 hops",
+  "the saved label 0 isn't from 1 to last_label",
+  "two saved routes have the label 2",
+  "saved route 3 is listed before 2",
+  "saved routes 2 and 3 are the same",
+  "giving_way doesn't list just the remembered routes, once each",
+]

@@ -18,7 +18,8 @@ stet add "$package" grid/routemix >/dev/null
 cat >src/main.stet <<'END'
 must not panic
 
-import grid/routemix { Bits, Collector, Label, Packet, Relay, Room, Scheme }
+import json
+import grid/routemix { Bits, Collector, Label, Packet, Relay, Room, SavedRoutes, Scheme }
 
 pub fn forward(scheme: Scheme, identity: u64, packet: Packet) -> Packet {
   claim if succeeds { result.number == packet.number }
@@ -64,6 +65,17 @@ pub fn mend(edit collector: Collector, failed: u64, spare: u64) {
   _ = collector.replace_identity(failed, spare)
 }
 
+pub fn restart(collector: Collector, room: Room) -> Collector {
+  claim if room >= collector.known_routes().size { succeeds }
+  claim if succeeds { result.save_routes().last_label == collector.save_routes().last_label }
+
+  Collector.restore(collector.scheme, collector.save_routes(), max_known_routes: room)
+}
+
+pub fn load(scheme: Scheme, text: Str, room: Room) -> Collector {
+  Collector.restore(scheme, json.decode<SavedRoutes>(text), max_known_routes: room)
+}
+
 fn main() {
   scheme = Scheme { field_bits: 8, identity_bits: 16 }
   var collector = start(scheme, 64, none, 4)
@@ -71,6 +83,7 @@ fn main() {
   follow(edit collector, forward(scheme, 10, Packet { number: 0 }))
   mend(edit collector, 10, 11)
   forget(edit collector, label)
+  _ = load(scheme, json.encode(restart(collector, 4).save_routes()), 4)
 }
 END
 
