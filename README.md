@@ -163,6 +163,8 @@ These hold for every scheme and route. The claims about a whole run of packets a
 - **Adding, forgetting and replacing are refused just when the table of calls says,** and a refusal changes nothing. A new route is also refused once all 2^63 - 1 labels are used.
 - **A replacement puts the spare just where the failed relay was,** and returns just the altered routes' labels, in order. Those routes keep their labels, and stay planned or remembered. The other routes and their counts are as they were, unless they give way. It never uses up a label.
 - **Once an identity has been replaced by a different one, no known route has it,** until you name it as the spare in another replacement. The exception is a route that's added or remembered later, which includes the current route if it's only confirmed after your call.
+- **What's saved can be restored under the same scheme, in any room that holds it.** Restoring accepts just the data that fits and is consistent, and keeps its routes, labels, kinds, order of giving way and next label. The new collector has no current route, and its counts are 0.
+- **A label that was used before saving is never given to another route after restoring.** It only names the route that it named then, or what a later replacement made of that.
 
 ## What's only tested
 model.tests checks the outcomes, evidence, hops, status and known routes against a search of every possible small route.
@@ -172,7 +174,7 @@ model.tests checks the outcomes, evidence, hops, status and known routes against
 - That enough packets recognize a route when there's a width.
 - That just one remembered route gives way when the room is full, which one it is, and that a replacement keeps that order.
 - That a remembered route is listed as remembered, and only becomes planned if you add it.
-- That a refusal gives the right reason, and the printed texts.
+- That a refusal gives the right reason, the printed texts, and that saved routes read back from JSON.
 - That the hash mixes well enough to learn a route in the packets that are listed below. The odds of a wrong route are worked out for an ideal hash, and are neither proved nor tested.
 
 ## Cost

@@ -179,6 +179,24 @@ fn Model.check_replace(edit self, edit collector: Collector, failed: u64, spare:
   @check_known(collector)
 }
 
+// Swaps the collector for one that's restored from it, which has only the known routes and labels.
+fn Model.check_restore(edit self, edit collector: Collector) {
+  saved = collector.save_routes()
+  collector = Collector.restore(@scheme, saved, @max_out_of_order, @number_bits, @room)
+  self = Model {
+    scheme: @scheme,
+    max_out_of_order: @max_out_of_order,
+    number_bits: @number_bits,
+    room: @room,
+    known: @known.map(known => Known { route: known.route, recognized_at: known.recognized_at }),
+    labels_used: @labels_used,
+    clock: @clock,
+  }
+
+  expect collector.route() is none
+  @check_known(collector)
+}
+
 // A hop is in a packet's field if some change to that relay alone would alter the field.
 fn hops_in_field(scheme: Scheme, packet: Packet) -> List<Int> {
   List.filled_by(packet.hop_count, hop => Int(hop)).filter(hop => {
@@ -294,6 +312,7 @@ type Step =
   | replace_identity(Few, Few)
   | fit_spare
   | report_spare
+  | restore
 
 type Steps = List<Step> where it.size <= 16
 
@@ -367,6 +386,7 @@ fn compare(
         route = route.map(identity => if identity == failed { spare } else { identity })
       }
       :report_spare => model.check_replace(edit collector, failed, spare)
+      :restore => model.check_restore(edit collector)
     }
   }
 }
@@ -448,5 +468,25 @@ test "it agrees when spares are fitted, and reported early or late" {
   }
 
   number_bits: Bits? = if seed < 8 { none } else { 8 }
+  compare(World.all[seed % World.all.size], 3, number_bits, steps, seed, room: 2 + seed % 3)
+}
+
+test "it agrees when the collector is restored, again and again" {
+  seed = each(0..8)
+  var rng = random.new(seed), steps = List<Step>()
+  for _ in 0..12 {
+    back = u8(rng.below(5))
+    errands: List<Step> = [
+      :reroute,
+      :reroute,
+      :go_back(back),
+      :add_route(back),
+      :forget_route(back),
+    ]
+    steps += [errands[rng.below(errands.size)], :advance(80), :advance(80)]
+    if rng.below(2) == 0 { steps += [:restore, :advance(u8(1 + rng.below(80)))] }
+  }
+
+  number_bits: Bits? = if seed < 6 { none } else { 8 }
   compare(World.all[seed % World.all.size], 3, number_bits, steps, seed, room: 2 + seed % 3)
 }

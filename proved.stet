@@ -599,6 +599,43 @@ pub fn watch_failed_relay(
   collector.known_routes()
 }
 
+// `altered` has the labels that any replacement returned.
+pub data Sequel { known: List<KnownRoute>, altered: List<Label> }
+
+// What a collector saves can be restored in any room that holds it. Whatever then happens, a label
+// from before saving only names the route that it named then, or what a replacement made of that.
+pub fn watch_restored_labels(saver: Collector, room: Room, calls: [Call]) -> Sequel {
+  claim succeeds == (saver.known.entries.size <= room)
+  claim if succeeds {
+    every route in result.known {
+      route.label > saver.known.last_label
+        or saver.known.holds(route.label, route.identities)
+        or (saver.known.has(route.label) and result.altered.has(route.label))
+    }
+  }
+
+  var collector = Collector.restore(saver.scheme, saver.save_routes(), max_known_routes: room)
+  var altered = List<Label>()
+  for call in calls {
+    invariant collector.known.last_label >= saver.known.last_label
+    invariant every entry in collector.known.entries {
+      entry.label > saver.known.last_label
+        or saver.known.holds(entry.label, entry.identities)
+        or (saver.known.has(entry.label) and altered.has(entry.label))
+    }
+
+    match call {
+      :observe(packet) => _ = collector.observe(packet) catch _ { continue }
+      :replace_identity(failed, spare) => {
+        altered += collector.replace_identity(failed, spare) catch _ { continue }
+      }
+      else => run_errand(edit collector, call)
+    }
+  }
+
+  Sequel { known: collector.known_routes(), altered }
+}
+
 // Known routes alter nothing else. A collector with any room, whose caller adds, forgets and
 // alters any routes, says just what one with none does, apart from the label in a change.
 pub fn watch_twins(

@@ -118,3 +118,12 @@ test "only a route that became known after a replacement has the failed relay" {
   known = watch_failed_relay(collector, 10, 11, calls)
   expect known.map(route => (route.label, route.identities)) == [(1, [11, 21]), (2, [10, 21])]
 }
+
+test "a route that's added after restoring doesn't get a forgotten route's label" {
+  var saver = Collector.new(byte_scheme, max_known_routes: 2)
+  expect saver.add_route([10]) == 1 and saver.add_route([20]) == 2
+  saver.forget_route(2)
+  sequel = watch_restored_labels(saver, 2, [:add_route([30]), :replace_identity(10, 11)])
+  expect sequel.known.map(route => (route.label, route.identities)) == [(1, [11]), (3, [30])]
+  expect sequel.altered == [1]
+}
