@@ -37,6 +37,7 @@ type Model {
   earliest: i128? = none,            // The lowest of their places, or none after a restart.
   may_count: Int = 0,                // How many of them may count toward confirming the route.
   must_count: Int = 0,               // Those that have to: above all others, or on the first lap.
+  is_out_of_date: Bool = false,
   room: Room,
   known: List<Known> = [],
   labels_used: Int = 0,
@@ -75,6 +76,7 @@ fn Model.start_route(edit self, number: u64, place: i128, take candidates: List<
   @numbers = Set.of([number])
   @may_count = 0
   @must_count = 0
+  @is_out_of_date = false
   for edit known in @known { known = Known { ..known, may_count: 0, must_count: 0 } }
 }
 
@@ -142,6 +144,14 @@ fn Model.check_forget(edit self, edit collector: Collector, label: Label) {
   @check_known(collector)
 }
 
+// Whether this identity is at one of the current route's known hops, or in one of its candidates.
+fn Model.shows(self, identity: u64) -> Bool {
+  if @candidates.is_empty() { return false }
+
+  routes = @known.map(known => known.route.identities)
+  @hops().has(identity) or routes.any(route => @candidates.has(route) and route.has(identity))
+}
+
 fn Model.check_replace(edit self, edit collector: Collector, failed: u64, spare: u64) {
   var after = copy @known, altered = List<Label>()
   for edit known in after {
@@ -172,6 +182,7 @@ fn Model.check_replace(edit self, edit collector: Collector, failed: u64, spare:
     expect collector == before
   } else {
     expect collector.replace_identity(failed, spare) == altered
+    if failed != spare and @shows(failed) { @is_out_of_date = true }
     @known = after
   }
 
@@ -276,7 +287,7 @@ fn Model.check(edit self, edit collector: Collector, packet: Packet) {
 
   expect if route.status is :confirmed { @may_count >= @needed() } else { @must_count < @needed() }
 
-  if route.status is :confirmed and before.status() is not :confirmed {
+  if route.status is :confirmed and before.status() is not :confirmed and not @is_out_of_date {
     _ = @make_known(@candidates[0], is_planned: false)
   }
 
@@ -489,4 +500,22 @@ test "it agrees when the collector is restored, again and again" {
 
   number_bits: Bits? = if seed < 6 { none } else { 8 }
   compare(World.all[seed % World.all.size], 3, number_bits, steps, seed, room: 2 + seed % 3)
+}
+
+test "it agrees when a relay is replaced while its route is being learned" {
+  seed = each(0..12)
+  var rng = random.new(seed), steps = List<Step>()
+  for _ in 0..12 {
+    back = u8(rng.below(5))
+    moves: List<Step> = [:reroute, :go_back(back)]
+    errands: List<Step> = [:add_route(back), :restart, :lose(0), :lose(0)]
+    steps += [moves[rng.below(moves.size)], :advance(u8(1 + rng.below(8)))]
+    steps += [
+      :replace_identity(u8(rng.below(3)), u8(rng.below(3))),
+      errands[rng.below(errands.size)],
+    ]
+    steps += [:advance(80), :advance(80)]
+  }
+
+  compare(World.all[seed % World.all.size], 3, none, steps, seed, room: 2 + seed % 3)
 }

@@ -599,6 +599,44 @@ pub fn watch_failed_relay(
   collector.known_routes()
 }
 
+// If the failed relay was at a known hop or in a candidate when it was replaced, the current route
+// is out of date. No route is then remembered until the next change, whatever else is called, so
+// any route with a later label was added by the caller. This returns none if it isn't out of date.
+pub fn watch_out_of_date_route(
+  take collector: Collector,
+  failed: u64,
+  spare: u64,
+  calls: [Call],
+) -> List<KnownRoute>? {
+  proved require failed != spare
+  claim if succeeds and result is some(known) {
+    every route in known {
+      route.label <= old collector.known.last_label or route.is_planned
+    }
+  }
+
+  candidates = collector.candidates()
+  is_at_hop = collector.route() is some(route) and route.hops.has(failed)
+  is_in_candidate = collector.known_routes()
+    .any(known => { candidates.has(known.label) and known.identities.has(failed) })
+
+  if not is_at_hop and not is_in_candidate { return none }
+
+  spec last_label = collector.known.last_label
+  _ = collector.replace_identity(failed, spare)
+  for call in calls {
+    invariant every label in collector.known.remembered { label <= last_label }
+
+    if call is :observe(packet) {
+      if (collector.observe(packet) catch _ { continue }) is :changed(_) { break }
+    } else {
+      run_errand(edit collector, call)
+    }
+  }
+
+  collector.known_routes()
+}
+
 // `altered` has the labels that any replacement returned.
 pub data Sequel { known: List<KnownRoute>, altered: List<Label> }
 
