@@ -26,7 +26,8 @@
 18. Once an identity has been replaced by a different one, no known route has it, until such a route is added or remembered, or the identity is itself the spare in a later replacement.
 19. A replacement never uses up a label.
 20. A label that was used before saving is never given to another route after restoring.
-21. A program that imports the package can rely on its claims, or say `must not panic`, and still be released.
+21. A route that's out of date is never remembered.
+22. A program that imports the package can rely on its claims, or say `must not panic`, and still be released.
 
 ## Other rules
 - A long run of differing old numbers is a restart, even if it was really a replay. A restart forgets the last change.
@@ -40,6 +41,7 @@
 - Apart from its known routes, the collector keeps no history. An old route is handed to the caller once, in the change that ends it.
 - A packet counts toward recognizing a route as it does toward confirming, except that the current route needn't be complete. It counts for every candidate, even while there are several. A restart of the numbers keeps the counts, and so does adding a route that's already known.
 - Only the packet that confirms a route remembers it. If it found no room, or was then forgotten or gave way, it isn't remembered until it's confirmed again after a change.
+- A route stays out of date through a restart of the numbers, and through any later replacement, even one that puts the failed relay back. The caller can still add it. A refused replacement doesn't put a route out of date.
 - A route that's recognized because the caller added or forgot another, or replaced an identity, has been recognized as much as by a packet, when it comes to which gives way. So an altered route keeps its place in that order unless it's then recognized.
 - A route with several faults is refused for the first of these: too many hops, an identity that's too wide, no room.
 - A replacement with an identity that's too wide is refused for that, even if the two are equal or no route has the old one.

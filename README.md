@@ -77,7 +77,7 @@ if collector.recognized() == backup {
 }
 ```
 
-A route that you add is *planned*. The packet that confirms the current route makes it *remembered*, unless it's already known. Each has a label. Labels count up from 1, and are never reused. When there's no room, the remembered route that was last recognized longest ago gives way. A planned route never does. If none can, your route is refused, and a confirmed one isn't remembered. Known routes are kept beside the current route, and never fill in its hops.
+A route that you add is *planned*. The packet that confirms the current route makes it *remembered*, unless it's already known, or is out of date because of a spare, as below. Each has a label. Labels count up from 1, and are never reused. When there's no room, the remembered route that was last recognized longest ago gives way. A planned route never does. If none can, your route is refused, and a confirmed one isn't remembered. Known routes are kept beside the current route, and never fill in its hops.
 
 | Call | What it does |
 |-|-|
@@ -95,15 +95,19 @@ A refusal is a `KnownRouteError` that says why. It changes nothing, and uses no 
 **If the route changes unnoticed while it's being learned, there may be no candidate until the change is reported.** The current route is then a blend, which no known route would have sent, and losing a candidate isn't itself a change. On 255 relays, that can take hundreds of packets.
 
 ### When a spare takes over
-A spare has another identity, so every known route through its pylon is out of date. One call mends them all, before or after the spare's packets arrive:
+A spare has another identity, so every known route through its pylon is wrong. One call mends them all, before or after the spare's packets arrive:
 
 ```stet
 altered = collector.replace_identity(310, 777)  // The labels of the routes that passed 310.
 ```
 
-An altered route keeps its label, stays planned or remembered, and keeps its place in the order of giving way until it's next recognized. It's judged at once by the current route's packets, and its count toward recognizing starts again from 0, while the other routes' counts go on. If no known route has the failed identity, or the two are equal, nothing changes and the list is empty, even with no room.
+An altered route keeps its label, stays planned or remembered, and keeps its place in the order of giving way until it's next recognized. It's judged at once by the current route's packets, and its count toward recognizing starts again from 0, while the other routes' counts go on. If no known route has the failed identity, or the two are equal, no route is altered and the list is empty, even with no room.
 
-The current route is left as it is, so the spare's packets still show a change. And the replacement is done once: a route that's added or remembered later may have the failed identity.
+The current route keeps its hops, so the spare's packets still show a change. But it's *out of date* if, just before a call with two different identities that succeeds, the failed identity is at one of its known hops or in one of its candidates. That's so even if no known route is altered. **A route that's out of date is learned and confirmed as usual, but isn't remembered,** so it can't bring the failed relay back and push a mended route out. That lasts until the next change.
+
+The collector can only go by what it knew at the call, so that has two limits:
+- A route that showed no sign of the failed relay then may still be remembered with it. So may one that begins at a later change, and you can always add one.
+- A route that only had a candidate with the failed relay goes unremembered, even if it turns out not to pass that relay.
 
 **No two known routes may become the same.** If the spare's packets were confirmed before your call, their route may already be remembered under a new label. It then gives way to the altered route that matches it, and its label is no longer known. If any other two would be the same, because each is planned or would be altered, the call is refused with `:duplicate_route`. Forget one of the two, and call again.
 
@@ -159,10 +163,11 @@ These hold for every scheme and route. The claims about a whole run of packets a
 - **A change has the label that was recognized just before it.**
 - **There are never more known routes than the room,** no two are the same, and no label is reused.
 - **A planned route never gives way.** A remembered one only does when a route is added or remembered in a full room, or a replacement makes another route the same.
-- **The packet that confirms a route makes it known,** if there's room or a route can give way, and a label is left. No other packet makes a route known.
+- **The packet that confirms a route makes it known,** if it isn't out of date, there's room or a route can give way, and a label is left. No other packet makes a route known.
 - **Adding, forgetting and replacing are refused just when the table of calls says,** and a refusal changes nothing. A new route is also refused once all 2^63 - 1 labels are used.
 - **A replacement puts the spare just where the failed relay was,** and returns just the altered routes' labels, in order. Those routes keep their labels, and stay planned or remembered. The other routes and their counts are as they were, unless they give way. It never uses up a label.
-- **Once an identity has been replaced by a different one, no known route has it,** until you name it as the spare in another replacement. The exception is a route that's added or remembered later, which includes the current route if it's only confirmed after your call.
+- **Once an identity has been replaced by a different one, no known route has it,** until you name it as the spare in another replacement. The exception is a route that's added or remembered later.
+- **A route that's out of date is never remembered.** A replacement puts it out of date just when "When a spare takes over" says, and only a change ends that.
 - **What's saved can be restored under the same scheme, in any room that holds it.** Restoring accepts just the data that fits and is consistent, and keeps its routes, labels, kinds, order of giving way and next label. The new collector has no current route, and its counts are 0.
 - **A label that was used before saving is never given to another route after restoring.** It only names the route that it named then, or what a later replacement made of that.
 

@@ -52,8 +52,10 @@ pub type Collector {
   internal readonly numbering: Numbering,
   internal readonly survey: Survey? = none,
   internal readonly known: KnownRoutes,
+  // Whether a relay that the current route seemed to pass has since been replaced.
+  internal readonly is_out_of_date: Bool = false,
 } where known.scheme == scheme and (survey is not some(current) or current.scheme == scheme)
-  claim @survey is not none or @numbering.newest is none
+  claim @survey is not none or (@numbering.newest is none and not @is_out_of_date)
   claim @known.agrees_with(@survey)
 
 // Whether the current route could be the one through these relays.
@@ -229,7 +231,8 @@ pub fn Collector.forget_route(edit self, label: Label) fails KnownRouteError {
 }
 
 // Lets a spare take over from a failed relay in every known route, and returns the labels of those
-// that it altered, in order. The current route stays as its packets said.
+// that it altered, in order. The current route stays as its packets said, but if it shows the
+// failed relay, it's out of date until the next change, and won't be remembered.
 //
 // No two known routes may be the same. So a remembered route gives way if an altered one becomes
 // just what it already is, and the call is refused if any other two would be the same.
@@ -242,6 +245,9 @@ pub fn Collector.replace_identity(edit self, failed: u64, spare: u64) -> List<La
     result
       == (old @known.entries).filter(was => was.is_altered(failed, spare)).map(was => was.label)
   }
+
+  claim @is_out_of_date
+    == (old @is_out_of_date or (succeeds and failed != spare and (old self).shows(failed)))
 
   // No route is left with the failed relay, no label is used up, and no planned route is lost.
   claim if succeeds and failed != spare {
@@ -256,9 +262,18 @@ pub fn Collector.replace_identity(edit self, failed: u64, spare: u64) -> List<La
 
   if max(failed, spare) > @scheme.max_identity() { fail :identity_too_wide }
 
+  // This has to be asked first, since the replacement alters the candidates.
+  shows_failed = failed != spare and @shows(failed)
   altered = @known.replace(failed, spare, @survey)
+  if shows_failed { @is_out_of_date = true }
   @known.note_recognized(@status())
   altered
+}
+
+// Whether this identity is at one of the current route's known hops, or in one of its candidates.
+fn Collector.shows(self, identity: u64) -> Bool {
+  (@route() is some(route) and route.hops.has(identity))
+    or @known.entries.any(entry => entry.is_candidate and entry.identities.has(identity))
 }
 
 pub fn Collector.observe(edit self, packet: Packet) -> Outcome fails ImpossiblePacket {
@@ -360,9 +375,13 @@ pub fn Collector.observe(edit self, packet: Packet) -> Outcome fails ImpossibleP
 
   claim if succeeds and result is :late { @known == old @known }
 
-  // Only the packet that confirms a route can make one known, and it does unless there's no room.
+  // Only the packet that confirms a route can make one known, and it does unless there's no room,
+  // or the route is out of date. Only a change ends that.
+  claim @is_out_of_date == (old @is_out_of_date and not (succeeds and result is :changed(_)))
   claim @known.keeps(old @known)
-  claim if (old self).status() is not :confirmed and @status() is :confirmed {
+  claim if (old self).status() is not :confirmed
+      and @status() is :confirmed
+      and not @is_out_of_date {
     (old @known).is_full() or any entry in @known.entries { @fits(entry.identities) }
   } else {
     @known.last_label == old @known.last_label
@@ -407,7 +426,7 @@ pub fn Collector.observe(edit self, packet: Packet) -> Outcome fails ImpossibleP
 
         // It rules no route out, so it costs no candidate either.
         @known.note_packet(counts, survey.status())
-        if not was_confirmed and survey.status() is :confirmed {
+        if not was_confirmed and survey.status() is :confirmed and not @is_out_of_date {
           prove @known.is_full() == (old @known).is_full()
           @known.remember(survey)
           prove (old @known).is_full()
@@ -426,6 +445,7 @@ pub fn Collector.observe(edit self, packet: Packet) -> Outcome fails ImpossibleP
   recognized = @known.recognized(survey.status())
   change = Change { previous: survey.route(), packet, evidence, recognized }
   @survey = survey_from(@scheme, packet)
+  @is_out_of_date = false
   @numbering.note_change(packet.number)
   @known.start_route(clue, packet.hop_count)
   :changed(change)

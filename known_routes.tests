@@ -440,12 +440,21 @@ test "with the default room, a replacement alters nothing and isn't refused" {
   expect collector.replace_identity(10, 11) == [] and collector == Collector.new(byte_scheme)
 }
 
-test "a route that's remembered after a replacement may have the old identity" {
-  var watch = Watch.new(2, [route_a])
-  watch.feed(route_a, 0, 49)
-  expect watch.collector.replace_identity(10, 11) == [1]
-  watch.feed(route_a, 50, 199)
-  expect watch.collector.known_routes() == [planned(1, [11, 20]), remembered(2, route_a)]
+test "a route that showed no sign of the failed relay may still be remembered with it" {
+  var watch = Watch.new(2, [route_b])
+  watch.feed(route_a, 201, 201)
+  expect watch.unknown_hops() == 2 and watch.collector.replace_identity(10, 11) == [1]
+  watch.feed(route_a, 202, 399)
+  expect watch.collector.known_routes() == [planned(1, [11, 15, 20]), remembered(2, route_a)]
+}
+
+test "a route that only had a candidate with the failed relay isn't remembered" {
+  var watch = Watch.new(2, [route_q])
+  watch.feed(route_p, 2, 4)
+  expect watch.collector.candidates() == [1] and watch.collector.replace_identity(950, 951) == [1]
+  watch.feed(route_p, 5, 299)
+  expect watch.changes == [] and watch.confirmed.size == 1
+  expect watch.collector.known_routes().map(route => route.label) == [1]
 }
 
 test "a route that's recognized because of a replacement is the last to give way" {
@@ -558,4 +567,14 @@ test "a replacement of another identity, or of one by itself, leaves the route u
   watch.feed(route_a, 50, 199)
   expect watch.recognized == [(118, 1)]
   expect watch.collector.known_routes() == [remembered(1, route_a)]
+}
+
+test "a route stays out of date through other replacements and a restart, but can be added" {
+  var watch = Watch.new(4)
+  watch.feed(route_a, 1000, 1049)
+  expect watch.collector.replace_identity(10, 11) == []
+  expect watch.collector.replace_identity(each(11, 99), 10) == []
+  watch.feed(route_a, 0, 299)
+  expect watch.confirmed.size == 1 and watch.collector.known_routes() == []
+  expect watch.collector.add_route(route_a) == 1 and watch.collector.recognized() == 1
 }

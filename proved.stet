@@ -625,10 +625,15 @@ pub fn watch_out_of_date_route(
   spec last_label = collector.known.last_label
   _ = collector.replace_identity(failed, spare)
   for call in calls {
+    invariant collector.is_out_of_date
     invariant every label in collector.known.remembered { label <= last_label }
 
     if call is :observe(packet) {
-      if (collector.observe(packet) catch _ { continue }) is :changed(_) { break }
+      spec was = collector.known
+      outcome = collector.observe(packet) catch _ { continue }
+      prove collector.known.last_label == was.last_label
+      prove every label in collector.known.remembered { was.remembered.has(label) }
+      if outcome is :changed(_) { break }
     } else {
       run_errand(edit collector, call)
     }

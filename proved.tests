@@ -127,3 +127,12 @@ test "a route that's added after restoring doesn't get a forgotten route's label
   expect sequel.known.map(route => (route.label, route.identities)) == [(1, [11]), (3, [30])]
   expect sequel.altered == [1]
 }
+
+test "a route that's out of date is confirmed, and only the caller's route becomes known" {
+  var collector = Collector.new(byte_scheme, max_known_routes: 2)
+  for number in u64(0)..50 { _ = collector.observe(send(byte_scheme, [10, 20], number)) }
+  calls = calls_to_observe([10, 20], 50, 200) + [Call.add_route([7])]
+  known = watch_out_of_date_route(collector, 10, 11, calls)
+  expect known == [KnownRoute { label: 1, identities: [7], is_planned: true }]
+  expect watch_out_of_date_route(collector, 99, 11, calls) is none
+}
