@@ -578,3 +578,29 @@ test "a route stays out of date through other replacements and a restart, but ca
   expect watch.confirmed.size == 1 and watch.collector.known_routes() == []
   expect watch.collector.add_route(route_a) == 1 and watch.collector.recognized() == 1
 }
+
+fn refusal_text(take collector: Collector, failed: u64, spare: u64) -> Text? {
+  _ = collector.replace_identity(failed, spare) catch e { return "{e}" }
+  none
+}
+
+test "a refused replacement names the first two routes that clash" {
+  var watch = Watch.new(8)
+  watch.feed([11, 11], 0, 199)
+  var collector = watch.collector
+  routes: List<List<u64>> = [[10, 10], [40], [10, 11], [11, 10]]
+  for at, route in routes { expect collector.add_route(route) == at + 2 }
+
+  // Route 1 is the same as them too, but it would simply give way.
+  expect refusal_text(collector, 10, 11) == "the replacement would make routes 2 and 4 the same"
+  collector.forget_route(4)
+  expect refusal_text(collector, 10, 11) == "the replacement would make routes 2 and 5 the same"
+  collector.forget_route(5)
+  expect collector.replace_identity(10, 11) == [2]
+  expect collector.known_routes() == [planned(2, [11, 11]), planned(3, [40])]
+}
+
+test "of several clashes, the one with the lowest first label is named" {
+  collector = Watch.new(4, [route_a, [10], [11], [11, 20]]).collector
+  expect refusal_text(collector, 10, 11) == "the replacement would make routes 1 and 4 the same"
+}
