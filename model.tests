@@ -173,12 +173,22 @@ fn Model.check_replace(edit self, edit collector: Collector, failed: u64, spare:
       or routes.count(route => route == known.route.identities) == 1
   })
 
+  var clashes = List<(Label, Label)>()
+  for one in after {
+    for other in after {
+      if one.route.label < other.route.label and one.route.identities == other.route.identities {
+        clashes.push((one.route.label, other.route.label))
+      }
+    }
+  }
+
   before = collector
   if max(failed, spare).bit_width() > @scheme.identity_bits {
     expect collector.replace_identity(failed, spare) fails :identity_too_wide
     expect collector == before
-  } else if Set.of(routes).size < after.size {
-    expect collector.replace_identity(failed, spare) fails :duplicate_route
+  } else if clashes.min() is some((first, second)) {
+    text = ("{collector.replace_identity(failed, spare)}") catch e { "{e}" }
+    expect text == "the replacement would make routes {first} and {second} the same"
     expect collector == before
   } else {
     expect collector.replace_identity(failed, spare) == altered
@@ -518,4 +528,20 @@ test "it agrees when a relay is replaced while its route is being learned" {
   }
 
   compare(World.all[seed % World.all.size], 3, none, steps, seed, room: 2 + seed % 3)
+}
+
+// Routes of one-bit identities are all the same once one of the two has replaced the other.
+test "it agrees on which routes clash, when many do" {
+  seed = each(0..12)
+  var rng = random.new(seed), steps = List<Step>()
+  for _ in 0..10 {
+    steps.push(if rng.below(3) == 0 { :reroute } else { :swap_relay })
+    steps += if rng.below(2) == 0 { [Step.add_route(0)] } else { [:advance(80), :advance(80)] }
+  }
+
+  for _ in 0..8 {
+    steps += [:replace_identity(1, 0), :forget_route(u8(rng.below(5)))]
+  }
+
+  compare(each(World.long, World.two_pieces), 3, none, steps, seed, room: 8)
 }
