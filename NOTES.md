@@ -1,9 +1,7 @@
 # Notes
 
 ## Open questions
-1. **What should happen when replacing an identity would make two known routes the same?** The ticket doesn't say, and rule 17 forbids it. For now:
-   - If one is a remembered route that the call doesn't alter, it gives way to the altered one. That's the usual case, in which the spare's packets were confirmed and remembered before the operator made the call.
-   - Otherwise the call is refused, since it would have to drop a planned route or an altered one, and those keep their labels. The caller can forget one of the two, and call again.
+None.
 
 ## Rules that must always hold
 1. The field never grows, however many relays a packet passes.

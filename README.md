@@ -109,7 +109,7 @@ The collector can only go by what it knew at the call, so that has two limits:
 - A route that showed no sign of the failed relay then may still be remembered with it. So may one that begins at a later change, and you can always add one.
 - A route that only had a candidate with the failed relay goes unremembered, even if it turns out not to pass that relay.
 
-**No two known routes may become the same.** If the spare's packets were confirmed before your call, their route may already be remembered under a new label. It then gives way to the altered route that matches it, and its label is no longer known. If any other two would be the same, because each is planned or would be altered, the call is refused with `:duplicate_route`. Forget one of the two, and call again.
+**No two known routes may become the same.** If the spare's packets were confirmed before your call, their route may already be remembered under a new label. It then gives way to the altered route that matches it, and its label is no longer known. If any other two would be the same, because each is planned or would be altered, the call is refused with `:duplicate_route(first, second)`, which has their labels, lower first. Forget one of the two, and call again. Of several pairs, it gives the one with the lowest first label, and then the lowest second. It never names a remembered route that would simply give way.
 
 ### Saving and restoring
 To keep the labels when your program restarts, save the known routes, and start the next collector from them:
@@ -166,6 +166,7 @@ These hold for every scheme and route. The claims about a whole run of packets a
 - **The packet that confirms a route makes it known,** if it isn't out of date, there's room or a route can give way, and a label is left. No other packet makes a route known.
 - **Adding, forgetting and replacing are refused just when the table of calls says,** and a refusal changes nothing. A new route is also refused once all 2^63 - 1 labels are used.
 - **A replacement puts the spare just where the failed relay was,** and returns just the altered routes' labels, in order. Those routes keep their labels, and stay planned or remembered. The other routes and their counts are as they were, unless they give way. It never uses up a label.
+- **A replacement that's refused for a clash names the lowest pair of routes that clash,** and never one that would give way.
 - **Once an identity has been replaced by a different one, no known route has it,** until you name it as the spare in another replacement. The exception is a route that's added or remembered later.
 - **A route that's out of date is never remembered.** A replacement puts it out of date just when "When a spare takes over" says, and only a change ends that.
 - **What's saved can be restored under the same scheme, in any room that holds it.** Restoring accepts just the data that fits and is consistent, and keeps its routes, labels, kinds, order of giving way and next label. The new collector has no current route, and its counts are 0.
@@ -179,7 +180,7 @@ model.tests checks the outcomes, evidence, hops, status and known routes against
 - That enough packets recognize a route when there's a width.
 - That just one remembered route gives way when the room is full, which one it is, and that a replacement keeps that order.
 - That a remembered route is listed as remembered, and only becomes planned if you add it.
-- That a refusal gives the right reason, the printed texts, and that saved routes read back from JSON.
+- That any other refusal gives the right reason, the printed texts, and that saved routes read back from JSON.
 - That the hash mixes well enough to learn a route in the packets that are listed below. The odds of a wrong route are worked out for an ideal hash, and are neither proved nor tested.
 
 ## Cost

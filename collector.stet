@@ -235,11 +235,17 @@ pub fn Collector.forget_route(edit self, label: Label) fails KnownRouteError {
 // failed relay, it's out of date until the next change, and won't be remembered.
 //
 // No two known routes may be the same. So a remembered route gives way if an altered one becomes
-// just what it already is, and the call is refused if any other two would be the same.
+// just what it already is, and the call is refused if any other two would be the same. The
+// refusal has their labels, or the lowest pair if there are several.
 pub fn Collector.replace_identity(edit self, failed: u64, spare: u64) -> List<Label>
     fails KnownRouteError {
   claim @survey == old @survey and @numbering == old @numbering
   claim succeeds == (@scheme.allows([failed, spare]) and not (old @known).has_clash(failed, spare))
+  claim if fails and @scheme.allows([failed, spare]) {
+    fails :duplicate_route(first, second)
+      and (old @known).is_first_clash(first, second, failed, spare)
+  }
+
   claim if fails { self == old self } else { @known.has_replaced(old @known, failed, spare) }
   claim if succeeds {
     result

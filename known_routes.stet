@@ -21,7 +21,7 @@ pub type KnownRouteError =
   | no_room
   | no_labels_left
   | unknown_label
-  | duplicate_route
+  | duplicate_route(Label, Label)  // The lower label is first.
 
 pub KnownRouteError is Shown {
   fn text(self) -> Text {
@@ -31,7 +31,8 @@ pub KnownRouteError is Shown {
       :no_room => "max_known_routes leaves no room for the route, and none can give way"
       :no_labels_left => "every label has been used"
       :unknown_label => "no known route has that label"
-      :duplicate_route => "the replacement would make two known routes the same"
+      :duplicate_route(first, second) =>
+        "the replacement would make routes {first} and {second} the same"
     }
   }
 }
@@ -171,15 +172,40 @@ internal spec fn KnownRoutes.must_keep(self, entry: Entry, failed: u64, spare: u
     or every other in @entries { not entry.collides(other, failed, spare) }
 }
 
-// Whether a replacement would leave two routes the same, and has to keep both.
+// Whether a replacement would leave these two routes the same, and has to keep both.
+spec fn KnownRoutes.clash(self, one: Entry, other: Entry, failed: u64, spare: u64) -> Bool {
+  one.collides(other, failed, spare)
+    and @must_keep(one, failed, spare)
+    and @must_keep(other, failed, spare)
+}
+
 internal spec fn KnownRoutes.has_clash(self, failed: u64, spare: u64) -> Bool {
   any one in @entries {
-    any other in @entries {
-      one.collides(other, failed, spare)
-        and @must_keep(one, failed, spare)
-        and @must_keep(other, failed, spare)
-    }
+    any other in @entries { @clash(one, other, failed, spare) }
   }
+}
+
+// Whether the routes with these labels clash, and no pair with lower labels does.
+internal spec fn KnownRoutes.is_first_clash(
+  self,
+  first: Label,
+  second: Label,
+  failed: u64,
+  spare: u64,
+) -> Bool {
+  first < second
+    and (any one in @entries {
+      any other in @entries {
+        one.label == first and other.label == second and @clash(one, other, failed, spare)
+      }
+    })
+    and every one in @entries {
+      every other in @entries {
+        if @clash(one, other, failed, spare) {
+          first < one.label or (first == one.label and second <= other.label)
+        }
+      }
+    }
 }
 
 // Whether these are the routes of `before` that a replacement has to keep, each with its label and
@@ -356,6 +382,11 @@ internal fn KnownRoutes.replace(edit self, failed: u64, spare: u64, survey: Surv
   proved require @scheme.allows([spare]) and @agrees_with(survey)
   proved require if survey is some(current) { current.scheme == @scheme }
   claim fails == (old self).has_clash(failed, spare)
+  claim if fails {
+    fails :duplicate_route(first, second)
+      and (old self).is_first_clash(first, second, failed, spare)
+  }
+
   claim if fails { self == old self } else { @has_replaced(old self, failed, spare) }
   claim @agrees_with(survey) and @last_label == old @last_label
   claim if succeeds {
@@ -375,7 +406,7 @@ internal fn KnownRoutes.replace(edit self, failed: u64, spare: u64, survey: Surv
   }
 
   proof duplicates_are_clashes(self, kept, entries, failed, spare)
-  if has_duplicates(entries) { fail :duplicate_route }
+  if first_duplicates(entries) is some((first, second)) { fail :duplicate_route(first, second) }
 
   altered = @entries.filter(entry => entry.identities.has(failed)).map(entry => entry.label)
   @remembered.retain(label => entries.any(entry => entry.label == label))
@@ -410,20 +441,31 @@ fn replaced(identities: [u64], failed: u64, spare: u64) -> List<u64> {
   identities.map(identity => if identity == failed { spare } else { identity })
 }
 
-spec fn any_are_same(entries: [Entry]) -> Bool {
-  any one in entries {
-    any other in entries {
-      one.label != other.label and one.identities == other.identities
+// The lowest pair of labels whose routes are the same.
+fn first_duplicates(entries: [Entry]) -> (Label, Label)? {
+  proved require every at, one in entries {
+    every later, other in entries {
+      if at < later { one.label < other.label }
     }
   }
-}
 
-fn has_duplicates(entries: [Entry]) -> Bool {
-  claim result == any_are_same(entries)
+  claim if result is some((first, second)) {
+    are_first_duplicates(entries, first, second)
+  } else {
+    not has_duplicates(entries)
+  }
 
-  entries.any(one => {
-    entries.any(other => one.label < other.label and one.identities == other.identities)
-  })
+  for at, one in entries {
+    invariant every done in 0..at {
+      every other in entries { not entries[done].duplicates(other) }
+    }
+
+    twin =
+      entries.first_where(other => one.label != other.label and one.identities == other.identities)
+    if twin is some(other) { return (one.label, other.label) }
+  }
+
+  none
 }
 
 // Judges every known route afresh, by the packet that starts the current route.

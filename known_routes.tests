@@ -112,13 +112,22 @@ test "the labels never wrap" {
   expect known.plan(route_b, is_candidate: false) fails :no_labels_left
 }
 
-expect KnownRouteError.all.map(error => "{error}") == [
+const errors: List<KnownRouteError> = [
+  :too_many_hops,
+  :identity_too_wide,
+  :no_room,
+  :no_labels_left,
+  :unknown_label,
+  :duplicate_route(2, 4),
+]
+
+expect errors.map(error => "{error}") == [
   "the route has more than 255 hops",
   "an identity on the route doesn't fit in the scheme's identity_bits",
   "max_known_routes leaves no room for the route, and none can give way",
   "every label has been used",
   "no known route has that label",
-  "the replacement would make two known routes the same",
+  "the replacement would make routes 2 and 4 the same",
 ]
 
 test "a switch to the backup is named by its first packet" {
@@ -473,7 +482,7 @@ test "a replacement is refused if it would make two planned routes the same" {
   twin: List<u64> = each([20, 20], [20, 10])  // The second would be altered too.
   var collector = Watch.new(3, [route_b, route_a, twin]).collector
   before = collector
-  expect collector.replace_identity(10, 20) fails :duplicate_route
+  expect collector.replace_identity(10, 20) fails :duplicate_route(2, 3)
   expect collector == before
   collector.forget_route(3)
   expect collector.replace_identity(10, 20) == [1, 2]
@@ -503,7 +512,7 @@ test "an altered route doesn't give way to a planned one, or to another that's a
   }
 
   before = watch.collector
-  expect watch.collector.replace_identity(10, 20) fails :duplicate_route
+  expect watch.collector.replace_identity(10, 20) fails :duplicate_route(1, 2)
   expect watch.collector == before
 }
 
@@ -512,7 +521,7 @@ test "no route gives way to a replacement that's refused" {
   watch.feed([20, 20], 0, 199)
   before = watch.collector
   expect before.known_routes().last() == remembered(3, [20, 20])
-  expect watch.collector.replace_identity(10, 20) fails :duplicate_route
+  expect watch.collector.replace_identity(10, 20) fails :duplicate_route(1, 2)
   expect watch.collector == before
 }
 
@@ -579,11 +588,6 @@ test "a route stays out of date through other replacements and a restart, but ca
   expect watch.collector.add_route(route_a) == 1 and watch.collector.recognized() == 1
 }
 
-fn refusal_text(take collector: Collector, failed: u64, spare: u64) -> Text? {
-  _ = collector.replace_identity(failed, spare) catch e { return "{e}" }
-  none
-}
-
 test "a refused replacement names the first two routes that clash" {
   var watch = Watch.new(8)
   watch.feed([11, 11], 0, 199)
@@ -592,15 +596,15 @@ test "a refused replacement names the first two routes that clash" {
   for at, route in routes { expect collector.add_route(route) == at + 2 }
 
   // Route 1 is the same as them too, but it would simply give way.
-  expect refusal_text(collector, 10, 11) == "the replacement would make routes 2 and 4 the same"
+  expect collector.replace_identity(10, 11) fails :duplicate_route(2, 4)
   collector.forget_route(4)
-  expect refusal_text(collector, 10, 11) == "the replacement would make routes 2 and 5 the same"
+  expect collector.replace_identity(10, 11) fails :duplicate_route(2, 5)
   collector.forget_route(5)
   expect collector.replace_identity(10, 11) == [2]
   expect collector.known_routes() == [planned(2, [11, 11]), planned(3, [40])]
 }
 
 test "of several clashes, the one with the lowest first label is named" {
-  collector = Watch.new(4, [route_a, [10], [11], [11, 20]]).collector
-  expect refusal_text(collector, 10, 11) == "the replacement would make routes 1 and 4 the same"
+  var collector = Watch.new(4, [route_a, [10], [11], [11, 20]]).collector
+  expect collector.replace_identity(10, 11) fails :duplicate_route(1, 4)
 }
