@@ -608,3 +608,27 @@ test "of several clashes, the one with the lowest first label is named" {
   var collector = Watch.new(4, [route_a, [10], [11], [11, 20]]).collector
   expect collector.replace_identity(10, 11) fails :duplicate_route(1, 4)
 }
+
+// In these two, the packets by C leave no route recognized, so that adding can't mend the order.
+test "a replacement keeps an order of giving way that isn't the labels' order" {
+  var watch = Watch.new(2)
+  watch.feed(route_a, 1, 200)
+  watch.feed(route_b, 201, 400)
+  watch.feed(route_a, 401, 600)
+  watch.feed(route_c, 601, 610)
+  expect watch.collector.replace_identity(15, 16) == [2] and watch.collector.add_route([40]) == 3
+  expect watch.collector.known_routes() == [remembered(1, route_a), planned(3, [40])]
+}
+
+test "a route that's recognized only just after a replacement is the last to give way" {
+  var watch = Watch.new(3)
+  watch.feed(route_a, 1, 200)
+  watch.feed(route_b, 201, 400)
+  watch.feed([11, 20], 401, 600)
+  expect watch.collector.replace_identity(10, 11) == [1, 2]
+  expect watch.collector.known_routes() == [remembered(1, [11, 20]), remembered(2, [11, 15, 20])]
+  watch.feed(route_c, 601, 610)
+  expect watch.collector.add_route([40]) == 4 and watch.collector.add_route([50]) == 5
+  expect watch.collector.known_routes()
+    == [remembered(1, [11, 20]), planned(4, [40]), planned(5, [50])]
+}

@@ -115,6 +115,10 @@ fn Model.check_known(edit self, collector: Collector) {
   } else {
     expect left.size != 1 or (not is_confirmed and left[0].must_count < @needed())
   }
+
+  remembered = @known.filter(known => not known.route.is_planned)
+  expect collector.save_routes().giving_way
+    == remembered.sorted_by(known => known.recognized_at).map(known => known.route.label)
 }
 
 fn Model.check_add(edit self, edit collector: Collector, identities: [u64]) {
