@@ -37,7 +37,11 @@ A field and an identity may each have 1 to 64 bits. The packet's header must als
 
 Without a width, a higher number is ahead, and a wrap looks like a reset. With or without one, the collector only notices a reset after `max_out_of_order` packets behind the newest. Those may be set aside as late, if the route has ever changed. And if it changes just then, a straggler from before the reset is reported as a change back, which can stand for as many packets.
 
-A long run of differing old numbers is taken for a restart even if it was really a replay. A restart forgets the last change, so one packet of the old route is then reported as a change back. If your numbers never start over, a huge `max_out_of_order` avoids that.
+A long run of differing old numbers is taken for a restart even if it was really a replay. A restart forgets the last change, so one packet of the old route is then reported as a change back.
+
+**Keep `max_out_of_order` small, even if your numbers never start over.** It's also how long the collector can be deaf. One stray packet with a number from far ahead, as from another sensor, becomes the newest, and puts the real packets behind it. They then don't count toward confirming or recognizing, and if the stray showed a change, they're all late. That lasts until they pass its number, or more than the limit have arrived. So after a stray numbered 5,000,000, the default sets 64 packets aside, but a limit of 1,000,000,000 sets aside nearly five million.
+
+To choose the limit, take the longest run of differing old numbers that your network can really deliver, such as a relay's full queue, and add a margin. Then check that you can afford to lose that many packets after a stray or a reset. If you can't, prefer the lower limit: a replay then costs a false change and learning the route again, which you'll see, while a deaf collector misses every real change.
 
 | Call | What it does |
 |-|-|

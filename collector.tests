@@ -360,6 +360,20 @@ test "copies of one packet aren't taken for a restart" {
   expect tally.has_confirmed(route_b)
 }
 
+test "a stray packet from far ahead makes as many packets late as the limit allows" {
+  limit = each(64, 1000, 1_000_000_000)
+  var tally = Tally { collector: Collector.new(byte_scheme, max_out_of_order: limit) }
+  tally.feed(route_a, 0, 199)
+  tally.feed(route_b, 5_000_000, 5_000_000)
+  tally.feed(route_a, 200, 50_199)
+  expect tally.late == List.filled_by(min(limit, 50_000), at => u64(200 + at))
+  if limit < 50_000 {
+    expect tally.changes == [5_000_000, u64(200 + limit)] and tally.has_confirmed(route_a)
+  } else {
+    expect tally.changes == [5_000_000] and tally.collector.current().hops == [none, none, none]
+  }
+}
+
 test "a reset is noticed after as many numbers, though each packet arrives twice" {
   var tally = Tally { collector: Collector.new(byte_scheme) }
   tally.feed(route_a, 0, 199)
