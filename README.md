@@ -137,6 +137,8 @@ Each route keeps its label, and stays planned or remembered. The order of giving
 ## What's proved
 These hold for every scheme and route. The claims about a whole run of packets are in proved.stet. A route's *own packets* are the one that started it and all those since, apart from any that were late or refused.
 
+Your own program can rely on these, with `must not panic` or with claims about its calls, and needs no proof steps for the package. A release that has such claims proves the package's again, which takes about half a minute.
+
 ### Relays, and staying up
 - **No packet can stop a relay or a collector.** No call in the package panics, and `forward`, `observe` and `route` always finish. Running out of memory isn't covered. Nor is a setting that's out of range, such as a room of 65, which panics in your own code.
 - **A forwarded field always fits** in `field_bits`. A relay refuses only the identities and packets named above, and never allocates. It keeps no state, since `forward` can't edit it.
@@ -185,6 +187,7 @@ model.tests checks the outcomes, evidence, hops, status and known routes against
 - That just one remembered route gives way when the room is full, which one it is, and that a replacement keeps that order.
 - That a remembered route is listed as remembered, and only becomes planned if you add it.
 - That any other refusal gives the right reason, the printed texts, and that saved routes read back from JSON.
+- That a program which relies on the claims can be released. test/release_caller.sh releases one that makes every call, and slow/release_callers.sh, which you run by hand, releases three smaller ones.
 - That the hash mixes well enough to learn a route in the packets that are listed below. The odds of a wrong route are worked out for an ideal hash, and are neither proved nor tested.
 
 ## Cost

@@ -1,10 +1,12 @@
 // Sends the longest route and the widest identities through the narrowest field, and then changes
 // a single bit of one identity. It does that again with 64-bit numbers, which wrap partway through.
 // Each time it runs with no known routes, and then with the most, all one bit from the first.
-// At the end, a spare takes over from a relay that's on all of those.
+// At the end, a spare takes over from a relay that's on all of those, and they're saved and
+// restored.
 
+import json
 import random
-import routemix { Bits, Collector, Packet, Relay, Room, Scheme }
+import routemix { Bits, Collector, Packet, Relay, Room, SavedRoutes, Scheme }
 
 const scheme = Scheme { field_bits: 1, identity_bits: 64 }
 
@@ -57,6 +59,13 @@ fn follow(number_bits: Bits?, first: u64, room: Room) {
   if collector.replace_identity(~failed, failed) != labels
       or (room > 0 and collector.recognized() != room + 1) {
     panic("the second route should be recognized again")
+  }
+
+  saved = json.decode<SavedRoutes>(json.encode(collector.save_routes()))
+  var next = Collector.restore(scheme, saved, number_bits: number_bits, max_known_routes: room)
+  if next.known_routes() != collector.known_routes() { panic("the routes weren't restored") }
+  if confirm(edit next, identities, first) != 0 or next.recognized() != collector.recognized() {
+    panic("the second route should keep its label")
   }
 }
 
