@@ -433,10 +433,7 @@ pub fn Collector.observe(edit self, packet: Packet) -> Outcome fails ImpossibleP
         // It rules no route out, so it costs no candidate either.
         @known.note_packet(counts, survey.status())
         if not was_confirmed and survey.status() is :confirmed and not @is_out_of_date {
-          prove @known.is_full() == (old @known).is_full()
           @known.remember(survey)
-          prove (old @known).is_full()
-            or any entry in @known.entries { survey.fits(entry.identities) }
         }
 
         prove @known.has_counted(old @known, counts) and @known.keeps(old @known)

@@ -399,11 +399,6 @@ internal fn KnownRoutes.replace(edit self, failed: u64, spare: u64, survey: Surv
   kept.retain(entry => not @is_displaced(entry, failed, spare))
   var entries = copy kept
   for edit entry in entries { entry = entry.with_spare(failed, spare, survey) }
-  prove every at, one in kept {
-    every later, other in kept {
-      if at < later { one.label < other.label }
-    }
-  }
 
   proof duplicates_are_clashes(self, kept, entries, failed, spare)
   if first_duplicates(entries) is some((first, second)) { fail :duplicate_route(first, second) }

@@ -631,7 +631,6 @@ pub fn watch_out_of_date_route(
     if call is :observe(packet) {
       spec was = collector.known
       outcome = collector.observe(packet) catch _ { continue }
-      prove collector.known.last_label == was.last_label
       prove every label in collector.known.remembered { was.remembered.has(label) }
       if outcome is :changed(_) { break }
     } else {

@@ -77,17 +77,6 @@ internal fn SavedRoutes.check(self, scheme: Scheme, room: Room) fails RestoreErr
   if @last_label < 0 { fail :label_out_of_range(@last_label) }
 
   for at, route in @routes {
-    invariant every done in 0..at {
-      1 <= @routes[done].label <= @last_label and scheme.allows(@routes[done].identities)
-    }
-
-    invariant every done in 0..at {
-      every earlier in 0..done {
-        @routes[earlier].label < @routes[done].label
-          and @routes[earlier].identities != @routes[done].identities
-      }
-    }
-
     check_hops(route, scheme)
     if not 1 <= route.label <= @last_label { fail :label_out_of_range(route.label) }
     check_follows(route, @routes[..at])

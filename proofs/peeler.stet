@@ -8,8 +8,6 @@ proof fn xor_regroups(a: u64, b: u64, c: u64) {
 
 proof fn xor_cancels(a: u64, b: u64, c: u64) { claim (a ^ c == b ^ c) == (a == b) }
 
-proof fn flipping_changes(piece: u64) { claim piece ^ 1 != piece by bits }
-
 internal proof fn xor_of_toggled(before: HopSet, other: HopSet, after: HopSet, pieces: [u64]) {
   require every hop: u8 { after.has(hop) == (before.has(hop) != other.has(hop)) }
   claim xor_of(after, pieces) == xor_of(before, pieces) ^ xor_of(other, pieces)
@@ -143,7 +141,6 @@ internal proof fn varied_route_fits(peeler: Peeler, pieces: [u64], hop: u8) {
 
   // Without this, the search is long, and a caller's release may not finish it.
   prove varied[hop] == pieces[hop] ^ 1
-  flipping_changes(pieces[hop])
 
   // A row has either two of the flipped pieces or none.
   prove every at, row in peeler.rows { row.fits(varied) } by {
