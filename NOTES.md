@@ -1,7 +1,7 @@
 # Notes
 
 ## Open questions
-None.
+1. **Does a caller need the collector's claims to rule out its own panics?** It can use them in its own claims, and say `must not panic`. But under that line, Stet refuses `collector.route() else panic(…)` just after a packet, though a claim says that there's a route. It won't rest a guard on a package's claims that call ordinary code with arithmetic in it, so allowing that would take a spec copy of most of the collector. For now, README.md says to handle the none.
 
 ## Rules that must always hold
 1. The field never grows, however many relays a packet passes.

@@ -137,7 +137,7 @@ Each route keeps its label, and stays planned or remembered. The order of giving
 ## What's proved
 These hold for every scheme and route. The claims about a whole run of packets are in proved.stet. A route's *own packets* are the one that started it and all those since, apart from any that were late or refused.
 
-Your own program can rely on these, with `must not panic` or with claims about its calls, and needs no proof steps for the package. A release that has such claims proves the package's again, which takes about half a minute.
+Your own program can rely on these, with `must not panic` or with claims about its calls, and needs no proof steps for the package. A release that has such claims proves the package's again, which takes about half a minute. But Stet won't use the collector's claims to rule out a panic in your own code, so `collector.route() else panic(…)` is refused under `must not panic`, even just after a packet. Handle the none, and if you like, claim that it never happens.
 
 ### Relays, and staying up
 - **No packet can stop a relay or a collector.** No call in the package panics, and `forward`, `observe` and `route` always finish. Running out of memory isn't covered. Nor is a setting that's out of range, such as a room of 65, which panics in your own code.
