@@ -278,6 +278,12 @@ pub fn Collector.replace_identity(edit self, failed: u64, spare: u64) -> List<La
 
 // Whether this identity is at one of the current route's known hops, or in one of its candidates.
 fn Collector.shows(self, identity: u64) -> Bool {
+  claim result
+    == ((@route() is some(route) and any known in route.hops { known == identity })
+      or (@has_route() and any entry in @known.entries {
+        @fits(entry.identities) and entry.identities.has(identity)
+      }))
+
   (@route() is some(route) and route.hops.has(identity))
     or @known.entries.any(entry => entry.is_candidate and entry.identities.has(identity))
 }
