@@ -1,7 +1,5 @@
 import random
-import ./network { random_route, send }
-
-const byte_scheme = Scheme { field_bits: 8, identity_bits: 16 }
+import ./helpers { byte_scheme, random_route, route_a, route_b, route_p, send, with_relay }
 
 fn Collector.current(self) -> Route { @route() else panic("no packet has been observed") }
 
@@ -86,10 +84,8 @@ test "the first packet that shows a swapped relay starts a new route" {
 }
 
 test "a relay that's swapped while the route is being learned is among the suspects" {
-  before = List.filled_by(48, hop => u64(301 + hop))
-  var after = copy before
-  after[17] = 950
-
+  before = route_p
+  after = with_relay(before, hop: 17, identity: 950)
   var collector = Collector.new(Scheme { ..byte_scheme, key: 1 })
   _ = collector.feed(before, 0, 60)
   [change] = collector.feed(after, 60, 400) else panic("expected one change")
@@ -267,7 +263,7 @@ test "noise never alters a known hop without a change" (scheme: Scheme, noise: [
 // A run this long looks like a restart of the numbers, so the repeats at its end arrive as newest.
 test "a long run of repeats doesn't confirm a blend of two routes" {
   scheme = Scheme { ..byte_scheme, key: 2 }
-  before = List.filled_by(48, hop => u64(301 + hop))
+  before = route_p
   after = List.filled_by(48, hop => u64(501 + hop))
   var collector = Collector.new(scheme)
   for _ in 0..each(4, 20) {
@@ -325,9 +321,6 @@ test "before any change, an overtaken packet that contradicts the route starts a
   while send(byte_scheme, other, number) == send(byte_scheme, [10, 20], number) { number += 1 }
   expect collector.feed(other, number, number + 1).size == 1
 }
-
-const route_a: List<u64> = [10, 20]
-const route_b: List<u64> = [10, 15, 20]
 
 // A collector, with the numbers of the packets that it called changes, and late.
 type Tally { collector: Collector, changes: List<u64> = [], late: List<u64> = [] }

@@ -1,37 +1,12 @@
 // These go through the collector, as a caller does.
 
 import ./collector { Collector, ImpossiblePacket }
-import ./network { random_route, send }
+import ./helpers {
+  byte_scheme, line_of, planned, random_route, remembered, route_a, route_b, route_c, route_l,
+  route_m, route_p, route_q, route_s, send, with_relay, with_room,
+}
 import ./relay { Packet }
 import ./scheme { Bits }
-
-const byte_scheme = Scheme { field_bits: 8, identity_bits: 16 }
-
-const route_a: List<u64> = [10, 20]
-const route_b: List<u64> = [10, 15, 20]
-const route_c: List<u64> = [10, 30]
-const route_p = line_of(48)
-const route_q = with_spare(route_p, 20)
-const route_s = line_of(9) + [777] + route_p[10..]  // P, with 777 in place of 310.
-const route_l = line_of(255)
-const route_m = with_spare(route_l, 200)
-
-fn line_of(hop_count: Size) -> List<u64> { List.filled_by(hop_count, hop => u64(301 + hop)) }
-
-fn with_spare(take identities: List<u64>, hop: Size) -> List<u64> {
-  identities[hop] = 950
-  identities
-}
-
-fn with_room(room: Room) -> Collector { Collector.new(byte_scheme, max_known_routes: room) }
-
-fn planned(label: Label, identities: [u64]) -> KnownRoute {
-  KnownRoute { label, identities, is_planned: true }
-}
-
-fn remembered(label: Label, identities: [u64]) -> KnownRoute {
-  KnownRoute { label, identities, is_planned: false }
-}
 
 // A collector, with each number at which what it says became different.
 type Watch {
@@ -376,7 +351,7 @@ test "an altered route is judged by the packets that the spare has already sent"
   watch.feed(route_s, 340, 599)
   expect watch.recognized == [(112, 1), (301, none), (451, 1)] and watch.confirmed == [217, 523]
   expect watch.collector.known_routes()
-    == [planned(1, route_s), planned(2, with_spare(route_s, 20))]
+    == [planned(1, route_s), planned(2, with_relay(route_s, hop: 20, identity: 950))]
 }
 
 test "a replacement leaves the current route as its packets said" {

@@ -4,7 +4,7 @@
 import random
 import ./collector { Change, Collector, ImpossiblePacket, Mismatch, Outcome }
 import ./known_routes { KnownRoute, Label, Room }
-import ./network { random_route, send }
+import ./helpers { random_route, send, unanimous }
 import ./relay { Packet }
 import ./route { Route }
 import ./scheme { Bits, Scheme }
@@ -14,10 +14,6 @@ fn all_routes(scheme: Scheme, hop_count: u8) -> List<List<u64>> {
   List.filled_by(1 << (bits * hop_count), code => {
     List.filled_by(hop_count, hop => u64((code >> (bits * hop)) % (1 << bits)))
   })
-}
-
-fn unanimous(values: [u64]) -> u64? {
-  if values.all(value => value == values[0]) { values[0] } else { none }
 }
 
 // A known route, with the packets that may and must have counted for it.

@@ -1,3 +1,5 @@
+import ./helpers { unanimous }
+
 fn mixture(hops: [u8], value: u64) -> Mixture {
   var set = HopSet {}
   for hop in hops { set.toggle(HopSet.only(hop)) }
@@ -40,10 +42,6 @@ fn Clue.value_for(self, candidate: u64) -> u64 {
   }
 
   value
-}
-
-fn unanimous(values: [u64]) -> u64? {
-  if values.all(value => value == values[0]) { values[0] } else { none }
 }
 
 test "it knows exactly what a search of every possible route does" (clues: [Clue; 8]) {

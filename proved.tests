@@ -1,6 +1,6 @@
 // These show that the functions with the proofs get as far as a whole route.
 
-const byte_scheme = Scheme { field_bits: 8, identity_bits: 16 }
+import ./helpers { byte_scheme, planned, route_p, with_room }
 
 fn numbers_in(from: u64, to: u64) -> List<u64> {
   List.filled_by(Int(to - from), at => from + u64(at))
@@ -96,7 +96,7 @@ test "a shortlist has the routes that would have sent the current route's packet
 
 test "only the first of several passes counts toward recognizing" {
   last: u64 = each(121, 122)
-  route = numbers_in(301, 349)  // This is too long to be confirmed meanwhile.
+  route = route_p  // This is too long to be confirmed meanwhile.
   pass = calls_to_observe(route, 10, last)
   calls = calls_to_observe(route, 0, 10) + [Call.add_route(route)] + pass + pass + pass
   sighting = watch_label(byte_scheme, calls, 64, none, 1, 1)
@@ -112,7 +112,7 @@ test "a collector with known routes keeps in step with one that has none" {
 }
 
 test "only a route that became known after a replacement has the failed relay" {
-  var collector = Collector.new(byte_scheme, max_known_routes: 2)
+  var collector = with_room(2)
   _ = collector.add_route([10, 20])
   calls = calls_to_observe([10, 20], 0, 200) + [Call.replace_identity(20, 21)]
   known = watch_failed_relay(collector, 10, 11, calls)
@@ -120,7 +120,7 @@ test "only a route that became known after a replacement has the failed relay" {
 }
 
 test "a route that's added after restoring doesn't get a forgotten route's label" {
-  var saver = Collector.new(byte_scheme, max_known_routes: 2)
+  var saver = with_room(2)
   expect saver.add_route([10]) == 1 and saver.add_route([20]) == 2
   saver.forget_route(2)
   sequel = watch_restored_labels(saver, 2, [:add_route([30]), :replace_identity(10, 11)])
@@ -129,10 +129,10 @@ test "a route that's added after restoring doesn't get a forgotten route's label
 }
 
 test "a route that's out of date is confirmed, and only the caller's route becomes known" {
-  var collector = Collector.new(byte_scheme, max_known_routes: 2)
+  var collector = with_room(2)
   for number in u64(0)..50 { _ = collector.observe(send(byte_scheme, [10, 20], number)) }
   calls = calls_to_observe([10, 20], 50, 200) + [Call.add_route([7])]
   known = watch_out_of_date_route(collector, 10, 11, calls)
-  expect known == [KnownRoute { label: 1, identities: [7], is_planned: true }]
+  expect known == [planned(1, [7])]
   expect watch_out_of_date_route(collector, 99, 11, calls) is none
 }

@@ -1,6 +1,4 @@
-import ./network { random_route, send }
-
-const byte_scheme = Scheme { field_bits: 8, identity_bits: 16 }
+import ./helpers { byte_scheme, random_route, route_l, send }
 
 // These fields were worked out by a separate implementation, in Python.
 test "the wire format stays the same" {
@@ -12,8 +10,7 @@ test "the wire format stays the same" {
 }
 
 test "the wire format holds to the end of the longest route" {
-  identities = List.filled_by(255, hop => u64(301 + hop))
-  fields = List.filled_by(12, number => send(byte_scheme, identities, u64(number)).field)
+  fields = List.filled_by(12, number => send(byte_scheme, route_l, u64(number)).field)
   expect fields == [3, 236, 140, 1, 3, 1, 1, 100, 44, 1, 60, 1]
 }
 

@@ -2,13 +2,7 @@
 
 import json
 import ./collector { Collector }
-import ./network { send }
-
-const byte_scheme = Scheme { field_bits: 8, identity_bits: 16 }
-
-const route_a: List<u64> = [10, 20]
-const route_b: List<u64> = [10, 15, 20]
-const route_c: List<u64> = [10, 30]
+import ./helpers { byte_scheme, remembered, route_a, route_b, route_c, send, with_room }
 
 fn feed(edit collector: Collector, identities: [u64], first: u64, last: u64) {
   for number in first..=last { _ = collector.observe(send(byte_scheme, identities, number)) }
@@ -16,16 +10,12 @@ fn feed(edit collector: Collector, identities: [u64], first: u64, last: u64) {
 
 // A collector that has had 200 packets along each of these routes in turn.
 fn after_routes(room: Room, routes: [List<u64>]) -> Collector {
-  var collector = Collector.new(byte_scheme, max_known_routes: room)
+  var collector = with_room(room)
   for at, route in routes {
     feed(edit collector, route, u64(200 * at), u64(200 * at + 199))
   }
 
   collector
-}
-
-fn remembered(label: Label, identities: [u64]) -> KnownRoute {
-  KnownRoute { label, identities, is_planned: false }
 }
 
 // The routes go through text on the way, as a caller's would.
@@ -70,7 +60,7 @@ test "after any history, a restored collector gives out labels and room as the o
   room: Few,
   errands: Errands,
 ) {
-  var collector = Collector.new(byte_scheme, max_known_routes: room)
+  var collector = with_room(room)
   for at, errand in errands {
     match errand {
       :follow(relay) => feed(edit collector, [10, relay], u64(200 * at), u64(200 * at + 199))

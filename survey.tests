@@ -1,4 +1,4 @@
-import ./network { random_route, send }
+import ./helpers { random_route, send }
 
 type ShortLength = u8 where it <= 6
 
