@@ -1,17 +1,10 @@
 import random
-import ./helpers { byte_scheme, random_route, route_a, route_b, route_p, send, with_relay }
+import ./helpers {
+  Watch, byte_scheme, feed, numbers_in, random_route, route_a, route_b, route_l, route_m, route_p,
+  send, with_relay,
+}
 
 fn Collector.current(self) -> Route { @route() else panic("no packet has been observed") }
-
-// Sends the packets with these numbers along a route, and returns the changes that they cause.
-fn Collector.feed(edit self, identities: [u64], from: u64, to: u64) -> List<Change> {
-  var changes = List<Change>()
-  for number in from..to {
-    if @observe(send(@scheme, identities, number)) is :changed(change) { changes.push(change) }
-  }
-
-  changes
-}
 
 expect Collector.new(byte_scheme).route() is none
 expect Collector.new(byte_scheme).status() == :learning
@@ -35,23 +28,23 @@ test "an unchanged route has no wrong hop and no change" (scheme: Scheme, size: 
 test "48 relays are partly known after 50 packets, and fully after 150" {
   identities = random_route(byte_scheme, 48, 1)
   var collector = Collector.new(byte_scheme)
-  expect collector.feed(identities, 0, 50) == []
+  expect feed(edit collector, identities, 0, 49) == []
   expect 0 < collector.current().unknown_hops().size < 48
-  expect collector.feed(identities, 50, 150) == []
+  expect feed(edit collector, identities, 50, 149) == []
   expect collector.current().identities() == identities
 }
 
 test "a route may be empty, loop through a relay, or use the extreme identities" {
   identities: List<u64> = each([], [0], [0, 0, 0], [7, 9, 7, 9], [0xffff, 0])
   var collector = Collector.new(byte_scheme)
-  expect collector.feed(identities, u64.max_value() - 100, u64.max_value()) == []
+  expect feed(edit collector, identities, u64.max_value() - 100, u64.max_value() - 1) == []
   expect collector.current().identities() == identities
 }
 
 test "a packet with another hop count starts a new route at once" {
   var collector = Collector.new(byte_scheme)
-  _ = collector.feed([10, 20], 0, 100)
-  [change] = collector.feed([10, 15, 20], 100, 200) else panic("expected one change")
+  _ = feed(edit collector, [10, 20], 0, 99)
+  [change] = feed(edit collector, [10, 15, 20], 100, 199) else panic("expected one change")
   expect change.evidence == :different_length and change.previous.hops == [10, 20]
   expect "{change}" == "packet 100 has a hop count of 3, not 2"
   expect collector.current().hops == [10, 15, 20]
@@ -64,10 +57,10 @@ test "the first packet that shows a swapped relay starts a new route" {
   after[swapped] ^= each(1, 0x8000)
 
   var collector = Collector.new(byte_scheme), number: u64 = 300
-  _ = collector.feed(before, 0, 300)
+  _ = feed(edit collector, before, 0, 299)
   while send(byte_scheme, before, number) == send(byte_scheme, after, number) { number += 1 }
 
-  [change] = collector.feed(after, 300, number + 1) else panic("expected one change")
+  [change] = feed(edit collector, after, 300, number) else panic("expected one change")
   :different_field(mismatch) = change.evidence else panic("expected a different field")
   expect change.packet == send(byte_scheme, after, number)
   expect change.previous.identities() == before and change.previous.status == :confirmed
@@ -79,7 +72,7 @@ test "the first packet that shows a swapped relay starts a new route" {
   _ = fresh.observe(change.packet)
   expect collector.survey == fresh.survey
 
-  expect collector.feed(after, number + 1, number + 200) == []
+  expect feed(edit collector, after, number + 1, number + 199) == []
   expect collector.current().identities() == after
 }
 
@@ -87,8 +80,8 @@ test "a relay that's swapped while the route is being learned is among the suspe
   before = route_p
   after = with_relay(before, hop: 17, identity: 950)
   var collector = Collector.new(Scheme { ..byte_scheme, key: 1 })
-  _ = collector.feed(before, 0, 60)
-  [change] = collector.feed(after, 60, 400) else panic("expected one change")
+  _ = feed(edit collector, before, 0, 59)
+  [change] = feed(edit collector, after, 60, 399) else panic("expected one change")
   :different_field(mismatch) = change.evidence else panic("expected a different field")
   expect mismatch.suspects.has(17)
 }
@@ -105,7 +98,8 @@ test "the suspects always include a relay that was swapped" (
   var identities = random_route(scheme, size + 1, seed), rng = random.new(seed)
   var collector = Collector.new(scheme), next: u64 = 0, swapped = Set<Int>()
   for count in swaps + [255] {
-    for change in collector.feed(identities, next, next + count) {
+    changes = if count == 0 { [] } else { feed(edit collector, identities, next, next + count - 1) }
+    for change in changes {
       :different_field(mismatch) = change.evidence else panic("expected a different field")
       expect mismatch.suspects.any(hop => swapped.has(hop))
       swapped = Set()
@@ -121,8 +115,8 @@ test "the suspects always include a relay that was swapped" (
 test "a route that changes while it's being learned ends up right" (seed: Int, switch_at: Dozens) {
   after = random_route(byte_scheme, 20, seed)
   var collector = Collector.new(byte_scheme)
-  _ = collector.feed(after.reversed(), 0, switch_at)
-  expect collector.feed(after, switch_at, 300).size <= 1
+  if switch_at > 0 { _ = feed(edit collector, after.reversed(), 0, switch_at - 1) }
+  expect feed(edit collector, after, switch_at, 299).size <= 1
   expect collector.current().identities() == after
 }
 
@@ -136,7 +130,7 @@ test "a packet that no route could produce is refused, and changes nothing" {
   )
 
   var collector = Collector.new(scheme)
-  _ = collector.feed([1, 2, 3], 0, each(0, 50))
+  if each(false, true) { _ = feed(edit collector, [1, 2, 3], 0, 49) }
   before = collector
   expect collector.observe(packet) fails ImpossiblePacket { .. }
   expect collector == before
@@ -144,43 +138,43 @@ test "a packet that no route could produce is refused, and changes nothing" {
 
 test "stragglers from the old route stay out of the new one" {
   var collector = Collector.new(byte_scheme)
-  _ = collector.feed([10, 20], 0, 90)
-  [change] = collector.feed([30, 40], 100, 104) else panic("expected one change")
+  _ = feed(edit collector, [10, 20], 0, 89)
+  [change] = feed(edit collector, [30, 40], 100, 103) else panic("expected one change")
 
   // The packet that showed the change may itself have been sent both ways.
   for number in 90..=change.packet.number {
     expect collector.observe(send(byte_scheme, [10, 20], number)) == :late
   }
 
-  expect collector.feed([30, 40], 104, 200) == []
+  expect feed(edit collector, [30, 40], 104, 199) == []
   expect collector.current().hops == [30, 40]
 }
 
 test "a sensor whose numbers start over is only ignored for a while" {
   limit = each(0, 1, 64, 100)
   var collector = Collector.new(byte_scheme, max_out_of_order: limit)
-  _ = collector.feed([10], 1000, 1100)
-  _ = collector.feed([10, 20], 1100, 1200)
+  _ = feed(edit collector, [10], 1000, 1099)
+  _ = feed(edit collector, [10, 20], 1100, 1199)
 
-  [change] = collector.feed([10, 20, 30], 0, 200) else panic("expected one change")
+  [change] = feed(edit collector, [10, 20, 30], 0, 199) else panic("expected one change")
   expect change.packet.number == u64(limit)
   expect collector.current().hops == [10, 20, 30]
 }
 
 test "scattered stragglers don't add up to a restart" {
   var collector = Collector.new(byte_scheme, max_out_of_order: 1)
-  _ = collector.feed([10], 0, 50)
+  _ = feed(edit collector, [10], 0, 49)
   for number in u64(100)..150 {
-    _ = collector.feed([10, 20], number, number + 1)
+    _ = feed(edit collector, [10, 20], number, number)
     expect collector.observe(send(byte_scheme, [10], number - 50)) == :late
   }
 }
 
 test "a straggler doesn't undo a change that came soon after the numbers wrapped" {
   var collector = Collector.new(byte_scheme)
-  _ = collector.feed([10, 20], 65_400, 65_536)
-  _ = collector.feed([10, 20], 0, 61)
-  expect collector.feed([10, 15, 20], 62, 70).size == 1
+  _ = feed(edit collector, [10, 20], 65_400, 65_535)
+  _ = feed(edit collector, [10, 20], 0, 60)
+  expect feed(edit collector, [10, 15, 20], 62, 69).size == 1
   expect collector.observe(send(byte_scheme, [10, 20], 61)) == :late
 }
 
@@ -206,15 +200,15 @@ test "56 more rounds confirm a complete route, however often a packet is repeate
   }
 
   expect collector.status() == :confirmed
-  [change] = collector.feed([10, 20], 500, 501) else panic("expected one change")
+  [change] = feed(edit collector, [10, 20], 500, 500) else panic("expected one change")
   expect change.previous.status == :confirmed and collector.status() == :learning
 }
 
 test "the packet that starts an empty route doesn't count toward confirming it" {
   var collector = Collector.new(byte_scheme)
-  _ = collector.feed([], 0, 112)
+  _ = feed(edit collector, [], 0, 111)
   expect collector.status() == :complete
-  _ = collector.feed([], 112, 113)
+  _ = feed(edit collector, [], 112, 112)
   expect collector.status() == :confirmed
 }
 
@@ -231,8 +225,8 @@ test "a blend of two routes can be complete, but is dropped before it's confirme
   var blends = 0
   for key in u64(0)..50 {
     var collector = Collector.new(Scheme { ..byte_scheme, key })
-    _ = collector.feed(before, 0, 6)
-    for change in collector.feed(after, 6, 300) {
+    _ = feed(edit collector, before, 0, 5)
+    for change in feed(edit collector, after, 6, 299) {
       expect change.previous.status != :confirmed
       if change.previous.identities() is some(blend) and blend != before { blends += 1 }
     }
@@ -267,14 +261,14 @@ test "a long run of repeats doesn't confirm a blend of two routes" {
   after = List.filled_by(48, hop => u64(501 + hop))
   var collector = Collector.new(scheme)
   for _ in 0..each(4, 20) {
-    expect collector.feed(before, 0, 10) == [] and collector.feed(after, 10, 104) == []
+    expect feed(edit collector, before, 0, 9) == [] and feed(edit collector, after, 10, 103) == []
   }
 
   expect collector.current().hops[..3] == [541, 582, 703]
   expect collector.status() == :complete
 
   // Packets that are really new expose it.
-  [change] = collector.feed(after, 104, 400) else panic("expected one change")
+  [change] = feed(edit collector, after, 104, 399) else panic("expected one change")
   expect change.previous.status == :complete
   expect collector.status() == :confirmed and collector.current().identities() == after
 }
@@ -285,16 +279,16 @@ test "a route is still confirmed when the numbers start over partway through" {
   _ = collector.complete([10, 20, 30], 65_500)
 
   // It takes 65 packets to notice the restart, and the 112 after those count.
-  _ = collector.feed([10, 20, 30], restart, restart + 65 + 111)
+  _ = feed(edit collector, [10, 20, 30], restart, restart + 65 + 110)
   expect collector.status() == :complete
-  _ = collector.feed([10, 20, 30], restart + 65 + 111, restart + 65 + 112)
+  _ = feed(edit collector, [10, 20, 30], restart + 65 + 111, restart + 65 + 111)
   expect collector.status() == :confirmed
 }
 
 test "one number from the far future doesn't stop a route from being confirmed" {
   var collector = Collector.new(byte_scheme)
   _ = collector.observe(send(byte_scheme, [10, 20, 30], u64.max_value()))
-  expect collector.feed([10, 20, 30], 0, 200) == []
+  expect feed(edit collector, [10, 20, 30], 0, 199) == []
   expect collector.status() == :confirmed
 }
 
@@ -302,8 +296,8 @@ test "a late packet adds nothing to a new route of any length" {
   size: u8 = each(1, 4, 48, 255)
   after = random_route(byte_scheme, size, 1)
   var collector = Collector.new(byte_scheme)
-  _ = collector.feed([], 0, 1)
-  expect collector.feed(after, 100, 101).size == 1
+  _ = feed(edit collector, [], 0, 0)
+  expect feed(edit collector, after, 100, 100).size == 1
 
   // It's set aside whether it would have taught, agreed or contradicted.
   straggler_route = each(after, random_route(byte_scheme, size, 2), [])
@@ -317,71 +311,52 @@ test "a late packet adds nothing to a new route of any length" {
 test "before any change, an overtaken packet that contradicts the route starts a new one" {
   other: List<u64> = each([10], [10, 20, 30], [0x0b0b, 0x1515])
   var collector = Collector.new(byte_scheme), number: u64 = 50
-  _ = collector.feed([10, 20], 100, 200)
+  _ = feed(edit collector, [10, 20], 100, 199)
   while send(byte_scheme, other, number) == send(byte_scheme, [10, 20], number) { number += 1 }
-  expect collector.feed(other, number, number + 1).size == 1
-}
-
-// A collector, with the numbers of the packets that it called changes, and late.
-type Tally { collector: Collector, changes: List<u64> = [], late: List<u64> = [] }
-
-// Sends the packets from `first` to `last` along a route. Each arrives `times` times running.
-fn Tally.feed(edit self, identities: [u64], first: u64, last: u64, times: Size = 1) {
-  for number in first..=last {
-    for _ in 0..times {
-      match @collector.observe(send(@collector.scheme, identities, number)) {
-        :changed(_) => @changes.push(number)
-        :late => @late.push(number)
-        :learned | :agreed => {}
-      }
-    }
-  }
-}
-
-fn Tally.has_confirmed(self, identities: [u64]) -> Bool {
-  @collector.status() is :confirmed and @collector.current().identities() == identities
+  expect feed(edit collector, other, number, number).size == 1
 }
 
 test "copies of one packet aren't taken for a restart" {
-  var tally = Tally { collector: Collector.new(byte_scheme) }
-  tally.feed(route_a, 0, 198)
-  tally.feed(route_b, 200, 399)
-  tally.feed(route_b, 399, 399, times: 100)
-  tally.feed(route_a, 199, 199, times: 100)
-  tally.feed(route_b, 400, 400)
-  expect tally.changes == [200] and tally.late == List.filled(100, u64(199))
-  expect tally.has_confirmed(route_b)
+  var watch = Watch.new()
+  watch.feed(route_a, 0, 198)
+  watch.feed(route_b, 200, 399)
+  watch.feed(route_b, 399, 399, times: 100)
+  watch.feed(route_a, 199, 199, times: 100)
+  watch.feed(route_b, 400, 400)
+  expect watch.changed_at() == [200] and watch.late == List.filled(100, u64(199))
+  expect watch.has_confirmed(route_b)
 }
 
 test "a stray packet from far ahead makes as many packets late as the limit allows" {
   limit = each(64, 1000, 1_000_000_000)
-  var tally = Tally { collector: Collector.new(byte_scheme, max_out_of_order: limit) }
-  tally.feed(route_a, 0, 199)
-  tally.feed(route_b, 5_000_000, 5_000_000)
-  tally.feed(route_a, 200, 50_199)
-  expect tally.late == List.filled_by(min(limit, 50_000), at => u64(200 + at))
+  var watch = Watch { collector: Collector.new(byte_scheme, max_out_of_order: limit) }
+  watch.feed(route_a, 0, 199)
+  watch.feed(route_b, 5_000_000, 5_000_000)
+  watch.feed(route_a, 200, 50_199)
+  expect watch.late == List.filled_by(min(limit, 50_000), at => u64(200 + at))
   if limit < 50_000 {
-    expect tally.changes == [5_000_000, u64(200 + limit)] and tally.has_confirmed(route_a)
+    expect watch.changed_at() == [5_000_000, u64(200 + limit)] and watch.has_confirmed(route_a)
   } else {
-    expect tally.changes == [5_000_000] and tally.collector.current().hops == [none, none, none]
+    expect watch.changed_at() == [5_000_000]
+      and watch.collector.current().hops == [none, none, none]
   }
 }
 
 test "a reset is noticed after as many numbers, though each packet arrives twice" {
-  var tally = Tally { collector: Collector.new(byte_scheme) }
-  tally.feed(route_a, 0, 199)
-  tally.feed(route_b, 200, 399)
-  tally.feed(route_b, 0, 99, times: 2)
-  expect tally.changes == [200] and tally.late == List.filled_by(128, at => u64(at / 2))
+  var watch = Watch.new()
+  watch.feed(route_a, 0, 199)
+  watch.feed(route_b, 200, 399)
+  watch.feed(route_b, 0, 99, times: 2)
+  expect watch.changed_at() == [200] and watch.late == List.filled_by(128, at => u64(at / 2))
 }
 
 test "a refused packet doesn't come between a packet and its copy" {
-  var tally = Tally { collector: Collector.new(byte_scheme, max_out_of_order: 0) }
-  tally.feed(route_a, 0, 9)
-  tally.feed(route_b, 10, 10)
-  expect tally.collector.observe(Packet { number: 11, field: 1 }) fails ImpossiblePacket { .. }
-  tally.feed(route_a, 10, 10)
-  expect tally.changes == [10] and tally.late == [10]
+  var watch = Watch { collector: Collector.new(byte_scheme, max_out_of_order: 0) }
+  watch.feed(route_a, 0, 9)
+  watch.feed(route_b, 10, 10)
+  expect watch.collector.observe(Packet { number: 11, field: 1 }) fails ImpossiblePacket { .. }
+  watch.feed(route_a, 10, 10)
+  expect watch.changed_at() == [10] and watch.late == [10]
 }
 
 test "a number that's too wide is refused, and changes nothing" {
@@ -414,89 +389,82 @@ test "a refusal says whether the number or the field is at fault" {
   ]
 }
 
-fn tally_with_width(number_bits: Bits) -> Tally {
-  Tally { collector: Collector.new(byte_scheme, number_bits: number_bits) }
-}
-
 test "a change just after a wrap is reported at once" {
-  var tally = tally_with_width(16)
-  tally.feed(route_a, 65_000, 65_199)
-  tally.feed(route_b, 65_200, 65_535)
-  tally.feed(route_b, 0, 4)
-  tally.feed(route_a, 5, 299)
-  expect tally.changes == [65_200, 5] and tally.late == [] and tally.has_confirmed(route_a)
+  var watch = Watch.new(number_bits: 16)
+  watch.feed(route_a, 65_000, 65_199)
+  watch.feed(route_b, 65_200, 65_535)
+  watch.feed(route_b, 0, 4)
+  watch.feed(route_a, 5, 299)
+  expect watch.changed_at() == [65_200, 5] and watch.late == [] and watch.has_confirmed(route_a)
 }
 
 test "a straggler from before a wrap doesn't undo a change at the wrap" {
   number_bits: Bits = each(16, 63, 64)
   last = u64.max_value() >> (64 - number_bits)
-  var tally = tally_with_width(number_bits)
-  tally.feed(route_a, last - 235, last - 1)
-  tally.feed(route_b, 0, 0)
-  tally.feed(route_a, last, last)
-  tally.feed(route_b, 1, 299)
-  expect tally.changes == [0] and tally.late == [last] and tally.has_confirmed(route_b)
+  var watch = Watch.new(number_bits: number_bits)
+  watch.feed(route_a, last - 235, last - 1)
+  watch.feed(route_b, 0, 0)
+  watch.feed(route_a, last, last)
+  watch.feed(route_b, 1, 299)
+  expect watch.changed_at() == [0] and watch.late == [last] and watch.has_confirmed(route_b)
 }
 
 test "a number is ahead for half of the range, and behind after that" {
   number_bits: Bits = each(5, 8, 64)
   half_on = 10 + (u64(1) << (number_bits - 1))
-  var tally = tally_with_width(number_bits)
-  tally.feed(route_a, 0, 9)
-  tally.feed(route_b, 10, 10)
+  var watch = Watch.new(number_bits: number_bits)
+  watch.feed(route_a, 0, 9)
+  watch.feed(route_b, 10, 10)
 
   number = each(half_on, half_on + 1)
-  tally.feed(route_b, number, number)
-  expect tally.changes == [10] and tally.late == if number == half_on { [] } else { [number] }
+  watch.feed(route_b, number, number)
+  expect watch.changed_at() == [10] and watch.late == if number == half_on { [] } else { [number] }
 }
 
 test "a change's number isn't late when it comes round again" {
-  var tally = tally_with_width(8)
-  tally.feed(route_a, 0, 9)
-  tally.feed(route_b, 10, 255)
-  tally.feed(route_b, 0, 255)
-  tally.feed(route_b, 0, 12)
-  tally.feed(route_b, 9, 9)
-  expect tally.changes == [10] and tally.late == []
+  var watch = Watch.new(number_bits: 8)
+  watch.feed(route_a, 0, 9)
+  watch.feed(route_b, 10, 255)
+  watch.feed(route_b, 0, 255)
+  watch.feed(route_b, 0, 12)
+  watch.feed(route_b, 9, 9)
+  expect watch.changed_at() == [10] and watch.late == []
 }
 
 test "numbers from an earlier lap don't confirm a route" {
-  var tally = tally_with_width(6)
-  for _ in 0..20 { tally.feed(route_a, 0, 63) }
-  expect tally.changes == [] and tally.late == [] and tally.collector.status() == :complete
-  expect tally.collector.current().identities() == route_a
+  var watch = Watch.new(number_bits: 6)
+  for _ in 0..20 { watch.feed(route_a, 0, 63) }
+  expect watch.changed_at() == [] and watch.late == [] and watch.collector.status() == :complete
+  expect watch.collector.current().identities() == route_a
 }
 
 test "packets after a wrap count toward confirming at once" {
-  var tally = tally_with_width(16)
-  tally.feed([], 10_000, 10_000)
+  var watch = Watch.new(number_bits: 16)
+  watch.feed([], 10_000, 10_000)
 
   // A long silence mustn't make the numbers after the wrap look like repeats.
-  tally.feed([], 40_000, 40_000)
-  tally.feed([], 65_535, 65_535)
-  tally.feed([], 0, 108)
-  expect tally.collector.status() == :complete
-  tally.feed([], 109, 109)
-  expect tally.collector.status() == :confirmed
+  watch.feed([], 40_000, 40_000)
+  watch.feed([], 65_535, 65_535)
+  watch.feed([], 0, 108)
+  expect watch.collector.status() == :complete
+  watch.feed([], 109, 109)
+  expect watch.collector.status() == :confirmed
 }
 
 test "a reset is still noticed when the width is given" {
-  var tally = tally_with_width(16)
-  tally.feed(route_a, 1000, 1099)
-  tally.feed(route_b, 1100, 1199)
-  tally.feed(route_a, 0, 299)
-  expect tally.changes == [1100, 64] and tally.late == List.filled_by(64, at => u64(at))
-  expect tally.has_confirmed(route_a)
+  var watch = Watch.new(number_bits: 16)
+  watch.feed(route_a, 1000, 1099)
+  watch.feed(route_b, 1100, 1199)
+  watch.feed(route_a, 0, 299)
+  expect watch.changed_at() == [1100, 64] and watch.late == numbers_in(0, 63)
+  expect watch.has_confirmed(route_a)
 }
 
 // Swaps hop 200 of the longest route after the packet `last`, and returns the change that follows.
 fn swap_on_longest_route(last: u64) -> (u64, Mismatch) {
-  var identities = List.filled_by(255, hop => u64(301 + hop))
   var collector = Collector.new(byte_scheme)
-  _ = collector.feed(identities, 0, last + 1)
-  identities[200] = 950
-
-  [change] = collector.feed(identities, last + 1, 1100) else panic("expected one change")
+  _ = feed(edit collector, route_l, 0, last)
+  [change] = feed(edit collector, route_m, last + 1, 1099) else panic("expected one change")
   :different_field(mismatch) = change.evidence else panic("expected a different field")
   (change.packet.number, mismatch)
 }
@@ -514,7 +482,7 @@ test "all 255 hops are suspects if the route wasn't confirmed" {
 
 test "the expected field has all of its 64 bits" {
   var collector = Collector.new(Scheme { field_bits: 64, identity_bits: 64 })
-  _ = collector.feed([u64.max_value()], 0, 100)
-  [change] = collector.feed([5], 100, 101) else panic("expected one change")
+  _ = feed(edit collector, [u64.max_value()], 0, 99)
+  [change] = feed(edit collector, [5], 100, 100) else panic("expected one change")
   expect change.evidence == :different_field(Mismatch { expected: u64.max_value(), suspects: [0] })
 }

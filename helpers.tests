@@ -1,10 +1,10 @@
 // What the other tests share: a scheme, some routes, and ways to send packets along them.
 
 import random
-import ./collector { Collector }
+import ./collector { Change, Collector }
 import ./known_routes { KnownRoute, Label, Room }
 import ./relay { Packet, Relay }
-import ./scheme { Scheme }
+import ./scheme { Bits, Scheme }
 
 pub const byte_scheme = Scheme { field_bits: 8, identity_bits: 16 }
 
@@ -51,4 +51,73 @@ pub fn remembered(label: Label, identities: [u64]) -> KnownRoute {
 // The value that all of these are, if they agree.
 pub fn unanimous(values: [u64]) -> u64? {
   if values.all(value => value == values[0]) { values[0] } else { none }
+}
+
+// Like every range of packets in these helpers, this includes both ends.
+pub fn numbers_in(first: u64, last: u64) -> List<u64> {
+  List.filled_by(Int(last - first) + 1, at => first + u64(at))
+}
+
+// Sends the packets from `first` to `last` along a route, and returns the changes that they cause.
+pub fn feed(edit collector: Collector, identities: [u64], first: u64, last: u64) -> List<Change> {
+  var changes = List<Change>()
+  for number in first..=last {
+    outcome = collector.observe(send(collector.scheme, identities, number))
+    if outcome is :changed(change) { changes.push(change) }
+  }
+
+  changes
+}
+
+// A collector, with the number of each packet at which it had something new to say.
+pub data Watch {
+  collector: Collector,
+  late: List<u64> = [],
+  changes: List<(u64, Label?)> = [],  // Each has the label that was recognized before it.
+  confirmed: List<u64> = [],
+  candidates: List<(u64, List<Label>)> = [],
+  recognized: List<(u64, Label?)> = [],
+}
+
+pub fn Watch.new(room: Room = 0, routes: [List<u64>] = [], number_bits: Bits? = none) -> Watch {
+  var collector = Collector.new(byte_scheme, number_bits: number_bits, max_known_routes: room)
+  for route in routes { _ = collector.add_route(route) }
+  Watch { collector }
+}
+
+// Sends the packets that `feed` would, each `times` times running, and records what each one does.
+pub fn Watch.feed(edit self, identities: [u64], first: u64, last: u64, times: Size = 1) {
+  for number in first..=last {
+    for _ in 0..times { @record(send(@collector.scheme, identities, number)) }
+  }
+}
+
+fn Watch.record(edit self, packet: Packet) {
+  number = packet.number
+  before = @collector
+  match @collector.observe(packet) {
+    :changed(change) => @changes.push((number, change.recognized))
+    :late => @late.push(number)
+    :learned | :agreed => {}
+  }
+
+  if @collector.status() is :confirmed and before.status() is not :confirmed {
+    @confirmed.push(number)
+  }
+
+  if @collector.candidates() != before.candidates() {
+    @candidates.push((number, @collector.candidates()))
+  }
+
+  if @collector.recognized() != before.recognized() {
+    @recognized.push((number, @collector.recognized()))
+  }
+}
+
+pub fn Watch.changed_at(self) -> List<u64> { @changes.map(((number, _)) => number) }
+
+pub fn Watch.unknown_hops(self) -> Int? { @collector.route()?.unknown_hops().size }
+
+pub fn Watch.has_confirmed(self, identities: [u64]) -> Bool {
+  @collector.status() is :confirmed and @collector.route()?.identities() == identities
 }

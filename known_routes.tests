@@ -2,48 +2,11 @@
 
 import ./collector { Collector, ImpossiblePacket }
 import ./helpers {
-  byte_scheme, line_of, planned, random_route, remembered, route_a, route_b, route_c, route_l,
-  route_m, route_p, route_q, route_s, send, with_relay, with_room,
+  Watch, byte_scheme, line_of, numbers_in, planned, random_route, remembered, route_a, route_b,
+  route_c, route_l, route_m, route_p, route_q, route_s, send, with_relay, with_room,
 }
 import ./relay { Packet }
 import ./scheme { Bits }
-
-// A collector, with each number at which what it says became different.
-type Watch {
-  collector: Collector,
-  candidates: List<(u64, List<Label>)> = [],
-  recognized: List<(u64, Label?)> = [],
-  confirmed: List<u64> = [],
-  changes: List<(u64, Label?)> = [],
-}
-
-fn Watch.new(room: Room, routes: [List<u64>] = [], number_bits: Bits? = none) -> Watch {
-  var collector = Collector.new(byte_scheme, number_bits: number_bits, max_known_routes: room)
-  for route in routes { _ = collector.add_route(route) }
-  Watch { collector }
-}
-
-// Sends the packets from `first` to `last` along a route.
-fn Watch.feed(edit self, identities: [u64], first: u64, last: u64) {
-  for number in first..=last {
-    before = @collector
-    outcome = @collector.observe(send(byte_scheme, identities, number))
-    if outcome is :changed(change) { @changes.push((number, change.recognized)) }
-    if @collector.status() is :confirmed and before.status() is not :confirmed {
-      @confirmed.push(number)
-    }
-
-    if @collector.recognized() != before.recognized() {
-      @recognized.push((number, @collector.recognized()))
-    }
-
-    if @collector.candidates() != before.candidates() {
-      @candidates.push((number, @collector.candidates()))
-    }
-  }
-}
-
-fn Watch.unknown_hops(self) -> Int? { @collector.route()?.unknown_hops().size }
 
 test "a refusal says why, changes nothing and uses no label" {
   var collector = with_room(2)
@@ -207,8 +170,7 @@ test "late, repeated and overtaken packets don't count" {
 
 // Sends the packets among the first 210 that P and Q give the same field.
 fn Watch.feed_ambiguous(edit self) {
-  numbers = List
-    .filled_by(210, number => u64(number))
+  numbers = numbers_in(0, 209)
     .filter(number => send(byte_scheme, route_p, number) == send(byte_scheme, route_q, number))
   expect numbers.size == 150 and numbers[..5] == [2, 3, 4, 6, 7]
   for number in numbers { @feed(route_p, number, number) }

@@ -2,17 +2,13 @@
 
 import json
 import ./collector { Collector }
-import ./helpers { byte_scheme, remembered, route_a, route_b, route_c, send, with_room }
-
-fn feed(edit collector: Collector, identities: [u64], first: u64, last: u64) {
-  for number in first..=last { _ = collector.observe(send(byte_scheme, identities, number)) }
-}
+import ./helpers { byte_scheme, feed, remembered, route_a, route_b, route_c, with_room }
 
 // A collector that has had 200 packets along each of these routes in turn.
 fn after_routes(room: Room, routes: [List<u64>]) -> Collector {
   var collector = with_room(room)
   for at, route in routes {
-    feed(edit collector, route, u64(200 * at), u64(200 * at + 199))
+    _ = feed(edit collector, route, u64(200 * at), u64(200 * at + 199))
   }
 
   collector
@@ -29,15 +25,15 @@ test "restored routes keep their labels, and stay remembered" {
   expect collector.known_routes() == [remembered(2, route_b), remembered(3, route_c)]
   expect collector.route() is none and collector.candidates() == []
 
-  feed(edit collector, route_b, 600, 711)
+  _ = feed(edit collector, route_b, 600, 711)
   expect collector.recognized() is none
-  feed(edit collector, route_b, 712, 712)
+  _ = feed(edit collector, route_b, 712, 712)
   expect collector.recognized() == 2
-  feed(edit collector, route_b, 713, 799)
+  _ = feed(edit collector, route_b, 713, 799)
 
-  feed(edit collector, route_a, 800, 915)
+  _ = feed(edit collector, route_a, 800, 915)
   expect collector.known_routes() == [remembered(2, route_b), remembered(3, route_c)]
-  feed(edit collector, route_a, 916, 916)
+  _ = feed(edit collector, route_a, 916, 916)
   expect collector.known_routes() == [remembered(2, route_b), remembered(4, route_a)]
 }
 
@@ -63,7 +59,7 @@ test "after any history, a restored collector gives out labels and room as the o
   var collector = with_room(room)
   for at, errand in errands {
     match errand {
-      :follow(relay) => feed(edit collector, [10, relay], u64(200 * at), u64(200 * at + 199))
+      :follow(relay) => _ = feed(edit collector, [10, relay], u64(200 * at), u64(200 * at + 199))
       :add(relay) => _ = collector.add_route([10, relay]) catch _ { continue }
       :forget(label) => collector.forget_route(label) catch _ { continue }
       :replace(failed, spare) => _ = collector.replace_identity(failed, spare) catch _ { continue }
