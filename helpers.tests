@@ -114,6 +114,14 @@ fn Watch.record(edit self, packet: Packet) {
   }
 }
 
+// Sends the packets among the first 210 that P and Q give the same field.
+pub fn Watch.feed_ambiguous(edit self) {
+  numbers = numbers_in(0, 209)
+    .filter(number => send(byte_scheme, route_p, number) == send(byte_scheme, route_q, number))
+  expect numbers.size == 150 and numbers[..5] == [2, 3, 4, 6, 7]
+  for number in numbers { @feed(route_p, number, number) }
+}
+
 pub fn Watch.changed_at(self) -> List<u64> { @changes.map(((number, _)) => number) }
 
 pub fn Watch.unknown_hops(self) -> Int? { @collector.route()?.unknown_hops().size }
