@@ -1,7 +1,7 @@
 // Compares the collector with a slow model of README.md and NOTES.md. The model sends each packet
 // down every possible route, through real relays, and shares none of the collector's code.
 
-import random
+import random { Rng }
 import ./collector { Change, Collector, ImpossiblePacket, Mismatch, Outcome }
 import ./known_routes { KnownRoute, Label, Room }
 import ./helpers { random_route, send, unanimous }
@@ -27,12 +27,12 @@ type Model {
   // the copies. A place is like a number, but it goes on rising through a wrap.
   arrivals: List<i128> = [],
   changed_at: i128? = none,
-  last_packet: Packet? = none,       // The last that wasn't refused.
-  candidates: List<List<u64>> = [],  // The routes that would have sent all of this route's packets.
-  numbers: Set<u64> = Set(),         // The numbers of those packets.
-  earliest: i128? = none,            // The lowest of their places, or none after a restart.
-  may_count: Int = 0,                // How many of them may count toward confirming the route.
-  must_count: Int = 0,               // Those that have to: above all others, or on the first lap.
+  last_packet: Packet? = none,     // The last that wasn't refused.
+  possible: List<List<u64>> = [],  // The routes that would have sent all of this route's packets.
+  numbers: Set<u64> = Set(),       // The numbers of those packets.
+  earliest: i128? = none,          // The lowest of their places, or none after a restart.
+  may_count: Int = 0,              // How many of them may count toward confirming the route.
+  must_count: Int = 0,             // Those that have to: above all others, or on the first lap.
   is_out_of_date: Bool = false,
   room: Room,
   known: List<Known> = [],
@@ -41,7 +41,7 @@ type Model {
 }
 
 fn Model.hops(self) -> List<u64?> {
-  List.filled_by(@candidates[0].size, hop => unanimous(@candidates.map(route => route[hop])))
+  List.filled_by(@possible[0].size, hop => unanimous(@possible.map(route => route[hop])))
 }
 
 fn Model.place_of(self, number: u64) -> i128 {
@@ -66,9 +66,9 @@ fn Model.arrive(edit self, place: i128) -> Bool {
   is_ahead
 }
 
-fn Model.start_route(edit self, number: u64, place: i128, take candidates: List<List<u64>>) {
+fn Model.start_route(edit self, number: u64, place: i128, take possible: List<List<u64>>) {
   @earliest = place
-  @candidates = candidates
+  @possible = possible
   @numbers = Set.of([number])
   @may_count = 0
   @must_count = 0
@@ -98,7 +98,7 @@ fn Model.make_known(edit self, identities: [u64], is_planned: Bool) -> Label? {
 
 fn Model.check_known(edit self, collector: Collector) {
   expect collector.known_routes() == @known.map(known => known.route)
-  left = @known.filter(known => @candidates.has(known.route.identities))
+  left = @known.filter(known => @possible.has(known.route.identities))
   expect collector.candidates() == left.map(known => known.route.label)
 
   is_confirmed = collector.status() is :confirmed
@@ -146,10 +146,10 @@ fn Model.check_forget(edit self, edit collector: Collector, label: Label) {
 
 // Whether this identity is at one of the current route's known hops, or in one of its candidates.
 fn Model.shows(self, identity: u64) -> Bool {
-  if @candidates.is_empty() { return false }
+  if @possible.is_empty() { return false }
 
   routes = @known.map(known => known.route.identities)
-  @hops().has(identity) or routes.any(route => @candidates.has(route) and route.has(identity))
+  @hops().has(identity) or routes.any(route => @possible.has(route) and route.has(identity))
 }
 
 fn Model.check_replace(edit self, edit collector: Collector, failed: u64, spare: u64) {
@@ -242,8 +242,8 @@ fn Model.check(edit self, edit collector: Collector, packet: Packet) {
   @last_packet = packet
   place = @place_of(packet.number)
   is_ahead = @arrive(place)
-  left = @candidates.filter(route => send(@scheme, route, packet.number) == packet)
-  if @candidates.is_empty() {
+  left = @possible.filter(route => send(@scheme, route, packet.number) == packet)
+  if @possible.is_empty() {
     expect outcome == :learned
     @start_route(packet.number, place, senders)
   } else if @changed_at is some(changed_at) and place <= changed_at {
@@ -252,7 +252,7 @@ fn Model.check(edit self, edit collector: Collector, packet: Packet) {
     :changed(change) = outcome else panic("expected a change, not {outcome}")
     expect change.previous == before.route() and change.packet == packet
     expect change.recognized == before.recognized()
-    old_packet = send(@scheme, @candidates[0], packet.number)
+    old_packet = send(@scheme, @possible[0], packet.number)
     expect change.evidence
       == if old_packet.hop_count != packet.hop_count {
         :different_length
@@ -270,12 +270,12 @@ fn Model.check(edit self, edit collector: Collector, packet: Packet) {
     @changed_at = place
     @arrivals = [place]
   } else {
-    expect outcome == if left == @candidates { :agreed } else { :learned }
+    expect outcome == if left == @possible { :agreed } else { :learned }
     if is_ahead and not @numbers.has(packet.number) {
       is_first_lap =
         @earliest is some(earliest) and place - earliest < i128(1) << (@number_bits else 64)
       must_count = is_first_lap or @numbers.all(earlier => earlier < packet.number)
-      if @candidates.size == 1 {
+      if @possible.size == 1 {
         @may_count += 1
         @must_count += Int(must_count)
       }
@@ -286,19 +286,19 @@ fn Model.check(edit self, edit collector: Collector, packet: Packet) {
       }
     }
 
-    @candidates = left
+    @possible = left
     @numbers.add(packet.number)
     @earliest = @earliest.map(earliest => min(earliest, place))
   }
 
   route = collector.route() else panic("there should be a route")
   expect route.hops == @hops() and route.status == collector.status()
-  expect (route.status is :learning) == (@candidates.size > 1)
+  expect (route.status is :learning) == (@possible.size > 1)
 
   expect if route.status is :confirmed { @may_count >= @needed() } else { @must_count < @needed() }
 
   if route.status is :confirmed and before.status() is not :confirmed and not @is_out_of_date {
-    _ = @make_known(@candidates[0], is_planned: false)
+    _ = @make_known(@possible[0], is_planned: false)
   }
 
   @check_known(collector)
@@ -447,87 +447,70 @@ test "it agrees through stragglers, changes, copies, replays and a restart" {
   compare(each(World.all), each(0, 3, 64), each(none, 1, 6, 64), steps, 1)
 }
 
-// Generated steps seldom stay on a route for long enough to remember it, let alone several.
-test "it agrees while traffic moves among a few routes, which come and go" {
-  seed = each(0..12)
+fn pick(edit rng: Rng, steps: [Step]) -> Step { steps[rng.below(steps.size)] }
+
+fn advance_up_to(edit rng: Rng, most: RunLength) -> Step { :advance(u8(1 + rng.below(most))) }
+
+// Generated steps seldom stay on a route for long enough to remember it, let alone several. So this
+// compares a long run, with the steps that `scene` draws each time. A scene is given a number from
+// 0 to 4, for how far back to look among the routes or the labels.
+fn compare_scenes(
+  seed: Size,
+  count: Size,
+  number_bits: Bits?,
+  scene: fn(edit Rng, Few) -> List<Step>,
+) {
   var rng = random.new(seed), steps = List<Step>()
-  for _ in 0..20 {
+  for _ in 0..count {
     back = u8(rng.below(5))
-    moves: List<Step> = [:reroute, :swap_relay, :go_back(back), :go_back(back)]
-    errands: List<Step> = [
-      :add_route(back),
-      :forget_route(back),
-      :replay(60),
-      :straggle(4),
-      :restart,
-    ]
-    steps.push(moves[rng.below(moves.size)])
-    steps.push(:advance(u8(1 + rng.below(80))))
-    steps.push(errands[rng.below(errands.size)])
-    steps.push(:advance(80))
+    steps += scene(edit rng, back)
   }
 
-  number_bits: Bits? = if seed < 8 { none } else { 8 }
   compare(World.all[seed % World.all.size], 3, number_bits, steps, seed, room: 2 + seed % 3)
+}
+
+test "it agrees while traffic moves among a few routes, which come and go" {
+  seed = each(0..12)
+  compare_scenes(seed, 20, if seed < 8 { none } else { 8 }, (edit rng, back) => {
+    move = pick(edit rng, [:reroute, :swap_relay, :go_back(back), :go_back(back)])
+    run = advance_up_to(edit rng, 80)
+    errand =
+      pick(edit rng, [:add_route(back), :forget_route(back), :replay(60), :straggle(4), :restart])
+    [move, run, errand, :advance(80)]
+  })
 }
 
 test "it agrees when spares are fitted, and reported early or late" {
   seed = each(0..12)
-  var rng = random.new(seed), steps = List<Step>()
-  for _ in 0..10 {
-    back = u8(rng.below(5))
-    errands: List<Step> = [
-      :reroute,
-      :go_back(back),
-      :add_route(back),
-      :forget_route(back),
-      :replace_identity(back, u8(rng.below(5))),
-    ]
-    steps += [errands[rng.below(errands.size)], :advance(80), :advance(80), :fit_spare]
-    for _ in 0..rng.below(4) { steps.push(:advance(u8(1 + rng.below(80)))) }
-    steps.push(:report_spare)
-  }
-
-  number_bits: Bits? = if seed < 8 { none } else { 8 }
-  compare(World.all[seed % World.all.size], 3, number_bits, steps, seed, room: 2 + seed % 3)
+  compare_scenes(seed, 10, if seed < 8 { none } else { 8 }, (edit rng, back) => {
+    replacement = Step.replace_identity(back, u8(rng.below(5)))
+    errand =
+      pick(edit rng, [:reroute, :go_back(back), :add_route(back), :forget_route(back), replacement])
+    var steps: List<Step> = [errand, :advance(80), :advance(80), :fit_spare]
+    for _ in 0..rng.below(4) { steps.push(advance_up_to(edit rng, 80)) }
+    steps + [:report_spare]
+  })
 }
 
 test "it agrees when the collector is restored, again and again" {
   seed = each(0..8)
-  var rng = random.new(seed), steps = List<Step>()
-  for _ in 0..12 {
-    back = u8(rng.below(5))
-    errands: List<Step> = [
-      :reroute,
-      :reroute,
-      :go_back(back),
-      :add_route(back),
-      :forget_route(back),
-    ]
-    steps += [errands[rng.below(errands.size)], :advance(80), :advance(80)]
-    if rng.below(2) == 0 { steps += [:restore, :advance(u8(1 + rng.below(80)))] }
-  }
-
-  number_bits: Bits? = if seed < 6 { none } else { 8 }
-  compare(World.all[seed % World.all.size], 3, number_bits, steps, seed, room: 2 + seed % 3)
+  compare_scenes(seed, 12, if seed < 6 { none } else { 8 }, (edit rng, back) => {
+    errand =
+      pick(edit rng, [:reroute, :reroute, :go_back(back), :add_route(back), :forget_route(back)])
+    var steps: List<Step> = [errand, :advance(80), :advance(80)]
+    if rng.below(2) == 0 { steps += [:restore, advance_up_to(edit rng, 80)] }
+    steps
+  })
 }
 
 test "it agrees when a relay is replaced while its route is being learned" {
-  seed = each(0..12)
-  var rng = random.new(seed), steps = List<Step>()
-  for _ in 0..12 {
-    back = u8(rng.below(5))
-    moves: List<Step> = [:reroute, :go_back(back)]
-    errands: List<Step> = [:add_route(back), :restart, :lose(0), :lose(0)]
-    steps += [moves[rng.below(moves.size)], :advance(u8(1 + rng.below(8)))]
-    steps += [
-      :replace_identity(u8(rng.below(3)), u8(rng.below(3))),
-      errands[rng.below(errands.size)],
-    ]
-    steps += [:advance(80), :advance(80)]
-  }
-
-  compare(World.all[seed % World.all.size], 3, none, steps, seed, room: 2 + seed % 3)
+  compare_scenes(each(0..12), 12, none, (edit rng, back) => {
+    move = pick(edit rng, [:reroute, :go_back(back)])
+    run = advance_up_to(edit rng, 8)
+    replacement = Step.replace_identity(u8(rng.below(3)), u8(rng.below(3)))
+    errand = pick(edit rng, [:add_route(back), :restart, :lose(0), :lose(0)])
+    [move, run, replacement, errand, :advance(80), :advance(80)]
+  })
 }
 
 // Routes of one-bit identities are all the same once one of the two has replaced the other.
