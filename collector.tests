@@ -1,7 +1,7 @@
 import random
 import ./helpers {
-  Watch, byte_scheme, feed, numbers_in, random_route, route_a, route_b, route_l, route_m, route_p,
-  send, with_relay,
+  Watch, byte_scheme, feed, numbers_in, random_route, route_a, route_b, route_c, route_l, route_m,
+  route_p, send, with_relay,
 }
 
 fn Collector.current(self) -> Route { @route() else panic("no packet has been observed") }
@@ -325,6 +325,35 @@ test "copies of one packet aren't taken for a restart" {
   watch.feed(route_b, 400, 400)
   expect watch.changed_at() == [200] and watch.late == List.filled(100, u64(199))
   expect watch.has_confirmed(route_b)
+}
+
+test "a sensor that keeps restarting after one packet hides a change" {
+  var watch = Watch.new(4)
+  watch.feed(route_a, 0, 199)
+  watch.feed(route_b, 200, 399)
+  watch.feed(route_c, 0, 0, times: 5000)
+  expect watch.changed_at() == [200] and watch.late == List.filled(5000, u64(0))
+  expect watch.has_confirmed(route_b) and watch.collector.recognized() == 2
+}
+
+test "two old numbers that alternate throw away a confirmed route" {
+  var watch = Watch.new(4)
+  watch.feed(route_a, 0, 99)
+  watch.feed(route_b, 200, 399)
+  for _ in 0..32 { watch.feed(route_a, 98, 99) }
+  expect watch.late == List.filled_by(64, at => u64(98 + at % 2))
+  expect watch.changed_at() == [200] and watch.has_confirmed(route_b)
+
+  watch.feed(route_a, 98, 98)
+  expect watch.changed_at() == [200, 98] and watch.collector.status() == :learning
+}
+
+test "one straggler from before the collector's first packet throws away a confirmed route" {
+  var watch = Watch.new(4)
+  watch.feed(route_b, 200, 399)
+  expect watch.has_confirmed(route_b)
+  watch.feed(route_a, 199, 199)
+  expect watch.changed_at() == [199] and watch.collector.status() == :learning
 }
 
 test "a stray packet from far ahead makes as many packets late as the limit allows" {

@@ -25,6 +25,13 @@ test "a refusal says why, changes nothing and uses no label" {
   expect watch.recognized == [(112, 1)]
 }
 
+test "a route with several faults is refused for its hops, then an identity, then the room" {
+  var collector = Watch.new(1, [route_a]).collector
+  expect collector.add_route(List.filled(256, u64(65_536))) fails :too_many_hops
+  expect collector.add_route(List.filled(255, u64(65_536))) fails :identity_too_wide
+  expect collector.add_route(List.filled(255, u64(65_535))) fails :no_room
+}
+
 test "by default there's no room" {
   var collector = Collector.new(byte_scheme)
   expect collector.add_route(route_a) fails :no_room

@@ -1,8 +1,10 @@
 // These go through the collector, as a caller does.
 
 import json
-import ./collector { Collector }
-import ./helpers { byte_scheme, feed, remembered, route_a, route_b, route_c, with_room }
+import ./collector { Collector, ImpossiblePacket }
+import ./helpers {
+  Watch, byte_scheme, feed, numbers_in, remembered, route_a, route_b, route_c, send, with_room,
+}
 
 // A collector that has had 200 packets along each of these routes in turn.
 fn after_routes(room: Room, routes: [List<u64>]) -> Collector {
@@ -45,6 +47,30 @@ test "the next label and the order of giving way go on as they were" {
   collector = restored(collector, 3)
   expect collector.add_route([50]) == 4 and collector.add_route([60]) == 5
   expect collector.known_routes().map(route => route.label) == [1, 4, 5]
+}
+
+test "neither a later label nor the current route's being out of date is saved" {
+  var collector = with_room(4)
+  _ = feed(edit collector, route_a, 0, 49)
+  expect collector.replace_identity(10, 11) == []
+  saved = collector.save_routes()
+  expect collector.add_route(route_c) == 1
+
+  collector = Collector.restore(byte_scheme, saved, max_known_routes: 4)
+  _ = feed(edit collector, route_a, 50, 168)
+  expect collector.known_routes() == []
+  _ = feed(edit collector, route_a, 169, 169)
+  expect collector.known_routes() == [remembered(1, route_a)]
+  _ = feed(edit collector, route_a, 170, 199)
+  expect collector.known_routes() == [remembered(1, route_a)]
+}
+
+test "with no label left, a confirmed route isn't remembered, and none gives way" {
+  saved = SavedRoutes { ..after_routes(1, [route_a]).save_routes(), last_label: Int.max_value() }
+  var watch = Watch { collector: Collector.restore(byte_scheme, saved, max_known_routes: 1) }
+  watch.feed(route_b, 200, 399)
+  expect watch.confirmed == [317] and watch.collector.known_routes() == [remembered(1, route_a)]
+  expect watch.collector.add_route(route_a) == 1
 }
 
 type Few = u8 where it <= 4
@@ -100,6 +126,22 @@ test "routes that fit are restored, whatever the new settings" {
   expect restored(Collector.new(scheme), 0) == Collector.new(scheme)
 }
 
+test "a restored collector follows its own limit and width" {
+  saved = with_room(0).save_routes()
+  var watch = Watch { collector: Collector.restore(byte_scheme, saved, 100, 16, 2) }
+  watch.feed(route_a, 1000, 1099)
+  watch.feed(route_b, 1100, 1199)
+  watch.feed(route_a, 0, 224)
+  expect watch.collector.known_routes() == []
+  watch.feed(route_a, 225, 225)
+  expect watch.collector.known_routes() == [remembered(1, route_a)]
+  watch.feed(route_a, 226, 299)
+  expect watch.late == numbers_in(0, 99) and watch.changed_at() == [1100, 100]
+
+  packet = send(byte_scheme, route_a, 65_536)
+  expect watch.collector.observe(packet) fails ImpossiblePacket { is_number_too_wide: true, .. }
+}
+
 test "a route that no collector could have saved is refused" {
   var saved = b_and_c()
   saved.routes[1].label = 2
@@ -128,6 +170,17 @@ test "the order of giving way has to have just the remembered routes" {
   giving_way: List<Label> = each([], [2], [2, 2], [2, 3, 2], [1, 2, 3])
   expect restore(SavedRoutes { ..saved, giving_way }) fails :wrong_giving_way
   saved.routes[0].is_planned = true
+  expect restore(saved) fails :wrong_giving_way
+}
+
+test "data with several faults is refused for room, then each route in turn, then the order" {
+  routes = [remembered(2, [65_536]), remembered(3, List.filled(256, u64(1)))]
+  var saved = SavedRoutes { routes, giving_way: [], last_label: 3 }
+  expect Collector.restore(byte_scheme, saved, max_known_routes: 1) fails :no_room
+  expect restore(saved) fails :identity_too_wide(2)
+  saved.routes[0].identities = route_b
+  expect restore(saved) fails :too_many_hops(3)
+  saved.routes[1].identities = route_c
   expect restore(saved) fails :wrong_giving_way
 }
 

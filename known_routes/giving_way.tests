@@ -33,6 +33,16 @@ test "a forgotten route isn't remembered until it's confirmed again" {
   expect watch.collector.known_routes() == [remembered(2, route_a)]
 }
 
+test "a rare detour keeps a route from ever being confirmed or remembered" {
+  detour = route_p.filter(identity => identity != 321)
+  var watch = Watch.new(4)
+  for number in u64(0)..=1999 {
+    watch.feed(if number % 200 == 199 { detour } else { route_p }, number, number)
+  }
+
+  expect watch.changes.size == 19 and watch.confirmed == [] and watch.collector.known_routes() == []
+}
+
 test "the route that was recognized longest ago gives way, but never a planned one" {
   var watch = Watch { collector: there_and_back(2).collector }
   watch.feed(route_c, 600, 799)
