@@ -74,6 +74,13 @@ internal spec fn Collector.accepts(self, number: u64) -> Bool { @numbering.count
 
 internal spec fn Collector.has_route(self) -> Bool { @survey is not none }
 
+// Whether this number is ahead of the newest, and the current route can't have been given it.
+internal spec fn Collector.is_fresh(self, number: u64) -> Bool {
+  @survey is some(survey)
+    and not @numbering.is_behind(number)
+    and (@numbering.is_unused(number) or not survey.seen.may_have(number))
+}
+
 // If more than max_out_of_order packets in a row are behind the newest, the sensor's numbers are
 // taken to have started over. A packet with the same number as the one before it isn't counted.
 //
@@ -289,6 +296,7 @@ fn Collector.shows(self, identity: u64) -> Bool {
 }
 
 pub fn Collector.observe(edit self, packet: Packet) -> Outcome fails ImpossiblePacket {
+  spec is_fresh = (old self).is_fresh(packet.number)
   claim terminates
   claim succeeds == (@accepts(packet.number) and Clue.new(@scheme, packet).is_possible(@scheme))
   claim if fails { self == old self } else { @has_route() }
@@ -363,21 +371,17 @@ pub fn Collector.observe(edit self, packet: Packet) -> Outcome fails ImpossibleP
     @numbering.follows(old @numbering, packet.number)
   }
 
-  // A packet that's merged only counts toward confirming the route if it's ahead of the newest.
+  // A packet that's merged only counts toward confirming the route if its number is fresh.
   claim if succeeds and result is :learned | :agreed and old @survey is some(before) {
-    is_newest = not (old @numbering).is_behind(packet.number)
-    is_unused = (old @numbering).is_unused(packet.number)
-    @survey is some(after) and after.has_counted(before, packet.number, is_newest, is_unused)
+    @survey is some(after) and after.follows(before, packet.number, is_fresh)
   }
 
   claim if succeeds and result is :learned { (old self).status() is :learning }
   claim if succeeds and not (old self).has_route() { @survey == survey_from(@scheme, packet) }
 
   // It counts toward recognizing a route in the same way, and a new route's counts start from 0.
-  claim if succeeds and result is :learned | :agreed and old @survey is some(before) {
-    is_newest = not (old @numbering).is_behind(packet.number)
-    is_unused = (old @numbering).is_unused(packet.number)
-    @known.has_counted(old @known, before.counts(packet.number, is_newest, is_unused))
+  claim if succeeds and result is :learned | :agreed and (old self).has_route() {
+    @known.has_counted(old @known, is_fresh)
   }
 
   claim if succeeds and (result is :changed(_) or not (old self).has_route()) {
@@ -408,7 +412,7 @@ pub fn Collector.observe(edit self, packet: Packet) -> Outcome fails ImpossibleP
   clue = Clue.new(@scheme, packet)
   if not clue.is_possible(@scheme) { fail ImpossiblePacket { number: packet.number } }
 
-  is_unused = @numbering.is_unused(packet.number)
+  counts = @counts(packet.number)
   arrival = @numbering.arrive(packet.number)
   edit survey = @survey else {
     @survey = survey_from(@scheme, packet)
@@ -418,13 +422,11 @@ pub fn Collector.observe(edit self, packet: Packet) -> Outcome fails ImpossibleP
 
   if arrival is :late { return :late }
 
-  is_newest = arrival is :newest
-  counts = survey.counts(packet.number, is_newest, is_unused)
   was_confirmed = survey.status() is :confirmed
   evidence: Evidence = if packet.hop_count != survey.hop_count {
     :different_length
   } else {
-    match survey.add(clue, is_newest, is_unused) {
+    match survey.add(clue, counts) {
       :learned => {
         if @known.room == 0 { return :learned }
 
@@ -460,6 +462,19 @@ pub fn Collector.observe(edit self, packet: Packet) -> Outcome fails ImpossibleP
   :changed(change)
 }
 
+// Whether a packet that's about to arrive would count toward confirming or recognizing the route.
+//
+// A repeated packet agrees with whatever it helped to build, so only a new one can count. Being
+// ahead of the newest isn't enough for that, since a long run of repeats looks like a restart.
+// `seen` can lose track of new numbers at a wrap, so the numbering vouches for the first lap's.
+fn Collector.counts(self, number: u64) -> Bool {
+  claim result == @is_fresh(number)
+
+  survey = @survey else return false
+  if @numbering.is_behind(number) { return false }
+  @numbering.is_unused(number) or not survey.seen.may_have(number)
+}
+
 fn survey_from(scheme: Scheme, first: Packet) -> Survey {
   spec clue = Clue.new(scheme, first)
   proved require clue.is_possible(scheme)
@@ -477,6 +492,6 @@ fn survey_from(scheme: Scheme, first: Packet) -> Survey {
 
   // Only an impossible packet could contradict an empty survey. And a packet can't confirm the
   // route that it starts, even an empty one.
-  _ = survey.add(Clue.new(scheme, first), is_newest: false)
+  _ = survey.add(Clue.new(scheme, first), counts: false)
   survey
 }

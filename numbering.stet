@@ -2,9 +2,8 @@
 
 import ./counter { Counter }
 
-// A packet is `late` if it was sent no later than the one that showed the last change, and
-// `overtaken` if it's otherwise out of order or a repeat.
-internal type Arrival = newest | overtaken | late
+// A packet is `late` if it was sent no later than the one that showed the last change.
+internal type Arrival = in_time | late
 
 internal type Numbering {
   internal readonly counter: Counter,
@@ -100,13 +99,12 @@ fn Numbering.start_from(edit self, number: u64) {
 
 internal fn Numbering.arrive(edit self, number: u64) -> Arrival {
   proved require @counter.has(number)
-  claim (result is :newest) == not (old self).is_behind(number)
   claim (result is :late) == (old self).is_late(number)
   claim @follows(old self, number)
 
   newest = @newest else {
     @start_from(number)
-    return :newest
+    return :in_time
   }
 
   if not @is_behind(number) {
@@ -120,7 +118,7 @@ internal fn Numbering.arrive(edit self, number: u64) -> Arrival {
       @changed_at = none
     }
 
-    return :newest
+    return :in_time
   }
 
   // Radios retransmit, so a copy says nothing about the sensor's counter.
@@ -130,7 +128,7 @@ internal fn Numbering.arrive(edit self, number: u64) -> Arrival {
     if @out_of_order >= @max_out_of_order {
       @start_from(number)
       @lap_left = 0
-      return :overtaken
+      return :in_time
     }
 
     @previous = number
@@ -141,7 +139,7 @@ internal fn Numbering.arrive(edit self, number: u64) -> Arrival {
 
   // If this is the route's earliest packet, the lap now ends just before its number.
   @lap_left = min(@lap_left, @counter.max() - @counter.steps(number, newest))
-  :overtaken
+  :in_time
 }
 
 // A packet that reaches the route uses its number up, and no number becomes unused again.

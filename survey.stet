@@ -91,16 +91,8 @@ internal spec fn Survey.leaves_open(self, hop: Int) -> Bool {
 }
 
 // Whether the status and the numbers seen are those of `before`, after it merged this packet.
-internal spec fn Survey.has_counted(
-  self,
-  before: Survey,
-  number: u64,
-  is_newest: Bool,
-  is_unused: Bool,
-) -> Bool {
-  counts =
-    before.status() is :complete and is_newest and (is_unused or not before.seen.may_have(number))
-  @confirmations == before.confirmations + Int(counts)
+internal spec fn Survey.follows(self, before: Survey, number: u64, counts: Bool) -> Bool {
+  @confirmations == before.confirmations + Int(counts and before.status() is :complete)
     and (before.status() is :learning or @status() is not :learning)
     and @seen.follows(before.seen, number)
 }
@@ -127,14 +119,9 @@ internal fn Survey.new(scheme: Scheme, hop_count: u8) -> Survey {
   Survey { scheme, hop_count, peelers: List.filled(scheme.piece_count(), Peeler.new(hop_count)) }
 }
 
-// A repeated packet agrees with whatever it helped to build, so only a new one can confirm a route.
-// Being the newest isn't enough for that, since a long run of repeats looks like a restart.
-// `is_unused` says that the number is known to be new, which `seen` can lose track of at a wrap.
-internal fn Survey.counts(self, number: u64, is_newest: Bool, is_unused: Bool) -> Bool {
-  is_newest and (is_unused or not @seen.may_have(number))
-}
-
-internal fn Survey.add(edit self, clue: Clue, is_newest: Bool, is_unused: Bool = false) -> Verdict {
+// Merges a packet's clue, unless it contradicts the route. `counts` says whether the packet may
+// count toward confirming, which it does if it agrees with a complete route.
+internal fn Survey.add(edit self, clue: Clue, counts: Bool) -> Verdict {
   require clue.piece < @peelers.size
   proved require clue.is_possible(@scheme) and clue.mixture.hops.is_below(@hop_count)
   claim every identities: [u64] {
@@ -145,7 +132,7 @@ internal fn Survey.add(edit self, clue: Clue, is_newest: Bool, is_unused: Bool =
   claim if result is :contradicted(_) {
     self == old self
   } else {
-    @has_counted(old self, clue.number, is_newest, is_unused)
+    @follows(old self, clue.number, counts)
   }
 
   claim every identities: [u64] {
@@ -166,9 +153,7 @@ internal fn Survey.add(edit self, clue: Clue, is_newest: Bool, is_unused: Bool =
   proof ranks_add_up(@peelers, @hop_count)
   match verdict {
     :learned => if status is :learning { @learned += 1 }
-    :agreed => if status is :complete and @counts(clue.number, is_newest, is_unused) {
-      @confirmations += 1
-    }
+    :agreed => if counts and status is :complete { @confirmations += 1 }
     :contradicted(_) => return verdict
   }
 
