@@ -75,7 +75,7 @@ internal spec fn Collector.accepts(self, number: u64) -> Bool { @numbering.count
 internal spec fn Collector.has_route(self) -> Bool { @survey is not none }
 
 // Whether this number is ahead of the newest, and the current route can't have been given it.
-internal spec fn Collector.is_fresh(self, number: u64) -> Bool {
+spec fn Collector.is_fresh(self, number: u64) -> Bool {
   @survey is some(survey)
     and not @numbering.is_behind(number)
     and (@numbering.is_unused(number) or not survey.seen.may_have(number))
@@ -295,10 +295,12 @@ fn Collector.shows(self, identity: u64) -> Bool {
     or @known.entries.any(entry => entry.is_candidate and entry.identities.has(identity))
 }
 
+// Gives the collector a packet, and says what it did. A packet that's refused changes nothing.
 pub fn Collector.observe(edit self, packet: Packet) -> Outcome fails ImpossiblePacket {
+  spec said = Clue.new(old @scheme, packet)
   spec is_fresh = (old self).is_fresh(packet.number)
   claim terminates
-  claim succeeds == (@accepts(packet.number) and Clue.new(@scheme, packet).is_possible(@scheme))
+  claim succeeds == (@accepts(packet.number) and said.is_possible(@scheme))
   claim if fails { self == old self } else { @has_route() }
 
   // A packet from the current route never rules that route out.
@@ -306,7 +308,7 @@ pub fn Collector.observe(edit self, packet: Packet) -> Outcome fails ImpossibleP
     if succeeds
         and (old self).fits(identities)
         and packet.hop_count == identities.size
-        and Clue.new(@scheme, packet).fits(@scheme, identities) {
+        and said.fits(@scheme, identities) {
       @fits(identities) and result is not :changed(_)
     }
   }
@@ -316,14 +318,17 @@ pub fn Collector.observe(edit self, packet: Packet) -> Outcome fails ImpossibleP
     if succeeds and result is :learned | :agreed and @fits(identities) {
       (old self).fits(identities)
         and packet.hop_count == identities.size
-        and Clue.new(@scheme, packet).fits(@scheme, identities)
+        and said.fits(@scheme, identities)
     }
   }
 
   // A change leaves the old route as it was, and the new one knows only this packet.
   claim if succeeds and result is :changed(change) {
-    change.previous == (old self).route() and @survey == survey_from(@scheme, packet)
+    change.previous == (old self).route()
+      and @survey == Survey.start(@scheme, said, packet.hop_count)
   }
+
+  claim if succeeds and result is :changed(change) { change.recognized == (old self).recognized() }
 
   // Its evidence is the packet as it arrived, and says truly whether the length differs.
   claim if succeeds and result is :changed(change) {
@@ -337,15 +342,14 @@ pub fn Collector.observe(edit self, packet: Packet) -> Outcome fails ImpossibleP
         and result is :changed(change)
         and change.evidence is :different_field(mismatch)
         and (old self).fits(identities) {
-      mismatch.expected == Clue.new(@scheme, packet).field_from(@scheme, identities)
+      mismatch.expected == said.field_from(@scheme, identities)
     }
   }
 
   claim if succeeds
       and result is :changed(change)
       and change.evidence is :different_field(mismatch) {
-    old @survey is some(before)
-      and before.are_suspects(Clue.new(@scheme, packet), mismatch.suspects)
+    old @survey is some(before) and before.are_suspects(said, mismatch.suspects)
   }
 
   // A packet that agrees rules nothing out, so a caller that ignores it misses no hop.
@@ -377,7 +381,9 @@ pub fn Collector.observe(edit self, packet: Packet) -> Outcome fails ImpossibleP
   }
 
   claim if succeeds and result is :learned { (old self).status() is :learning }
-  claim if succeeds and not (old self).has_route() { @survey == survey_from(@scheme, packet) }
+  claim if succeeds and not (old self).has_route() {
+    @survey == Survey.start(@scheme, said, packet.hop_count)
+  }
 
   // It counts toward recognizing a route in the same way, and a new route's counts start from 0.
   claim if succeeds and result is :learned | :agreed and (old self).has_route() {
@@ -403,63 +409,39 @@ pub fn Collector.observe(edit self, packet: Packet) -> Outcome fails ImpossibleP
     @known.last_label == old @known.last_label
   }
 
-  claim if succeeds and result is :changed(change) { change.recognized == (old self).recognized() }
+  clue = @clue_from(packet)
+  counts = @counts(packet.number)
+  edit survey = @survey else {
+    @start_route(clue, packet.hop_count)
+    _ = @numbering.arrive(packet.number)  // The first packet is never late.
+    return :learned
+  }
 
+  if @numbering.arrive(packet.number) is :late { return :late }
+  if packet.hop_count != survey.hop_count {
+    return @change_route(survey.route(), packet, clue, :different_length)
+  }
+
+  may_remember = survey.status() is not :confirmed and not @is_out_of_date
+  verdict = survey.add(clue, counts)
+  if verdict is :contradicted(expected) {
+    mismatch = Mismatch { expected, suspects: survey.suspects(clue) }
+    return @change_route(survey.route(), packet, clue, :different_field(mismatch))
+  }
+
+  @known.note_packet(survey, clue, verdict, counts, may_remember)
+  if verdict is :learned { :learned } else { :agreed }
+}
+
+// What the packet says about its route. This is where one is refused, before anything is changed.
+fn Collector.clue_from(self, packet: Packet) -> Clue fails ImpossiblePacket {
   if not @numbering.counter.has(packet.number) {
     fail ImpossiblePacket { number: packet.number, is_number_too_wide: true }
   }
 
   clue = Clue.new(@scheme, packet)
   if not clue.is_possible(@scheme) { fail ImpossiblePacket { number: packet.number } }
-
-  counts = @counts(packet.number)
-  arrival = @numbering.arrive(packet.number)
-  edit survey = @survey else {
-    @survey = survey_from(@scheme, packet)
-    @known.start_route(clue, packet.hop_count)
-    return :learned
-  }
-
-  if arrival is :late { return :late }
-
-  was_confirmed = survey.status() is :confirmed
-  evidence: Evidence = if packet.hop_count != survey.hop_count {
-    :different_length
-  } else {
-    match survey.add(clue, counts) {
-      :learned => {
-        if @known.room == 0 { return :learned }
-
-        @known.rule_out(clue)
-        @known.note_packet(counts, survey.status())
-        prove @known.has_counted(old @known, counts) and @known.keeps(old @known)
-        return :learned
-      }
-      :agreed => {
-        if @known.room == 0 { return :agreed }
-
-        // It rules no route out, so it costs no candidate either.
-        @known.note_packet(counts, survey.status())
-        if not was_confirmed and survey.status() is :confirmed and not @is_out_of_date {
-          @known.remember(survey)
-        }
-
-        prove @known.has_counted(old @known, counts) and @known.keeps(old @known)
-        return :agreed
-      }
-      :contradicted(expected) => {
-        :different_field(Mismatch { expected, suspects: survey.suspects(clue) })
-      }
-    }
-  }
-
-  recognized = @known.recognized(survey.status())
-  change = Change { previous: survey.route(), packet, evidence, recognized }
-  @survey = survey_from(@scheme, packet)
-  @is_out_of_date = false
-  @numbering.note_change(packet.number)
-  @known.start_route(clue, packet.hop_count)
-  :changed(change)
+  clue
 }
 
 // Whether a packet that's about to arrive would count toward confirming or recognizing the route.
@@ -475,23 +457,30 @@ fn Collector.counts(self, number: u64) -> Bool {
   @numbering.is_unused(number) or not survey.seen.may_have(number)
 }
 
-fn survey_from(scheme: Scheme, first: Packet) -> Survey {
-  spec clue = Clue.new(scheme, first)
-  proved require clue.is_possible(scheme)
-  claim every identities: [u64] {
-    result.fits(identities)
-      == (scheme.allows(identities)
-        and identities.size == first.hop_count
-        and clue.fits(scheme, identities))
-  }
+// Ends the `previous` route, and starts the next one from the packet that contradicted it.
+fn Collector.change_route(
+  edit self,
+  take previous: Route,
+  packet: Packet,
+  clue: Clue,
+  take evidence: Evidence,
+) -> Outcome {
+  require clue.piece < @scheme.piece_count()
+  proved require clue == Clue.new(@scheme, packet) and clue.is_possible(@scheme)
+  proved require @accepts(packet.number)
 
-  claim result.scheme == scheme and result.confirmations == 0
-  claim result.seen.may_have(first.number) and result.seen.highest == first.number
+  change = Change { previous, packet, evidence, recognized: @recognized() }
+  @start_route(clue, packet.hop_count)
+  @numbering.note_change(packet.number)
+  :changed(change)
+}
 
-  var survey = Survey.new(scheme, first.hop_count)
+// Starts a route from its first packet, with nothing from any route before it.
+fn Collector.start_route(edit self, first: Clue, hop_count: u8) {
+  require first.piece < @scheme.piece_count()
+  proved require first.is_possible(@scheme) and first.mixture.hops.is_below(hop_count)
 
-  // Only an impossible packet could contradict an empty survey. And a packet can't confirm the
-  // route that it starts, even an empty one.
-  _ = survey.add(Clue.new(scheme, first), counts: false)
-  survey
+  @survey = Survey.start(@scheme, first, hop_count)
+  @known.start_route(first, hop_count)
+  @is_out_of_date = false
 }

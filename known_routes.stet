@@ -1,5 +1,6 @@
 // The routes that a collector knows by label, which it keeps beside the current route.
 
+import ./peeler { Verdict }
 import ./route { Status }
 import ./saved_routes { RestoreError, SavedRoutes }
 import ./scheme { Scheme }
@@ -313,7 +314,7 @@ internal fn KnownRoutes.plan(edit self, identities: [u64], is_candidate: Bool) -
 }
 
 // Makes a route known that has just been confirmed, if there's room for it.
-internal fn KnownRoutes.remember(edit self, survey: Survey) {
+fn KnownRoutes.remember(edit self, survey: Survey) {
   proved require survey.status() is :confirmed and survey.scheme == @scheme
   claim if (old self).agrees_with(survey) { @agrees_with(survey) }
   claim (old self).is_full() or any entry in @entries { survey.fits(entry.identities) }
@@ -481,7 +482,7 @@ internal fn KnownRoutes.start_route(edit self, first: Clue, hop_count: u8) {
 }
 
 // Drops the candidates that wouldn't have sent this packet.
-internal fn KnownRoutes.rule_out(edit self, clue: Clue) {
+fn KnownRoutes.rule_out(edit self, clue: Clue) {
   require clue.piece < @scheme.piece_count()
   claim @keeps(old self) and @entries.size == old @entries.size
   claim every at, was in old @entries {
@@ -494,8 +495,42 @@ internal fn KnownRoutes.rule_out(edit self, clue: Clue) {
   }
 }
 
-// Takes note of a packet that was merged into the current route, which now has this status.
-internal fn KnownRoutes.note_packet(edit self, counts: Bool, status: Status) {
+// Takes note of a packet that has just been merged into the current route's `survey`. If
+// `may_remember` is set and the route is now confirmed, it becomes known. This is inline because it
+// runs for nearly every packet.
+internal inline fn KnownRoutes.note_packet(
+  edit self,
+  survey: Survey,
+  clue: Clue,
+  verdict: Verdict,
+  counts: Bool,
+  may_remember: Bool,
+) {
+  require clue.piece < @scheme.piece_count()
+  proved require survey.scheme == @scheme
+  proved require every entry in @entries {
+    survey.fits(entry.identities)
+      == (entry.is_candidate and (verdict is not :learned or clue.fits(@scheme, entry.identities)))
+  }
+
+  claim @agrees_with(survey) and @keeps(old self) and @has_counted(old self, counts)
+  claim if may_remember and survey.status() is :confirmed {
+    (old self).is_full() or any entry in @entries { survey.fits(entry.identities) }
+  } else {
+    @last_label == old @last_label
+  }
+
+  // This only saves time. With no room there are no routes, and none could be remembered.
+  if @room == 0 { return }
+
+  // A packet that agrees rules no route out, so it costs no candidate either.
+  if verdict is :learned { @rule_out(clue) }
+  @count_packet(counts, survey.status())
+  if may_remember and survey.status() is :confirmed { @remember(survey) }
+}
+
+// Counts a packet for each candidate, if it `counts`. `status` is the current route's.
+fn KnownRoutes.count_packet(edit self, counts: Bool, status: Status) {
   claim @has_counted(old self, counts) and @keeps(old self) and @is_full() == (old self).is_full()
 
   if counts {

@@ -119,6 +119,28 @@ internal fn Survey.new(scheme: Scheme, hop_count: u8) -> Survey {
   Survey { scheme, hop_count, peelers: List.filled(scheme.piece_count(), Peeler.new(hop_count)) }
 }
 
+// The survey of a route whose first packet gave this clue.
+internal fn Survey.start(scheme: Scheme, first: Clue, hop_count: u8) -> Survey {
+  require first.piece < scheme.piece_count()
+  proved require first.is_possible(scheme) and first.mixture.hops.is_below(hop_count)
+  claim every identities: [u64] {
+    result.fits(identities)
+      == (scheme.allows(identities)
+        and identities.size == hop_count
+        and first.fits(scheme, identities))
+  }
+
+  claim result.scheme == scheme and result.confirmations == 0
+  claim result.seen.may_have(first.number) and result.seen.highest == first.number
+
+  var survey = Survey.new(scheme, hop_count)
+
+  // Only an impossible packet could contradict an empty survey. And a packet can't confirm the
+  // route that it starts, even an empty one.
+  _ = survey.add(first, counts: false)
+  survey
+}
+
 // Merges a packet's clue, unless it contradicts the route. `counts` says whether the packet may
 // count toward confirming, which it does if it agrees with a complete route.
 internal fn Survey.add(edit self, clue: Clue, counts: Bool) -> Verdict {
