@@ -165,7 +165,7 @@ pub fn Collector.known_routes(self) -> List<KnownRoute> {
   claim every at, entry in @known.entries {
     result[at].label == entry.label
       and result[at].identities == entry.identities
-      and result[at].is_planned == not @known.remembered.has(entry.label)
+      and result[at].is_planned == not @known.giving_way.has(entry.label)
   }
 
   @known.list()
@@ -177,7 +177,7 @@ pub fn Collector.save_routes(self) -> SavedRoutes {
 
   SavedRoutes {
     routes: @known.list(),
-    giving_way: @known.remembered,
+    giving_way: @known.giving_way,
     last_label: @known.last_label,
   }
 }
@@ -200,20 +200,23 @@ pub fn Collector.recognized(self) -> Label? { @known.recognized(@status()) }
 // Makes the route through these relays a planned one. If it's already known, it keeps its label.
 pub fn Collector.add_route(edit self, identities: [u64]) -> Label fails KnownRouteError {
   claim @survey == old @survey and @numbering == old @numbering
-  claim @known.has_counted(old @known, false) and @known.keeps(old @known)
+  claim @known.keeps_counts(old @known) and @known.keeps(old @known)
   claim succeeds
     == (@scheme.allows(identities)
       and ((old @known).knows(identities) or not (old @known).is_full()))
   claim if fails {
     self == old self
   } else {
-    @known.holds(result, identities) and not @known.remembered.has(result)
+    @known.holds(result, identities) and not @known.giving_way.has(result)
   }
 
   claim if (old @known).knows(identities) { @known.entries == old @known.entries }
 
-  if identities.size > 255 { fail :too_many_hops }
-  if identities.any(identity => identity > @scheme.max_identity()) { fail :identity_too_wide }
+  match @scheme.fault_in(identities) {
+    some(:too_many_hops) => fail :too_many_hops
+    some(:identity_too_wide) => fail :identity_too_wide
+    none => {}
+  }
 
   is_candidate = @survey is some(survey) and survey.admits(identities)
   label = @known.plan(identities, is_candidate)
@@ -223,14 +226,14 @@ pub fn Collector.add_route(edit self, identities: [u64]) -> Label fails KnownRou
 
 pub fn Collector.forget_route(edit self, label: Label) fails KnownRouteError {
   claim @survey == old @survey and @numbering == old @numbering
-  claim @known.has_counted(old @known, false)
+  claim @known.keeps_counts(old @known)
   claim succeeds == (old @known).has(label)
   claim if fails { self == old self }
   claim not @known.has(label) and @known.last_label == old @known.last_label
   claim every was in old @known.entries {
     was.label == label
       or (@known.entries.has(was)
-        and @known.remembered.has(was.label) == (old @known.remembered).has(was.label))
+        and @known.giving_way.has(was.label) == (old @known.giving_way).has(was.label))
   }
 
   @known.forget(label)
@@ -269,8 +272,8 @@ pub fn Collector.replace_identity(edit self, failed: u64, spare: u64) -> List<La
 
   claim @known.last_label == old @known.last_label
   claim every was in old @known.entries {
-    (old @known.remembered).has(was.label)
-      or (@known.has(was.label) and not @known.remembered.has(was.label))
+    (old @known.giving_way).has(was.label)
+      or (@known.has(was.label) and not @known.giving_way.has(was.label))
   }
 
   if max(failed, spare) > @scheme.max_identity() { fail :identity_too_wide }
@@ -387,7 +390,7 @@ pub fn Collector.observe(edit self, packet: Packet) -> Outcome fails ImpossibleP
 
   // It counts toward recognizing a route in the same way, and a new route's counts start from 0.
   claim if succeeds and result is :learned | :agreed and (old self).has_route() {
-    @known.has_counted(old @known, is_fresh)
+    @known.counts_rose_by(old @known, Int(is_fresh))
   }
 
   claim if succeeds and (result is :changed(_) or not (old self).has_route()) {

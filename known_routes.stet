@@ -51,9 +51,9 @@ internal type KnownRoutes {
   internal readonly scheme: Scheme,
   internal readonly room: Room,
   internal readonly entries: List<Entry> = [],  // In order of label.
-  // The labels of the routes that aren't planned, from the one that was last recognized longest
-  // ago.
-  internal readonly remembered: List<Label> = [],
+  // The remembered routes' labels, from the first to give way, which is the one that was last
+  // recognized longest ago. Any route that isn't here is planned.
+  internal readonly giving_way: List<Label> = [],
   internal readonly last_label: Label = 0,
 }
   claim @entries.size <= @room and @last_label >= 0
@@ -67,9 +67,9 @@ internal type KnownRoutes {
       }
     }
   }
-  claim every label in @remembered { @has(label) }
-  claim every at, one in @remembered {
-    every later, other in @remembered {
+  claim every label in @giving_way { @has(label) }
+  claim every at, one in @giving_way {
+    every later, other in @giving_way {
       if at < later { one != other }
     }
   }
@@ -89,7 +89,7 @@ internal spec fn KnownRoutes.knows(self, identities: [u64]) -> Bool {
 // Whether a new route would be refused.
 internal spec fn KnownRoutes.is_full(self) -> Bool {
   @room == 0
-    or (@entries.size == @room and @remembered.is_empty())
+    or (@entries.size == @room and @giving_way.is_empty())
     or @last_label == Int.max_value()
 }
 
@@ -100,30 +100,33 @@ internal spec fn KnownRoutes.keeps(self, before: KnownRoutes) -> Bool {
   (is_added or @last_label == before.last_label)
     and (every was in before.entries {
       @holds(was.label, was.identities)
-        or (is_added and before.entries.size == before.room and before.remembered.has(was.label))
+        or (is_added and before.entries.size == before.room and before.giving_way.has(was.label))
     })
     and (every entry in @entries {
       before.holds(entry.label, entry.identities) or (is_added and entry.label == @last_label)
     })
-    and every label in @remembered { before.remembered.has(label) or label > before.last_label }
+    and every label in @giving_way { before.giving_way.has(label) or label > before.last_label }
 }
 
 internal spec fn KnownRoutes.is_sole_candidate(self, label: Label) -> Bool {
   @has(label) and every entry in @entries { entry.is_candidate == (entry.label == label) }
 }
 
-// Whether each route is one of `before`'s with its count kept, or a new one with none. A packet
-// that counts adds one to each candidate's, until it has enough.
-internal spec fn KnownRoutes.has_counted(self, before: KnownRoutes, counts: Bool) -> Bool {
+// Whether each route is one of `before`'s, or a new one with a count of 0. Of the old ones, each
+// candidate's count is higher by `rise` unless it had enough, and the other counts are the same.
+internal spec fn KnownRoutes.counts_rose_by(self, before: KnownRoutes, rise: Int) -> Bool {
   @last_label >= before.last_label and every entry in @entries {
     (entry.label > before.last_label and entry.counted == 0) or any was in before.entries {
+      is_counting = entry.is_candidate and was.counted < 56 * @scheme.piece_count()
       was.label == entry.label
         and (was.is_candidate or not entry.is_candidate)
-        and entry.counted
-          == was.counted
-            + Int(counts and entry.is_candidate and was.counted < 56 * @scheme.piece_count())
+        and entry.counted == was.counted + if is_counting { rise } else { 0 }
     }
   }
+}
+
+internal spec fn KnownRoutes.keeps_counts(self, before: KnownRoutes) -> Bool {
+  @counts_rose_by(before, 0)
 }
 
 // Whether the candidates are just the routes that this survey leaves possible.
@@ -136,12 +139,12 @@ internal spec fn KnownRoutes.agrees_with(self, survey: Survey?) -> Bool {
 // Whether `saved` has just these routes, with their labels and kinds, and says what comes next.
 internal spec fn KnownRoutes.is_saved_as(self, saved: SavedRoutes) -> Bool {
   saved.last_label == @last_label
-    and saved.giving_way == @remembered
+    and saved.giving_way == @giving_way
     and saved.routes.size == @entries.size
     and every at, entry in @entries {
       saved.routes[at].label == entry.label
         and saved.routes[at].identities == entry.identities
-        and saved.routes[at].is_planned == not @remembered.has(entry.label)
+        and saved.routes[at].is_planned == not @giving_way.has(entry.label)
     }
 }
 
@@ -157,7 +160,7 @@ internal spec fn Entry.is_altered(self, failed: u64, spare: u64) -> Bool {
 }
 
 // Whether these are two routes that a replacement would leave the same.
-internal spec fn Entry.collides(self, other: Entry, failed: u64, spare: u64) -> Bool {
+internal spec fn Entry.would_be_same_as(self, other: Entry, failed: u64, spare: u64) -> Bool {
   @label != other.label
     and @identities.size == other.identities.size
     and every hop, one in @identities {
@@ -169,13 +172,13 @@ internal spec fn Entry.collides(self, other: Entry, failed: u64, spare: u64) -> 
 // Whether a replacement has to keep this route.
 internal spec fn KnownRoutes.must_keep(self, entry: Entry, failed: u64, spare: u64) -> Bool {
   entry.is_altered(failed, spare)
-    or not @remembered.has(entry.label)
-    or every other in @entries { not entry.collides(other, failed, spare) }
+    or not @giving_way.has(entry.label)
+    or every other in @entries { not entry.would_be_same_as(other, failed, spare) }
 }
 
-// Whether a replacement would leave these two routes the same, and has to keep both.
+// Two routes clash if a replacement would leave them the same, and has to keep both.
 spec fn KnownRoutes.clash(self, one: Entry, other: Entry, failed: u64, spare: u64) -> Bool {
-  one.collides(other, failed, spare)
+  one.would_be_same_as(other, failed, spare)
     and @must_keep(one, failed, spare)
     and @must_keep(other, failed, spare)
 }
@@ -219,7 +222,7 @@ internal spec fn KnownRoutes.has_replaced(
 ) -> Bool {
   (every was in before.entries { @has(was.label) == before.must_keep(was, failed, spare) })
     and every entry in @entries {
-      @remembered.has(entry.label) == before.remembered.has(entry.label)
+      @giving_way.has(entry.label) == before.giving_way.has(entry.label)
         and any was in before.entries {
           was.label == entry.label
             and if was.is_altered(failed, spare) {
@@ -250,7 +253,7 @@ internal fn KnownRoutes.restore(scheme: Scheme, room: Room, saved: SavedRoutes) 
     Entry { label: route.label, identities: route.identities, is_candidate: false }
   })
 
-  KnownRoutes { scheme, room, entries, remembered: saved.giving_way, last_label: saved.last_label }
+  KnownRoutes { scheme, room, entries, giving_way: saved.giving_way, last_label: saved.last_label }
 }
 
 internal fn KnownRoutes.list(self) -> List<KnownRoute> {
@@ -258,7 +261,7 @@ internal fn KnownRoutes.list(self) -> List<KnownRoute> {
     KnownRoute {
       label: entry.label,
       identities: entry.identities,
-      is_planned: not @remembered.has(entry.label),
+      is_planned: not @giving_way.has(entry.label),
     }
   })
 }
@@ -294,7 +297,7 @@ internal fn KnownRoutes.plan(edit self, identities: [u64], is_candidate: Bool) -
   claim if fails {
     self == old self
   } else {
-    @holds(result, identities) and not @remembered.has(result)
+    @holds(result, identities) and not @giving_way.has(result)
   }
 
   claim if (old self).knows(identities) {
@@ -302,14 +305,14 @@ internal fn KnownRoutes.plan(edit self, identities: [u64], is_candidate: Bool) -
   }
 
   claim @keeps(old self)
-  claim @has_counted(old self, false)
+  claim @keeps_counts(old self)
   claim every entry in @entries {
     (old @entries).has(entry)
       or (entry.identities == identities and entry.is_candidate == is_candidate)
   }
 
   label = @label_of(identities) else return @insert(identities, is_candidate)
-  @remembered.retain(other => other != label)
+  @giving_way.retain(other => other != label)
   label
 }
 
@@ -319,14 +322,14 @@ fn KnownRoutes.remember(edit self, survey: Survey) {
   claim if (old self).agrees_with(survey) { @agrees_with(survey) }
   claim (old self).is_full() or any entry in @entries { survey.fits(entry.identities) }
   claim @keeps(old self)
-  claim @has_counted(old self, false)
+  claim @keeps_counts(old self)
 
   identities = survey.route().identities() else return  // A confirmed route has every hop.
   proof whole_route_fits(survey, identities)
   if @label_of(identities) is not none { return }
 
   label = @insert(identities, is_candidate: true) catch _ { return }
-  @remembered.push(label)
+  @giving_way.push(label)
 }
 
 fn KnownRoutes.label_of(self, identities: [u64]) -> Label? {
@@ -341,11 +344,11 @@ fn KnownRoutes.insert(edit self, identities: [u64], is_candidate: Bool) -> Label
   claim if fails {
     self == old self
   } else {
-    result == old @last_label + 1 and @holds(result, identities) and not @remembered.has(result)
+    result == old @last_label + 1 and @holds(result, identities) and not @giving_way.has(result)
   }
 
   claim @keeps(old self)
-  claim @has_counted(old self, false)
+  claim @keeps_counts(old self)
   claim every entry in @entries {
     (old @entries).has(entry)
       or (entry.identities == identities and entry.is_candidate == is_candidate)
@@ -353,7 +356,7 @@ fn KnownRoutes.insert(edit self, identities: [u64], is_candidate: Bool) -> Label
 
   label = @last_label.checked_add(1) else fail :no_labels_left
   if @entries.size >= @room {
-    stalest = @remembered.first() else fail :no_room
+    stalest = @giving_way.first() else fail :no_room
     @forget(stalest)
   }
 
@@ -368,12 +371,12 @@ internal fn KnownRoutes.forget(edit self, label: Label) fails KnownRouteError {
   claim every entry in @entries { entry.label != label and (old @entries).has(entry) }
   claim every was in old @entries { was.label == label or @entries.has(was) }
   claim every other: Label {
-    @remembered.has(other) == (other != label and (old @remembered).has(other))
+    @giving_way.has(other) == (other != label and (old @giving_way).has(other))
   }
 
   at = @entries.find_where(entry => entry.label == label) else fail :unknown_label
   _ = @entries.remove(at)
-  @remembered.retain(other => other != label)
+  @giving_way.retain(other => other != label)
 }
 
 // Puts the spare wherever the failed relay is, and returns the labels of the routes that it
@@ -401,11 +404,11 @@ internal fn KnownRoutes.replace(edit self, failed: u64, spare: u64, survey: Surv
   var entries = copy kept
   for edit entry in entries { entry = entry.with_spare(failed, spare, survey) }
 
-  proof duplicates_are_clashes(self, kept, entries, failed, spare)
-  if first_duplicates(entries) is some((first, second)) { fail :duplicate_route(first, second) }
+  proof same_pairs_are_clashes(self, kept, entries, failed, spare)
+  if first_same_pair(entries) is some((first, second)) { fail :duplicate_route(first, second) }
 
   altered = @entries.filter(entry => entry.identities.has(failed)).map(entry => entry.label)
-  @remembered.retain(label => entries.any(entry => entry.label == label))
+  @giving_way.retain(label => entries.any(entry => entry.label == label))
   @entries = entries
   altered
 }
@@ -415,7 +418,7 @@ internal fn KnownRoutes.replace(edit self, failed: u64, spare: u64, survey: Surv
 fn KnownRoutes.is_displaced(self, entry: Entry, failed: u64, spare: u64) -> Bool {
   claim if failed != spare { result == not @must_keep(entry, failed, spare) }
 
-  @remembered.has(entry.label) and @entries.any(other => {
+  @giving_way.has(entry.label) and @entries.any(other => {
     other.label != entry.label and replaced(other.identities, failed, spare) == entry.identities
   })
 }
@@ -438,7 +441,7 @@ fn replaced(identities: [u64], failed: u64, spare: u64) -> List<u64> {
 }
 
 // The lowest pair of labels whose routes are the same.
-fn first_duplicates(entries: [Entry]) -> (Label, Label)? {
+fn first_same_pair(entries: [Entry]) -> (Label, Label)? {
   proved require every at, one in entries {
     every later, other in entries {
       if at < later { one.label < other.label }
@@ -446,14 +449,14 @@ fn first_duplicates(entries: [Entry]) -> (Label, Label)? {
   }
 
   claim if result is some((first, second)) {
-    are_first_duplicates(entries, first, second)
+    is_first_same_pair(entries, first, second)
   } else {
-    not has_duplicates(entries)
+    not has_same_pair(entries)
   }
 
   for at, one in entries {
     invariant every done in 0..at {
-      every other in entries { not entries[done].duplicates(other) }
+      every other in entries { not entries[done].is_same_as(other) }
     }
 
     twin =
@@ -513,7 +516,7 @@ internal inline fn KnownRoutes.note_packet(
       == (entry.is_candidate and (verdict is not :learned or clue.fits(@scheme, entry.identities)))
   }
 
-  claim @agrees_with(survey) and @keeps(old self) and @has_counted(old self, counts)
+  claim @agrees_with(survey) and @keeps(old self) and @counts_rose_by(old self, Int(counts))
   claim if may_remember and survey.status() is :confirmed {
     (old self).is_full() or any entry in @entries { survey.fits(entry.identities) }
   } else {
@@ -531,7 +534,9 @@ internal inline fn KnownRoutes.note_packet(
 
 // Counts a packet for each candidate, if it `counts`. `status` is the current route's.
 fn KnownRoutes.count_packet(edit self, counts: Bool, status: Status) {
-  claim @has_counted(old self, counts) and @keeps(old self) and @is_full() == (old self).is_full()
+  claim @counts_rose_by(old self, Int(counts))
+    and @keeps(old self)
+    and @is_full() == (old self).is_full()
 
   if counts {
     for edit entry in @entries {
@@ -545,10 +550,10 @@ fn KnownRoutes.count_packet(edit self, counts: Bool, status: Status) {
 // Makes the recognized route the last to give way. This has to follow whatever may make a route
 // recognized, which includes the caller's adding, forgetting or altering a route.
 internal fn KnownRoutes.note_recognized(edit self, status: Status) {
-  claim every label: Label { @remembered.has(label) == (old @remembered).has(label) }
+  claim every label: Label { @giving_way.has(label) == (old @giving_way).has(label) }
 
   label = @recognized(status) else return
-  at = @remembered.find(label) else return
-  _ = @remembered.remove(at)
-  @remembered.push(label)
+  at = @giving_way.find(label) else return
+  _ = @giving_way.remove(at)
+  @giving_way.push(label)
 }

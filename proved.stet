@@ -626,12 +626,12 @@ pub fn watch_out_of_date_route(
   _ = collector.replace_identity(failed, spare)
   for call in calls {
     invariant collector.is_out_of_date
-    invariant every label in collector.known.remembered { label <= last_label }
+    invariant every label in collector.known.giving_way { label <= last_label }
 
     if call is :observe(packet) {
       spec was = collector.known
       outcome = collector.observe(packet) catch _ { continue }
-      prove every label in collector.known.remembered { was.remembered.has(label) }
+      prove every label in collector.known.giving_way { was.giving_way.has(label) }
       if outcome is :changed(_) { break }
     } else {
       run_errand(edit collector, call)

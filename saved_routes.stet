@@ -77,21 +77,17 @@ internal fn SavedRoutes.check(self, scheme: Scheme, room: Room) fails RestoreErr
   if @last_label < 0 { fail :label_out_of_range(@last_label) }
 
   for at, route in @routes {
-    check_hops(route, scheme)
+    match scheme.fault_in(route.identities) {
+      some(:too_many_hops) => fail :too_many_hops(route.label)
+      some(:identity_too_wide) => fail :identity_too_wide(route.label)
+      none => {}
+    }
+
     if not 1 <= route.label <= @last_label { fail :label_out_of_range(route.label) }
     check_follows(route, @routes[..at])
   }
 
   @check_giving_way()
-}
-
-fn check_hops(route: KnownRoute, scheme: Scheme) fails RestoreError {
-  claim succeeds == scheme.allows(route.identities)
-
-  if route.identities.size > 255 { fail :too_many_hops(route.label) }
-  if route.identities.any(identity => identity > scheme.max_identity()) {
-    fail :identity_too_wide(route.label)
-  }
 }
 
 fn check_follows(route: KnownRoute, earlier: [KnownRoute]) fails RestoreError {

@@ -28,6 +28,16 @@ internal spec fn Scheme.allows(self, identities: [u64]) -> Bool {
   identities.size <= 255 and every identity in identities { fits_in(identity, @identity_bits) }
 }
 
+internal type RouteFault = too_many_hops | identity_too_wide
+
+// The first reason that packets can't take a route through these relays, if there is one.
+internal fn Scheme.fault_in(self, identities: [u64]) -> RouteFault? {
+  claim (result is none) == @allows(identities)
+
+  if identities.size > 255 { return :too_many_hops }
+  if identities.any(identity => identity > @max_identity()) { :identity_too_wide } else { none }
+}
+
 internal fn Scheme.max_field(self) -> u64 { all_ones(@field_bits) }
 internal fn Scheme.max_identity(self) -> u64 { all_ones(@identity_bits) }
 

@@ -2,26 +2,27 @@
 
 part of known_routes
 
-spec fn Entry.duplicates(self, other: Entry) -> Bool {
+// Whether these are two routes, under different labels, that pass the same relays.
+spec fn Entry.is_same_as(self, other: Entry) -> Bool {
   @label != other.label and @identities == other.identities
 }
 
-spec fn has_duplicates(entries: [Entry]) -> Bool {
+spec fn has_same_pair(entries: [Entry]) -> Bool {
   any one in entries {
-    any other in entries { one.duplicates(other) }
+    any other in entries { one.is_same_as(other) }
   }
 }
 
-spec fn are_first_duplicates(entries: [Entry], first: Label, second: Label) -> Bool {
+spec fn is_first_same_pair(entries: [Entry], first: Label, second: Label) -> Bool {
   first < second
     and (any one in entries {
       any other in entries {
-        one.label == first and other.label == second and one.duplicates(other)
+        one.label == first and other.label == second and one.is_same_as(other)
       }
     })
     and every one in entries {
       every other in entries {
-        if one.duplicates(other) {
+        if one.is_same_as(other) {
           first < one.label or (first == one.label and second <= other.label)
         }
       }
@@ -29,7 +30,7 @@ spec fn are_first_duplicates(entries: [Entry], first: Label, second: Label) -> B
 }
 
 // `kept` has the routes that a replacement has to keep, and `entries` has them with the spare.
-proof fn duplicates_are_clashes(
+proof fn same_pairs_are_clashes(
   known: KnownRoutes,
   kept: List<Entry>,
   entries: List<Entry>,
@@ -47,16 +48,16 @@ proof fn duplicates_are_clashes(
       and entries[at].identities == replaced(was.identities, failed, spare)
   }
 
-  claim has_duplicates(entries) == known.has_clash(failed, spare)
+  claim has_same_pair(entries) == known.has_clash(failed, spare)
   claim every first: Label, second: Label {
-    if are_first_duplicates(entries, first, second) {
+    if is_first_same_pair(entries, first, second) {
       known.is_first_clash(first, second, failed, spare)
     }
   }
 
   prove every at, one in kept {
     every later, other in kept {
-      known.clash(one, other, failed, spare) == entries[at].duplicates(entries[later])
+      known.clash(one, other, failed, spare) == entries[at].is_same_as(entries[later])
     }
   }
 
@@ -66,7 +67,7 @@ proof fn duplicates_are_clashes(
       if known.clash(one, other, failed, spare) {
         any a in entries {
           any b in entries {
-            a.label == one.label and b.label == other.label and a.duplicates(b)
+            a.label == one.label and b.label == other.label and a.is_same_as(b)
           }
         }
       }
