@@ -1,11 +1,12 @@
 // The collector's side, which follows the route of one sensor's packets as it changes.
 
 import ./counter { Counter }
-import ./known_routes { KnownRoute, KnownRouteError, KnownRoutes, Label, Room }
+import ./known_routes {
+  KnownRoute, KnownRouteError, KnownRoutes, Label, RestoreError, Room, SavedRoutes,
+}
 import ./numbering { Numbering }
 import ./relay { Packet }
 import ./route { Route, Status }
-import ./saved_routes { RestoreError, SavedRoutes }
 import ./scheme { Bits, Scheme }
 import ./survey { Clue, Survey }
 
@@ -175,11 +176,7 @@ pub fn Collector.known_routes(self) -> List<KnownRoute> {
 pub fn Collector.save_routes(self) -> SavedRoutes {
   claim @known.is_saved_as(result) and result.fits(@scheme, @known.room)
 
-  SavedRoutes {
-    routes: @known.list(),
-    giving_way: @known.giving_way,
-    last_label: @known.last_label,
-  }
+  @known.save()
 }
 
 // The known routes that would have sent all of the current route's packets, in order of label.

@@ -17,7 +17,6 @@ import ./collector
 import ./known_routes
 import ./relay
 import ./route
-import ./saved_routes
 import ./scheme
 
 pub type Bits = scheme.Bits
@@ -37,5 +36,5 @@ pub type Room = known_routes.Room
 pub type Label = known_routes.Label
 pub type KnownRoute = known_routes.KnownRoute
 pub type KnownRouteError = known_routes.KnownRouteError
-pub type SavedRoutes = saved_routes.SavedRoutes
-pub type RestoreError = saved_routes.RestoreError
+pub type SavedRoutes = known_routes.SavedRoutes
+pub type RestoreError = known_routes.RestoreError

@@ -1,8 +1,8 @@
-// These go through the collector, as a caller does.
+// What is saved, what is restored from it, and which saved data is refused.
 
 import json
-import ./collector { Collector, ImpossiblePacket }
-import ./helpers {
+import ../collector { Collector, ImpossiblePacket }
+import ../helpers {
   Watch, byte_scheme, feed, numbers_in, remembered, route_a, route_b, route_c, send, with_room,
 }
 

@@ -1,8 +1,6 @@
 // The known routes as plain data, which a caller can store, and start a new collector from.
 
-import json { Json }
-import ./known_routes { KnownRoute, Label, Room }
-import ./scheme { Scheme }
+part of known_routes
 
 // No field has a default, so that a file which has lost one can't be read.
 pub data SavedRoutes {
@@ -41,36 +39,29 @@ pub RestoreError is Shown {
   }
 }
 
-// Whether a collector with this scheme and room could have saved this.
-internal spec fn SavedRoutes.fits(self, scheme: Scheme, room: Room) -> Bool {
-  @routes.size <= room
-    and @last_label >= 0
-    and (every route in @routes {
-      1 <= route.label <= @last_label and scheme.allows(route.identities)
-    })
-    and (every at, one in @routes {
-      every later, other in @routes {
-        if at < later {
-          one.label < other.label and one.identities != other.identities
-        }
-      }
-    })
-    and @lists_each_remembered_once()
+internal fn KnownRoutes.save(self) -> SavedRoutes {
+  SavedRoutes { routes: @list(), giving_way: @giving_way, last_label: @last_label }
 }
 
-spec fn SavedRoutes.lists_each_remembered_once(self) -> Bool {
-  (every route in @routes { route.is_planned == not @giving_way.has(route.label) })
-    and (every label in @giving_way {
-      any route in @routes { route.label == label }
-    })
-    and every at, one in @giving_way {
-      every later, other in @giving_way {
-        if at < later { one != other }
-      }
-    }
+// No route is a candidate, since there's no current route yet.
+internal fn KnownRoutes.restore(scheme: Scheme, room: Room, saved: SavedRoutes) -> KnownRoutes
+    fails RestoreError {
+  claim succeeds == saved.fits(scheme, room)
+  claim if succeeds { result.scheme == scheme and result.room == room }
+  claim if succeeds { result.is_saved_as(saved) }
+  claim if succeeds {
+    every entry in result.entries { not entry.is_candidate and entry.counted == 0 }
+  }
+
+  saved.check(scheme, room)
+  entries = saved.routes.map(route => {
+    Entry { label: route.label, identities: route.identities, is_candidate: false }
+  })
+
+  KnownRoutes { scheme, room, entries, giving_way: saved.giving_way, last_label: saved.last_label }
 }
 
-internal fn SavedRoutes.check(self, scheme: Scheme, room: Room) fails RestoreError {
+fn SavedRoutes.check(self, scheme: Scheme, room: Room) fails RestoreError {
   claim succeeds == @fits(scheme, room)
 
   if @routes.size > room { fail :no_room }
@@ -113,4 +104,47 @@ fn SavedRoutes.check_giving_way(self) fails RestoreError {
   for at, label in @giving_way {
     if @giving_way[..at].has(label) { fail :wrong_giving_way }
   }
+}
+
+// What follows is only for the claims.
+
+// Whether `saved` has just these routes, with their labels and kinds, and says what comes next.
+internal spec fn KnownRoutes.is_saved_as(self, saved: SavedRoutes) -> Bool {
+  saved.last_label == @last_label
+    and saved.giving_way == @giving_way
+    and saved.routes.size == @entries.size
+    and every at, entry in @entries {
+      saved.routes[at].label == entry.label
+        and saved.routes[at].identities == entry.identities
+        and saved.routes[at].is_planned == not @giving_way.has(entry.label)
+    }
+}
+
+// Whether a collector with this scheme and room could have saved this.
+internal spec fn SavedRoutes.fits(self, scheme: Scheme, room: Room) -> Bool {
+  @routes.size <= room
+    and @last_label >= 0
+    and (every route in @routes {
+      1 <= route.label <= @last_label and scheme.allows(route.identities)
+    })
+    and (every at, one in @routes {
+      every later, other in @routes {
+        if at < later {
+          one.label < other.label and one.identities != other.identities
+        }
+      }
+    })
+    and @lists_each_remembered_once()
+}
+
+spec fn SavedRoutes.lists_each_remembered_once(self) -> Bool {
+  (every route in @routes { route.is_planned == not @giving_way.has(route.label) })
+    and (every label in @giving_way {
+      any route in @routes { route.label == label }
+    })
+    and every at, one in @giving_way {
+      every later, other in @giving_way {
+        if at < later { one != other }
+      }
+    }
 }
