@@ -135,14 +135,14 @@ Each route keeps its label, and stays planned or remembered. The order of giving
 **Save a new label before your records name it.** The new collector only knows of the labels that were used before saving, so it gives any later ones out again. A label is used when you add a route, or a packet confirms one.
 
 ## What's proved
-These hold for every scheme and route. The claims about a whole run of packets are in proved.stet. A route's *own packets* are the one that started it and all those since, apart from any that were late or refused.
+These hold for every scheme and route. The claims about a whole run of packets are in proofs/. A route's *own packets* are the one that started it and all those since, apart from any that were late or refused.
 
 Your own program can rely on these, with `must not panic` or with claims about its calls, and needs no proof steps for the package. A release that has such claims proves the package's again, which takes about half a minute. But Stet won't use the collector's claims to rule out a panic in your own code, so `collector.route() else panic(…)` is refused under `must not panic`, even just after a packet. Handle the none, and if you like, claim that it never happens.
 
 ### Relays, and staying up
 - **No packet can stop a relay or a collector.** No call in the package panics, and `forward`, `observe` and `route` always finish. Running out of memory isn't covered. Nor is a setting that's out of range, such as a room of 65, which panics in your own code.
 - **A forwarded field always fits** in `field_bits`. A relay refuses only the identities and packets named above, and never allocates. It keeps no state, since `forward` can't edit it.
-- **Relays follow the wire format** below, at every hop. wire_format.stet has those formulas, written apart from the code.
+- **Relays follow the wire format** below, at every hop. proofs/wire_format.stet has those formulas, written apart from the code.
 
 ### The current route
 - **On an unchanged route, every hop that's reported as known is correct,** whichever packets are lost, repeated or reordered. No change is reported, no packet is late, and none is refused if its number fits.

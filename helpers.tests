@@ -69,6 +69,13 @@ pub fn feed(edit collector: Collector, identities: [u64], first: u64, last: u64)
   changes
 }
 
+// A collector that has had packets 0 to 99 along this route.
+pub fn collector_of(identities: [u64], number_bits: Bits? = none) -> Collector {
+  var collector = Collector.new(byte_scheme, number_bits: number_bits)
+  _ = feed(edit collector, identities, 0, 99)
+  collector
+}
+
 // A collector, with the number of each packet at which it had something new to say.
 pub data Watch {
   collector: Collector,

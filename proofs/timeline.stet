@@ -1,11 +1,11 @@
-// When a sensor's packets were really sent, which no collector is told. The claims in proved.stet
-// judge the collector by this, so it shares none of the collector's arithmetic.
+// When a sensor's packets were really sent, which no collector is told. The claims in
+// watch_numbers.stet judge the collector by this, so it shares none of the collector's arithmetic.
 
-import ./collector { Collector }
-import ./counter { Counter }
-import ./numbering { Numbering }
-import ./relay { Packet }
-import ./scheme { Bits }
+import ../collector { Collector }
+import ../counter { Counter }
+import ../numbering { Numbering }
+import ../relay { Packet }
+import ../scheme { Bits }
 
 // A packet's number, and how many times the counter had wrapped when it was sent.
 pub data Stamp { lap: Size = 0, number: u64 }

@@ -1,7 +1,7 @@
 // README.md's wire format, line for line, and the proof that relays follow it. This must share no
 // code with scheme.stet, or one slip would change both, and strand relays in other languages.
 
-import ./relay { Packet, Relay }
+import ../relay { Packet, Relay }
 
 spec fn hash(seed: u64, i: u64) -> u64 {
   state = seed +% (i +% 1) *% 0x9e3779b97f4a7c15
