@@ -3,7 +3,7 @@
 // Each `watch_` function in this folder makes real calls on a collector, and its claims are proved
 // for every run. They're only here for those proofs, and the package's users can't import them.
 
-import ../collector { Collector }
+import ../collector { Collector, Outcome }
 import ../known_routes { Label }
 import ../relay { Packet }
 
@@ -18,14 +18,22 @@ pub type Call =
   | forget_route(Label)
   | replace_identity(u64, u64)
 
-// Adds, forgets or alters routes, which may be refused.
-internal fn run_errand(edit collector: Collector, call: Call) {
+// What came of a call. `altered` has the labels that a replacement returned.
+internal type Reply = observed(Packet, Outcome) | altered(List<Label>) | done | refused
+
+internal fn make_call(edit collector: Collector, call: Call) -> Reply {
   match call {
-    :observe(_) => {}
-    :add_route(identities) => _ = collector.add_route(identities) catch _ { return }
-    :forget_route(label) => collector.forget_route(label) catch _ { return }
+    :observe(packet) => :observed(packet, collector.observe(packet) catch _ { return :refused })
+    :add_route(identities) => {
+      _ = collector.add_route(identities) catch _ { return :refused }
+      :done
+    }
+    :forget_route(label) => {
+      collector.forget_route(label) catch _ { return :refused }
+      :done
+    }
     :replace_identity(failed, spare) => {
-      _ = collector.replace_identity(failed, spare) catch _ { return }
+      :altered(collector.replace_identity(failed, spare) catch _ { return :refused })
     }
   }
 }

@@ -6,7 +6,7 @@ import ../numbering { numbers_stay_used }
 import ../relay { Packet }
 import ../route { Route, Status }
 import ../scheme { Bits, Scheme }
-import ./runs { BrokenRule, Call, run_errand }
+import ./runs { BrokenRule, Call, make_call }
 import ./sending { would_send }
 
 // `packets` are the current route's, as in watch_route.stet's Report.
@@ -40,12 +40,8 @@ pub fn watch_candidates(
       collector.fits(identities) == would_send(scheme, identities, packets)
     }
 
-    :observe(packet) = call else {
-      run_errand(edit collector, call)
-      continue
-    }
-
-    match (collector.observe(packet) catch _ { continue }) {
+    :observed(packet, outcome) = make_call(edit collector, call) else continue
+    match outcome {
       :learned | :agreed => packets.push(packet)
       :changed(_) => packets = [packet]
       :late => {}
@@ -113,24 +109,15 @@ pub fn watch_label(
         and every entry in collector.known.entries { entry.counted == 0 }
     }
 
-    if call is :replace_identity(failed, spare) {
-      altered = collector.replace_identity(failed, spare) catch _ { continue }
-      if altered.has(label) {
-        unrepeated = 0
-        rising = 0
-      }
-
-      continue
-    }
-
-    :observe(packet) = call else {
-      run_errand(edit collector, call)
-      continue
-    }
-
     is_followed = label <= collector.known.last_label and collector.survey is not none
     spec was = collector.numbering
-    outcome = collector.observe(packet) catch _ { continue }
+    reply = make_call(edit collector, call)
+    if reply is :altered(labels) and labels.has(label) {
+      unrepeated = 0
+      rising = 0
+    }
+
+    :observed(packet, outcome) = reply else continue
     proof if outcome is not :changed(_) {
       numbers_stay_used(was, collector.numbering, packet.number)
     }
@@ -185,12 +172,7 @@ pub fn watch_failed_relay(
     }
 
     if call is :replace_identity(_, later_spare) and later_spare == failed { break }
-
-    if call is :observe(packet) {
-      _ = collector.observe(packet) catch _ { continue }
-    } else {
-      run_errand(edit collector, call)
-    }
+    _ = make_call(edit collector, call)
   }
 
   collector.known_routes()
@@ -225,14 +207,10 @@ pub fn watch_out_of_date_route(
     invariant collector.is_out_of_date
     invariant every label in collector.known.giving_way { label <= last_label }
 
-    if call is :observe(packet) {
-      spec was = collector.known
-      outcome = collector.observe(packet) catch _ { continue }
-      prove every label in collector.known.giving_way { was.giving_way.has(label) }
-      if outcome is :changed(_) { break }
-    } else {
-      run_errand(edit collector, call)
-    }
+    spec was = collector.known
+    reply = make_call(edit collector, call)
+    prove every label in collector.known.giving_way { was.giving_way.has(label) }
+    if reply is :observed(_, :changed(_)) { break }
   }
 
   collector.known_routes()
@@ -263,13 +241,7 @@ pub fn watch_restored_labels(saver: Collector, room: Room, calls: [Call]) -> Seq
         or (saver.known.has(entry.label) and altered.has(entry.label))
     }
 
-    match call {
-      :observe(packet) => _ = collector.observe(packet) catch _ { continue }
-      :replace_identity(failed, spare) => {
-        altered += collector.replace_identity(failed, spare) catch _ { continue }
-      }
-      else => run_errand(edit collector, call)
-    }
+    if make_call(edit collector, call) is :altered(labels) { altered += labels }
   }
 
   Sequel { known: collector.known_routes(), altered }
@@ -292,6 +264,7 @@ pub fn watch_twins(
     invariant collector.scheme == twin.scheme and collector.numbering == twin.numbering
     invariant collector.survey == twin.survey
 
+    // The twin is only given the packets.
     if call is :observe(packet) {
       outcome = unlabeled_outcome(edit collector, packet)
       twin_outcome = unlabeled_outcome(edit twin, packet)
@@ -300,7 +273,7 @@ pub fn watch_twins(
       prove collector.numbering == twin.numbering and collector.survey == twin.survey
       if outcome != twin_outcome { fail BrokenRule {} }
     } else {
-      run_errand(edit collector, call)
+      _ = make_call(edit collector, call)
     }
 
     if collector.route() != twin.route() or collector.status() != twin.status() {
