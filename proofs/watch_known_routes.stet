@@ -8,6 +8,7 @@ import ../route { Route, Status }
 import ../scheme { Bits, Scheme }
 import ./runs { BrokenRule, Call, make_call }
 import ./sending { would_send }
+import ./tally { Tally }
 
 // `packets` are the current route's, as in watch_route.stet's Report.
 pub data Shortlist { known: List<KnownRoute>, candidates: List<Label>, packets: List<Packet> }
@@ -51,14 +52,15 @@ pub fn watch_candidates(
   Shortlist { known: collector.known_routes(), candidates: collector.candidates(), packets }
 }
 
-// What became of one label. The counts are of the current route's packets since the label was given
-// out and since its route was last altered, without the packet that started that route.
+// What became of one label. The counts are a Tally's, of the current route's packets since the
+// label was given out and since its route was last altered, without the packet that started that
+// route.
 pub data Sighting {
   status: Status,
   candidates: List<Label>,
   is_recognized: Bool,
-  unrepeated: Int,  // Those with a number that none of the route's earlier packets had.
-  rising: Int,      // Those with a higher number than any packet before them.
+  unrepeated: Int,
+  rising: Int,
 }
 
 // Only a sole candidate is recognized, and repeats never count toward it. Without a width, 56
@@ -81,70 +83,38 @@ pub fn watch_label(
     result.is_recognized
   }
 
-  var collector = Collector.new(scheme, max_out_of_order, number_bits, room), numbers = Set<u64>()
-  var unrepeated = 0, rising = 0, highest: u64 = 0
-  for at, call in calls {
-    invariant collector.scheme == scheme and 0 <= rising <= at and 0 <= unrepeated <= at
-    invariant collector.numbering.counter.bits == number_bits
-    invariant if collector.numbering.newest is some(newest) { newest <= highest }
-    invariant label <= collector.known.last_label or rising == 0
+  var collector = Collector.new(scheme, max_out_of_order, number_bits, room), tally = Tally.new()
+  for call in calls {
+    invariant collector.scheme == scheme and collector.numbering.counter.bits == number_bits
+    invariant tally.is_followed_by(collector)
+    invariant label <= collector.known.last_label or tally.rising == 0
+    invariant collector.has_route() or every entry in collector.known.entries { entry.counted == 0 }
     invariant every entry in collector.known.entries {
       if entry.label == label and entry.is_candidate {
-        entry.counted <= unrepeated
-          and (number_bits is not none or entry.counted >= min(rising, needed))
+        entry.counted <= tally.unrepeated
+          and (number_bits is not none or entry.counted >= min(tally.rising, needed))
       }
     }
 
-    invariant if collector.survey is some(current) {
-      collector.numbering.newest is not none
-        and current.seen.highest <= highest
-        and every number in numbers {
-          current.seen.may_have(number)
-            and collector.accepts(number)
-            and not collector.numbering.is_unused(number)
-        }
-    } else {
-      rising == 0
-        and numbers.is_empty()
-        and every entry in collector.known.entries { entry.counted == 0 }
-    }
-
-    is_followed = label <= collector.known.last_label and collector.survey is not none
+    is_counted = label <= collector.known.last_label and collector.survey is not none
     spec was = collector.numbering
     reply = make_call(edit collector, call)
-    if reply is :altered(labels) and labels.has(label) {
-      unrepeated = 0
-      rising = 0
-    }
+    if reply is :altered(labels) and labels.has(label) { tally.reset_counts() }
 
     :observed(packet, outcome) = reply else continue
     proof if outcome is not :changed(_) {
       numbers_stay_used(was, collector.numbering, packet.number)
     }
 
-    match outcome {
-      :learned | :agreed => {
-        if is_followed and not numbers.has(packet.number) { unrepeated += 1 }
-        if is_followed and packet.number > highest { rising += 1 }
-        numbers.add(packet.number)
-      }
-      :changed(_) => {
-        numbers = Set.of([packet.number])
-        unrepeated = 0
-        rising = 0
-      }
-      :late => {}
-    }
-
-    highest = max(highest, packet.number)
+    tally.note(packet.number, outcome, is_counted)
   }
 
   Sighting {
     status: collector.status(),
     candidates: collector.candidates(),
     is_recognized: collector.recognized() == label,
-    unrepeated,
-    rising,
+    unrepeated: tally.unrepeated,
+    rising: tally.rising,
   }
 }
 

@@ -8,6 +8,7 @@ import ../scheme { Bits, Scheme }
 import ../survey { Clue, some_real_route_fits }
 import ./runs { BrokenRule }
 import ./sending { send }
+import ./tally { Tally }
 import ./timeline { Sent, Stamp, Timeline, range_of, stays_in_step }
 
 // Every known hop is also correct among stragglers from the old route, which are the packets sent
@@ -102,12 +103,8 @@ pub fn watch_copies(edit collector: Collector, packet: Packet, copies: Size) {
   }
 }
 
-// Counts of the packets that agreed with the current route after it was complete.
-pub data Agreement {
-  status: Status,
-  unrepeated: Int,  // Those with a number that none of the route's earlier packets had.
-  rising: Int,      // Those with a higher number than any packet before them.
-}
+// A Tally's counts of the packets that agreed with the current route after it was complete.
+pub data Agreement { status: Status, unrepeated: Int, rising: Int }
 
 // Repeats never confirm a route, however long they go on and on whichever lap of the counter.
 // Without a width, 56 rounds of rising numbers always do.
@@ -122,28 +119,16 @@ pub fn watch_status(
     result.status is :confirmed
   }
 
-  var collector = Collector.new(scheme, max_out_of_order, number_bits), numbers = Set<u64>()
-  var unrepeated = 0, rising = 0, highest: u64 = 0
-  for at, packet in arrivals {
-    invariant collector.scheme == scheme and 0 <= rising <= at and 0 <= unrepeated <= at
-    invariant collector.numbering.counter.bits == number_bits
-    invariant if collector.numbering.newest is some(newest) { newest <= highest }
-
+  var collector = Collector.new(scheme, max_out_of_order, number_bits), tally = Tally.new()
+  for packet in arrivals {
+    invariant collector.scheme == scheme and collector.numbering.counter.bits == number_bits
+    invariant tally.is_followed_by(collector)
     invariant if collector.survey is some(current) {
-      current.confirmations <= unrepeated
-        and collector.numbering.newest is not none
+      current.confirmations <= tally.unrepeated
         and (number_bits is not none
-          or rising <= current.confirmations
+          or tally.rising <= current.confirmations
           or current.status() is :confirmed)
-        and (rising == 0 or current.status() is not :learning)
-        and current.seen.highest <= highest
-        and every number in numbers {
-          current.seen.may_have(number)
-            and collector.accepts(number)
-            and not collector.numbering.is_unused(number)
-        }
-    } else {
-      rising == 0 and numbers.is_empty()
+        and (tally.rising == 0 or current.status() is not :learning)
     }
 
     was_complete = collector.status() is not :learning
@@ -153,25 +138,10 @@ pub fn watch_status(
       numbers_stay_used(was, collector.numbering, packet.number)
     }
 
-    match outcome {
-      :learned => numbers.add(packet.number)
-      :agreed => {
-        if was_complete and not numbers.has(packet.number) { unrepeated += 1 }
-        if was_complete and packet.number > highest { rising += 1 }
-        numbers.add(packet.number)
-      }
-      :changed(_) => {
-        numbers = Set.of([packet.number])
-        unrepeated = 0
-        rising = 0
-      }
-      :late => {}
-    }
-
-    highest = max(highest, packet.number)
+    tally.note(packet.number, outcome, is_counted: was_complete and outcome is :agreed)
   }
 
-  Agreement { status: collector.status(), unrepeated, rising }
+  Agreement { status: collector.status(), unrepeated: tally.unrepeated, rising: tally.rising }
 }
 
 pub data Progress { status: Status, rising: Int }
