@@ -124,7 +124,9 @@ fn KnownRoutes.remember(edit self, survey: Survey) {
   claim @keeps(old self)
   claim @keeps_counts(old self)
 
-  identities = survey.route().identities() else return  // A confirmed route has every hop.
+  // A confirmed route has every hop, so this never returns. A caller's `must not panic` would need
+  // our claims to rule out a panic here.
+  identities = survey.route().identities() else return
   proof whole_route_fits(survey, identities)
   if @label_of(identities) is not none { return }
 

@@ -28,6 +28,8 @@ internal fn mix(hops: HopSet, values: [u64]) -> u64 {
   for hop, value in values {
     invariant mixed == xor_of(hops, values[..hop])
 
+    // No route has over 255 hops, so `hop < 256` always holds. It's tested so that a caller's
+    // `must not panic` can see that `u8(hop)` is safe without our claims.
     mixed ^= if hop < 256 and hops.has(u8(hop)) { value } else { 0 }
   }
 
@@ -149,6 +151,8 @@ internal fn Peeler.piece_at(self, hop: u8) -> u64? {
     xor_of_one(HopSet.only(hop), hop, pieces)
   }
 
+  // The row is always there, as the `proved require` says. This uses `get` because a caller's
+  // `must not panic` would need our claims to see that an index is safe.
   row = try @rows.get(hop)
   if row.hops == HopSet.only(hop) { row.value } else { none }
 }
@@ -201,6 +205,8 @@ internal fn Peeler.add(edit self, mixture: Mixture) -> Verdict {
 
   // The pivot is on the route. Peeling removed every hop that has a row, so this overwrites none.
   prove pivot < @rows.size and not (old self).has_row(pivot)
+
+  // So `get` always finds the row. A caller's `must not panic` would need our claims for an index.
   if edit @rows.get(pivot) is some(row) { row = rest }
 
   // The pivot is the only hop that gains a row.
@@ -237,6 +243,10 @@ fn Peeler.peel(self, mixture: Mixture) -> Mixture {
       }
 
       lowest = masks.first_set_bit(unvisited)
+
+      // Every hop in the mixture is on the route, so `get` always finds its row. A caller's
+      // `must not panic` would need our claims for an index.
+      prove 64 * at + lowest < @rows.size
       if @rows.get(64 * at + lowest) is some(row) { rest.mix_in(row) }
       unvisited = masks.clear_first_set_bit(unvisited)
       spec from = lowest + 1

@@ -10,7 +10,8 @@ pub module
 //
 // A caller that says this too can't use our claims to show that a guard never fails, though our own
 // proof can. So `stet check -v` has to prove each guard, from types and `require` lines. Where only
-// a claim rules a case out, the code tests for it, and its claims show that nothing is skipped.
+// a claim rules a case out, the code tests for it and says why, and its claims show that nothing is
+// skipped.
 must not panic
 
 import ./collector

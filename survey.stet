@@ -174,7 +174,12 @@ internal fn Survey.add(edit self, clue: Clue, counts: Bool) -> Verdict {
   verdict = @peelers[clue.piece].add(clue.mixture)
   proof ranks_add_up(@peelers, @hop_count)
   match verdict {
-    :learned => if status is :learning { @learned += 1 }
+    :learned => {
+      // Only a route that's being learned has anything to learn, so this test always passes. It
+      // shows a caller's `must not panic` that the count can't overflow, without our claims.
+      prove status is :learning
+      if status is :learning { @learned += 1 }
+    }
     :agreed => if counts and status is :complete { @confirmations += 1 }
     :contradicted(_) => return verdict
   }
@@ -262,7 +267,8 @@ fn Survey.identity_at(self, hop: u8) -> u64? {
       one_more_piece(identities[hop], piece * @scheme.field_bits, @scheme.field_bits)
     }
 
-    // No bit is lost, since the claims say that this is the whole identity.
+    // No bit is lost, since the claims say that this is the whole identity. The shift only wraps
+    // because a caller's `must not panic` would need our claims for a plain one.
     identity |= value <<% (piece * @scheme.field_bits)
   }
 
