@@ -187,7 +187,7 @@ model.tests checks the outcomes, evidence, hops, status and known routes against
 - That just one remembered route gives way when the room is full, which one it is, and that a replacement keeps that order.
 - That a remembered route is listed as remembered, and only becomes planned if you add it.
 - That any other refusal gives the right reason, the printed texts, and that saved routes read back from JSON.
-- That a program which relies on the claims can be released. test/release_caller.sh releases one that makes every call, and slow/release_callers.sh, which you run by hand, releases three smaller ones.
+- That a program which relies on the claims can be released. test/release_every_call.sh releases one that makes every call, and slow/release_small_programs.sh, which you run by hand, releases three smaller ones.
 - That the hash mixes well enough to learn a route in the packets that are listed below. The odds of a wrong route are worked out for an ideal hash, and are neither proved nor tested.
 
 ## Cost

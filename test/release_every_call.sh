@@ -7,15 +7,9 @@
 # the comment above `must not panic` in routemix.stet.
 set -eu
 
-package=$PWD
-work=$(mktemp -d)
-trap 'rm -rf "$work"' EXIT
+. test/shared/callers.sh
 
-stet new "$work/caller" tool empty >/dev/null
-cd "$work/caller"
-stet add "$package" grid/routemix >/dev/null
-
-cat >src/main.stet <<'END'
+program=$(cat <<END
 must not panic
 
 import json
@@ -57,13 +51,7 @@ pub fn forget(edit collector: Collector, label: Label) {
   collector.forget_route(label)
 }
 
-pub fn mend(edit collector: Collector, failed: u64, spare: u64) {
-  claim if succeeds and failed != spare {
-    every route in collector.known_routes() { not route.identities.has(failed) }
-  }
-
-  _ = collector.replace_identity(failed, spare)
-}
+$mend
 
 pub fn restart(collector: Collector, room: Room) -> Collector {
   claim if room >= collector.known_routes().size { succeeds }
@@ -86,5 +74,6 @@ fn main() {
   _ = load(scheme, json.encode(restart(collector, 4).save_routes()), 4)
 }
 END
+)
 
-stet release --fresh
+release every_call "$program"
