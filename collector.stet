@@ -209,10 +209,11 @@ pub fn Collector.add_route(edit self, identities: [u64]) -> Label fails KnownRou
 
   claim if (old @known).knows(identities) { @known.entries == old @known.entries }
 
-  match @scheme.fault_in(identities) {
-    some(:too_many_hops) => fail :too_many_hops
-    some(:identity_too_wide) => fail :identity_too_wide
-    none => {}
+  @scheme.check_route(identities) catch fault {
+    match fault {
+      :too_many_hops => fail :too_many_hops
+      :identity_too_wide => fail :identity_too_wide
+    }
   }
 
   is_candidate = @survey is some(survey) and survey.admits(identities)

@@ -30,12 +30,12 @@ internal spec fn Scheme.allows(self, identities: [u64]) -> Bool {
 
 internal type RouteFault = too_many_hops | identity_too_wide
 
-// The first reason that packets can't take a route through these relays, if there is one.
-internal fn Scheme.fault_in(self, identities: [u64]) -> RouteFault? {
-  claim (result is none) == @allows(identities)
+// Fails with the first reason, if any, that packets can't take a route through these relays.
+internal fn Scheme.check_route(self, identities: [u64]) fails RouteFault {
+  claim succeeds == @allows(identities)
 
-  if identities.size > 255 { return :too_many_hops }
-  if identities.any(identity => identity > @max_identity()) { :identity_too_wide } else { none }
+  if identities.size > 255 { fail :too_many_hops }
+  if identities.any(identity => identity > @max_identity()) { fail :identity_too_wide }
 }
 
 internal fn Scheme.max_field(self) -> u64 { all_ones(@field_bits) }

@@ -68,10 +68,11 @@ fn SavedRoutes.check(self, scheme: Scheme, room: Room) fails RestoreError {
   if @last_label < 0 { fail :label_out_of_range(@last_label) }
 
   for at, route in @routes {
-    match scheme.fault_in(route.identities) {
-      some(:too_many_hops) => fail :too_many_hops(route.label)
-      some(:identity_too_wide) => fail :identity_too_wide(route.label)
-      none => {}
+    scheme.check_route(route.identities) catch fault {
+      match fault {
+        :too_many_hops => fail :too_many_hops(route.label)
+        :identity_too_wide => fail :identity_too_wide(route.label)
+      }
     }
 
     if not 1 <= route.label <= @last_label { fail :label_out_of_range(route.label) }
