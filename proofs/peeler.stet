@@ -135,8 +135,10 @@ internal proof fn varied_route_fits(peeler: Peeler, pieces: [u64], hop: u8) {
   spec free = peeler.free_hop(hop)
   if peeler.has_row(hop) { same_hops_are_equal(peeler.rows[hop].hops, HopSet.only(hop)) }
 
-  // The free hop has no row to hold it, and flipping it flips the open hop.
+  // The free hop has no row to hold it.
   prove free < pieces.size and not peeler.has_row(free)
+
+  // Flipping it flips the open hop.
   prove free == hop or peeler.rows[hop].hops.has(free)
 
   // Without this, the search is long, and a caller's release may not finish it.
@@ -147,6 +149,7 @@ internal proof fn varied_route_fits(peeler: Peeler, pieces: [u64], hop: u8) {
     if row.hops.has(free) {
       xor_of_flipped(row.hops, pieces, varied, u8(at), free)
     } else {
+      // This row has none of them.
       xor_of_flipped(row.hops, pieces, varied, free, free)
     }
   }
